@@ -1,5 +1,6 @@
 // What the tests of several modules share.
 import ./changes { Table }
+import ./names { Log, LogFile }
 import ./times { Instant, Reading }
 
 pub const dutch_text = """
@@ -21,3 +22,26 @@ pub fn utc(text: Str) -> Instant {
 pub fn shown(text: Str) -> Reading {
   Reading.of(utc(text)) else panic("a test has a mistyped time")
 }
+
+// Makes a machine's unmoved files, with the counters 1, 2, 3 and so on, from its clock's readings.
+pub fn files_showing(readings: [Reading]) -> List<LogFile> {
+  List.filled_by(readings.size, i => {
+    log = Log {
+      machine: "m",
+      counter: i + 1,
+      counter_width: 4,
+      reading: readings[i],
+      extension: "",
+    }
+
+    LogFile { log, place: :local }
+  })
+}
+
+// The same, from times of one day, such as "01:50 02:10".
+pub fn files_on(date: Str, readings: Str) -> List<LogFile> {
+  files_showing(readings.words().map(time => shown("{date} {time}")))
+}
+
+pub const spring = "2026-03-29"
+pub const autumn = "2026-10-25"

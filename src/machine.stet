@@ -1,0 +1,46 @@
+// Decides where each of one machine's files belongs. The files are in the order of their counters.
+import ./changes { Table }
+import ./names { LogFile, Place }
+import ./timeline { Gap }
+import ./times { Instant, Offset, Reading }
+
+// Why none of a machine's files can be moved. One wrong file puts the others in doubt, since
+// nothing says which is the wrong one.
+pub type Trouble =
+  | not_covered(LogFile)
+  | skipped_hour(LogFile)
+  | out_of_order(earlier: LogFile, later: LogFile)
+
+// Returns a place for each file.
+pub fn places(files: [LogFile], table: Table) -> List<Place> {
+  require not files.is_empty()
+
+  if files.first_where(file => not table.covers(file.log.reading)) is some(file) {
+    fail Trouble.not_covered(file)
+  }
+
+  possible = files.map(file => possible_times(file, table))
+  left = timeline.narrow(possible, counter_gaps(files)) catch dead_end {
+    if possible[dead_end.at].is_empty() { fail Trouble.skipped_hour(files[dead_end.at]) }
+    fail Trouble.out_of_order(files[dead_end.at - 1], files[dead_end.at])
+  }
+
+  List.filled_by(files.size, i => place_for(files[i].log.reading, left[i]))
+}
+
+// A file that has been refiled keeps its time. One that was set aside gets another chance, since
+// files that have arrived since may settle it.
+fn possible_times(file: LogFile, table: Table) -> List<Instant> {
+  if file.refiled_time() is some(time) { [time] } else { table.times_of(file.log.reading) }
+}
+
+// Files with the same counter, such as a log and its index, were written at the same time.
+fn counter_gaps(files: [LogFile]) -> List<Gap> {
+  List.filled_by(files.size - 1, i => {
+    if files[i].log.counter == files[i + 1].log.counter { Gap { most: 0 } } else { Gap {} }
+  })
+}
+
+fn place_for(reading: Reading, left: [Instant]) -> Place {
+  if left is [time] { :refiled(Offset(reading.seconds - time)) } else { :aside(copy left) }
+}

@@ -1,0 +1,71 @@
+import ./samples { autumn, dutch, files_on, spring }
+
+fn minute_text(time: Instant) -> Text { times.time_of_day_text(time, ":")[..5] }
+
+// Shows each file's true time, or the times that it's set aside with.
+fn outcome(files: [LogFile]) -> Text {
+  var shown = List<Text>()
+  for i, place in places(files, dutch()) {
+    shown.push(match place {
+      :local => "local"
+      :refiled(offset) => minute_text(files[i].log.reading.at_offset(offset))
+      :aside(possible) => possible.map(time => minute_text(time)).join("|")
+    })
+  }
+
+  shown.join(" ")
+}
+
+fn trouble(files: [LogFile]) -> Trouble? {
+  _ = outcome(files) catch Trouble(e) { return e }
+  none
+}
+
+test "counters untangle the hour that happens twice" {
+  expect outcome(files_on(autumn, "01:50 02:10 02:40 02:05 02:45 03:10"))
+    == "23:50 00:10 00:40 01:05 01:45 02:10"
+}
+
+test "files that could be in either hour are set aside with both times" {
+  expect outcome(files_on(autumn, "01:50 02:10 02:40 03:10"))
+    == "23:50 00:10|01:10 00:40|01:40 02:10"
+}
+
+test "the hour that's skipped leaves no hole" {
+  expect outcome(files_on(spring, "01:50 03:00")) == "00:50 01:00"
+}
+
+test "a refiled file keeps its time, and settles its neighbors" {
+  var files = files_on(autumn, "02:10 02:20 02:30")
+  files[1].place = :refiled(3_600)
+  expect outcome(files) == "00:10|01:10 01:20 01:30"
+}
+
+test "a file that was set aside is settled by one that arrives later" {
+  var files = files_on(autumn, "02:40 02:05")
+  files[0].place = places(files[..1], dutch())[0]
+  expect files[0].place is :aside(_)
+  expect outcome(files) == "00:40 01:05"
+}
+
+test "files with the same counter stay together" {
+  var files = files_on(autumn, "02:40 02:05 02:05")
+  files[2].log.counter = 2
+  expect outcome(files) == "00:40 01:05 01:05"
+
+  files[2].log.reading.seconds += 1
+  expect trouble(files) == :out_of_order(files[1], files[2])
+}
+
+test "a machine whose files can't be put in order is refused" {
+  files = files_on(autumn, each("12:00 13:00 12:59", "02:50 02:30 02:10"))
+  expect trouble(files) == :out_of_order(files[1], files[2])
+}
+
+test "so is one with a file that the table doesn't cover, or in the hour that's skipped" {
+  early = files_on("1970-01-01", "00:00")
+  expect trouble(early) == :not_covered(early[0])
+
+  skipped = files_on(spring, "01:30 02:30")
+  expect trouble(skipped) == :skipped_hour(skipped[1])
+}
