@@ -11,9 +11,10 @@ import ./tree
 data Options {
   table: cli.File,  // the table of clock changes
   tree: cli.File,   // the folder that holds the day folders
+  dry_run: Bool,    // list the moves, and change nothing
 }
 
-Options is cli.Cli { table as "TABLE", tree as "TREE" }
+Options is cli.Cli { table as "TABLE", tree as "TREE", dry_run as "-n --dry-run" }
 
 table Exit        | code: u8 {
   finished        | 0
@@ -33,12 +34,27 @@ fn read_table(file: cli.File) -> Table {
   }
 }
 
+fn open_tree(options: Options) -> io.Folder {
+  path = options.tree.path()
+  if options.dry_run { io.Folder.open_to_read(path) } else { io.Folder.open_to_edit(path) }
+}
+
 fn run(options: Options) -> Report {
   table = read_table(options.table)
-  root = io.Folder.open_to_read(options.tree.path()) catch e { fail not_started(e.unquoted()) }
+  root = open_tree(options) catch e { fail not_started(e.unquoted()) }
+  _lock = root.lock(wait: 0s, shared: options.dry_run) catch e {
+    fail not_started(if e.reason is :busy { "another run is using the tree" } else { e.unquoted() })
+  }
+
   contents = tree.scan(root) catch e { fail not_started(e.unquoted()) }
   planned = plan.make(take contents.files, table)
-  report.of(planned, contents.strays)
+  if options.dry_run { return report.of_dry_run(planned, contents.strays) }
+
+  obstacles = tree.carry_out(root, planned.decisions) catch e {
+    fail Stop { exit: :unfinished, message: "{e.unquoted()}. Run it again to finish." }
+  }
+
+  report.of_run(planned, contents.strays, obstacles)
 }
 
 fn main() -> u8 {

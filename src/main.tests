@@ -1,5 +1,5 @@
 // These tests run the real main on a simulated machine.
-import server/scenarios { CommandResult, run_command, write_file }
+import server/scenarios { CommandResult, check_concurrent, main_host, run_command, write_file }
 import ./samples
 
 // Starts with the Dutch table and these files below logs/. Each holds the path that it began at.
@@ -10,6 +10,20 @@ fn with_logs(paths: [Str], scene: fn()) {
   })
 }
 
+// Returns each file below logs/, as its path and the path that it began at.
+fn logs() -> List<(Text, Text)> {
+  main_host().edit_disk(disk => {
+    var found = List<(Text, Text)>()
+    for path, contents in disk.files {
+      if path.strip_prefix("logs/") is some(below) { found.push((below, contents.utf8_lossy())) }
+    }
+
+    found.sorted()
+  })
+}
+
+fn has_folder(path: Str) -> Bool { main_host().edit_disk(disk => disk.is_folder("logs/{path}")) }
+
 fn lines(texts: [Text]) -> Text { texts.join("\n") + "\n" }
 
 // Machine a's counters settle its files, and b's don't.
@@ -19,7 +33,7 @@ const autumn_night: [Str] = [
   "2026-10-25/02/b_023000_1.log",
 ]
 
-test "the report lists each move and each ambiguous file" with scenarios {
+test "a dry run lists each move and each ambiguous file, and changes nothing" with scenarios {
   with_logs(autumn_night, () => {
     stdout = lines([
       "move: 2026-10-25/02/a_024000_9.log -> 2026-10-25/00/a_004000Z_9_was+0200.log",
@@ -28,9 +42,88 @@ test "the report lists each move and each ambiguous file" with scenarios {
         + "ambiguous/2026-10-25/02/b_023000_1_20261025T003000Z-or-20261025T013000Z.log",
       "ambiguous: 2026-10-25/02/b_023000_1.log: 2026-10-25T00:30:00Z or 2026-10-25T01:30:00Z",
       "2 refiled, 0 already refiled, 1 ambiguous, 0 left alone",
+      "This was a dry run, so nothing has changed.",
+    ])
+    before = logs()
+    expect run_command("--dry-run table logs") == CommandResult { exit_code: 1, stdout }
+    expect logs() == before and not has_folder("ambiguous")
+  })
+}
+
+test "a run moves the files, and removes the folders that it empties" with scenarios {
+  with_logs(autumn_night, () => {
+    stdout = lines([
+      "ambiguous: 2026-10-25/02/b_023000_1.log: 2026-10-25T00:30:00Z or 2026-10-25T01:30:00Z",
+      "2 refiled, 0 already refiled, 1 ambiguous, 0 left alone",
     ])
     expect run_command("table logs") == CommandResult { exit_code: 1, stdout }
+    expect logs() == [
+      ("2026-10-25/00/a_004000Z_9_was+0200.log", autumn_night[1]),
+      ("2026-10-25/01/a_011000Z_10_was+0100.log", autumn_night[0]),
+      (
+        "ambiguous/2026-10-25/02/b_023000_1_20261025T003000Z-or-20261025T013000Z.log",
+        autumn_night[2],
+      ),
+    ]
+    expect not has_folder("2026-10-25/02")
   })
+}
+
+test "a second run shifts only the files that are new, even in the same folder" with scenarios {
+  with_logs(["2026-07-01/12/a_120000_1.log"], () => {
+    expect run_command("table logs").exit_code == 0
+    write_file("logs/2026-07-01/10/a_100000_0.log", "late")
+    expect run_command("table logs")
+      == CommandResult { stdout: "1 refiled, 1 already refiled, 0 ambiguous, 0 left alone\n" }
+    expect logs() == [
+      ("2026-07-01/08/a_080000Z_0_was+0200.log", "late"),
+      ("2026-07-01/10/a_100000Z_1_was+0200.log", "2026-07-01/12/a_120000_1.log"),
+    ]
+  })
+}
+
+test "a file comes back from the ambiguous folder once a later one settles it" with scenarios {
+  with_logs(autumn_night, () => {
+    expect run_command("table logs").exit_code == 1
+    write_file("logs/2026-10-25/02/b_021500_2.log", "")
+    expect run_command("table logs").exit_code == 0
+    expect logs().has(("2026-10-25/00/b_003000Z_1_was+0200.log", autumn_night[2]))
+    expect not has_folder("ambiguous")
+  })
+}
+
+test "a file that's sent again doesn't replace the one that was refiled" with scenarios {
+  path = "2026-07-01/12/a_120000_1.log"
+  target = "2026-07-01/10/a_100000Z_1_was+0200.log"
+  with_logs([path], () => {
+    expect run_command("table logs").exit_code == 0
+    write_file("logs/{path}", "again")
+    stdout = lines([
+      "left alone: {path}: something else is at {target}",
+      "0 refiled, 1 already refiled, 0 ambiguous, 1 left alone",
+    ])
+    expect run_command("table logs") == CommandResult { exit_code: 1, stdout }
+    expect logs() == [(target, path), (path, "again")]
+  })
+}
+
+test "a folder that can't be made holds up only its own files" with scenarios {
+  with_logs(
+    ["2026-07-01/10", "2026-07-01/12/a_120000_1.log", "2026-07-01/13/a_130000_2.log"],
+    () => {
+      expect run_command("table logs").stdout
+        .ends_with("\n1 refiled, 0 already refiled, 0 ambiguous, 2 left alone\n")
+      expect logs().map(log => log.0) == [
+        "2026-07-01/10", "2026-07-01/11/a_110000Z_2_was+0200.log", "2026-07-01/12/a_120000_1.log",
+      ]
+    },
+  )
+}
+
+test "two runs at once act as if one ran after the other" with scenarios {
+  first = each("table logs", "--dry-run table logs")
+  second = each("table logs", "--dry-run table logs")
+  with_logs(autumn_night, () => check_concurrent(first, second, busy: ["another run"]))
 }
 
 test "what can't be refiled is reported, and what's beside the day folders isn't" with scenarios {

@@ -14,6 +14,8 @@ pub data Plan {
 
 pub fn Decision.is_move(self) -> Bool { @to != @file.place }
 
+pub fn Decision.folder(self) -> Text { @file.log.folder(@to) }
+
 pub fn Decision.target(self) -> Text { @file.log.path(@to) }
 
 pub fn make(take files: List<LogFile>, table: Table) -> Plan {
