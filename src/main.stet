@@ -50,11 +50,11 @@ fn run(options: Options) -> Report {
   planned = plan.make(take contents.files, table)
   if options.dry_run { return report.of_dry_run(planned, contents.strays) }
 
-  obstacles = tree.carry_out(root, planned.decisions) catch e {
+  outcomes = tree.carry_out(root, planned.decisions) catch e {
     fail Stop { exit: :unfinished, message: "{e.unquoted()}. Run it again to finish." }
   }
 
-  report.of_run(planned, contents.strays, obstacles)
+  report.of_run(planned, contents.strays, outcomes)
 }
 
 fn main() -> u8 {

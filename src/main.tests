@@ -1,5 +1,7 @@
 // These tests run the real main on a simulated machine.
-import server/scenarios { CommandResult, check_concurrent, main_host, run_command, write_file }
+import server/scenarios {
+  CommandResult, check_concurrent, main_host, power_loss, run_command, write_file,
+}
 import ./samples
 
 // Starts with the Dutch table and these files below logs/. Each holds the path that it began at.
@@ -156,5 +158,41 @@ test "a missing tree or a bad table stops it before it starts" with scenarios {
     write_file("table", "from 2026-01-01 +01:00\n2026-03-29T01:00:00Z +02:00\n")
     expect run_command("table logs")
       == refused("table:2: expected a last line such as: until 2026-12-31")
+  })
+}
+
+// The first file goes to another day, the second into a folder that others leave, and the last is
+// set aside.
+const crossing_night: [Str] = [
+  "2026-10-25/00/a_001000_7.log",
+  "2026-10-25/02/a_021000_10.log",
+  "2026-10-25/02/a_024000_9.log",
+  "2026-10-25/02/b_023000_1.log",
+  "2026-10-25/03/a_031000_11.log",
+]
+
+const crossing_night_refiled: List<(Text, Text)> = [
+  ("2026-10-24/22/a_221000Z_7_was+0200.log", crossing_night[0]),
+  ("2026-10-25/00/a_004000Z_9_was+0200.log", crossing_night[2]),
+  ("2026-10-25/01/a_011000Z_10_was+0100.log", crossing_night[1]),
+  ("2026-10-25/02/a_021000Z_11_was+0100.log", crossing_night[4]),
+  (
+    "ambiguous/2026-10-25/02/b_023000_1_20261025T003000Z-or-20261025T013000Z.log",
+    crossing_night[3],
+  ),
+]
+
+test "whatever fails, no log is lost, and another run ends with the same tree" with scenarios {
+  is_like_nfs = each(false, true)
+  with_logs(crossing_night, () => {
+    main_host().edit_disk(disk => { disk.supports_new_renames = not is_like_nfs })
+    simulate(() => { _ = run_command("table logs") })
+    expect Set.of(logs().map(log => log.1[..])) == Set.of(crossing_night)
+
+    last_run = run_command("table logs")
+    expect last_run.exit_code == 1 and last_run.stdout.ends_with(" 1 ambiguous, 0 left alone\n")
+    power_loss()
+    expect logs() == crossing_night_refiled
+    expect not has_folder("2026-10-25/03")
   })
 }

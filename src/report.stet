@@ -3,15 +3,15 @@ import printf
 import ./machine { Trouble }
 import ./plan { Decision, Plan }
 import ./times
-import ./tree { Obstacle, Obstacles }
+import ./tree { Outcome }
 
 pub type Report { pub readonly text: Text = "", pub readonly needs_attention: Bool = false }
 
 data Counts { refiled: Int = 0, earlier: Int = 0, ambiguous: Int = 0, left: Int = 0 }
 
-pub fn of_run(planned: Plan, strays: [Text], obstacles: Obstacles) -> Report {
+pub fn of_run(planned: Plan, strays: [Text], outcomes: [Outcome]) -> Report {
   var report = Report {}
-  report.add_outcome(planned, strays, obstacles)
+  report.add_results(planned, strays, outcomes)
   report
 }
 
@@ -23,30 +23,30 @@ pub fn of_dry_run(planned: Plan, strays: [Text]) -> Report {
     }
   }
 
-  report.add_outcome(planned, strays, Obstacles())
+  report.add_results(planned, strays, List.filled(planned.decisions.size, Outcome.as_planned))
   report.say("This was a dry run, so nothing has changed.")
   report
 }
 
-fn Report.add_outcome(edit self, planned: Plan, strays: [Text], obstacles: Obstacles) {
+fn Report.add_results(edit self, planned: Plan, strays: [Text], outcomes: [Outcome]) {
   for each_machine in planned.machines {
     if each_machine.trouble is some(trouble) {
       @warn("{each_machine.name}: left alone, since {trouble_text(trouble)}")
     }
   }
 
-  var counts = Counts { left: strays.size }
-  for decision in planned.decisions {
-    path = decision.file.path()
-    if obstacles.get(path) is some(obstacle) {
-      counts.left += 1
-      @warn("left alone: {path}: {obstacle_text(obstacle, decision)}")
-    } else {
-      @add_file(decision, edit counts)
+  var counts = Counts {}
+  for i, decision in planned.decisions {
+    match outcomes[i] {
+      :as_planned => @add_file(decision, edit counts)
+      :spare_name => {}
+      :name_taken =>
+        @add_left(decision.file.path(), "something else is at {decision.target()}", edit counts)
+      :refused(e) => @add_left(decision.file.path(), e.unquoted(), edit counts)
     }
   }
 
-  for path in strays { @warn("left alone: {path}: it isn't a log file") }
+  for path in strays { @add_left(path, "it isn't a log file", edit counts) }
   @say(
     "{counts.refiled} refiled, {counts.earlier} already refiled, {counts.ambiguous} ambiguous, "
       + "{counts.left} left alone"
@@ -65,11 +65,9 @@ fn Report.add_file(edit self, decision: Decision, edit counts: Counts) {
   }
 }
 
-fn obstacle_text(obstacle: Obstacle, decision: Decision) -> Text {
-  match obstacle {
-    :name_taken => "something else is at {decision.target()}"
-    :refused(e) => e.unquoted()
-  }
+fn Report.add_left(edit self, path: Str, reason: Str, edit counts: Counts) {
+  counts.left += 1
+  @warn("left alone: {path}: {reason}")
 }
 
 fn trouble_text(trouble: Trouble) -> Text {

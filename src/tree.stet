@@ -29,58 +29,71 @@ fn is_in_archive(path: Str) -> Bool {
   top == names.aside_folder or top.get(0) is some('0'..='9')
 }
 
-// Why one file couldn't be moved, though the others could.
-pub type Obstacle = name_taken | refused(io.Error)
+// What became of one decision.
+pub type Outcome =
+  | as_planned
+  | spare_name  // The file was already in place, and this was only its old name.
+  | name_taken
+  | refused(io.Error)
 
-// By the path of the file that had to stay.
-pub type Obstacles = Map<Text, Obstacle>
-
-// Moves the files, and makes that durable. It keeps no journal: each move is one rename, so after a
-// crash the names say what's left to do.
-pub fn carry_out(root: io.Folder, decisions: [Decision]) -> Obstacles {
+// Moves the files, makes that durable, and returns an outcome for each decision. It keeps no
+// journal: each move is one rename, so after a crash the names say what's left to do.
+pub fn carry_out(root: io.Folder, decisions: [Decision]) -> List<Outcome> {
   folders = folders_of(decisions)
-  var obstacles = Obstacles()
   unmade = make_folders(root, decisions)
+  sync_folders(root, folders)  // A power cut that lost a new folder would lose the files in it.
 
-  // If a power cut lost a new folder, it would lose the files that were moved into it.
-  sync_folders(root, folders)
+  var outcomes = List<Outcome>()
   for decision in decisions {
-    if not decision.is_move() { continue }
-    if (unmade.get(decision.folder()) else move(root, decision)) is some(obstacle) {
-      obstacles[decision.file.path()] = obstacle
+    if decision.is_move() {
+      outcomes.push(unmade.get(decision.folder()) else move(root, decision))
+    } else {
+      outcomes.push(:as_planned)
     }
   }
 
   sync_folders(root, folders)
   remove_empty_folders(root, folders)
   sync_folders(root, folders)
-  obstacles
+  outcomes
 }
 
-// Returns what was in the way of each folder that couldn't be made.
-fn make_folders(root: io.Folder, decisions: [Decision]) -> Map<Text, Obstacle> {
-  var tried = Set<Text>(), unmade = Map<Text, Obstacle>()
+// Returns the outcome for the files of each folder that couldn't be made.
+fn make_folders(root: io.Folder, decisions: [Decision]) -> Map<Text, Outcome> {
+  var tried = Set<Text>(), unmade = Map<Text, Outcome>()
   for decision in decisions {
     if not decision.is_move() { continue }
     folder = decision.folder()
     if tried.has(folder) { continue }
     tried.add(folder)
-    root.make_folders(folder, durable: false) catch e { unmade[folder] = obstacle_or_fail(e) }
+    root.make_folders(folder, durable: false) catch e { unmade[folder] = refused_or_fail(e) }
   }
 
   unmade
 }
 
-fn move(root: io.Folder, decision: Decision) -> Obstacle? {
-  root.rename_new(decision.file.path(), decision.target(), durable: false) catch e {
-    return if e.reason is :exists { :name_taken } else { obstacle_or_fail(e) }
+fn move(root: io.Folder, decision: Decision) -> Outcome {
+  from = decision.file.path()
+  to = decision.target()
+  root.rename_new(from, to, durable: false) catch e {
+    if e.reason is not :exists { return refused_or_fail(e) }
+    if not is_same_file(root, from, to) { return :name_taken }
+
+    // A crash in the middle of a move has left the file with both names, as it can on NFS.
+    root.sync(decision.folder())
+    root.remove(from, durable: false) catch refusal { return refused_or_fail(refusal) }
+    return :spare_name
   }
 
-  none
+  :as_planned
+}
+
+fn is_same_file(root: io.Folder, one: Str, other: Str) -> Bool {
+  root.stat(one) is some(first) and root.stat(other) is some(second) and first.is_same_file(second)
 }
 
 // A problem with one path holds up only its own files. A problem with the disk stops the run.
-fn obstacle_or_fail(e: io.Error) -> Obstacle {
+fn refused_or_fail(e: io.Error) -> Outcome {
   if not is_about_one_path(e) { fail e }
   :refused(e)
 }
