@@ -31,6 +31,8 @@ pub fn LogFile.refiled_time(self) -> Instant? {
   if @place is :refiled(offset) { @log.reading.at_offset(offset) } else { none }
 }
 
+pub fn LogFile.folder(self) -> Text { @log.folder(@place) }
+
 pub fn LogFile.path(self) -> Text { @log.path(@place) }
 
 pub fn Log.folder(self, place: Place) -> Text {

@@ -42,6 +42,7 @@ fn Report.add_results(edit self, planned: Plan, strays: [Text], outcomes: [Outco
       :spare_name => {}
       :name_taken =>
         @add_left(decision.file.path(), "something else is at {decision.target()}", edit counts)
+      :being_written => @add_left(decision.file.path(), "it's still being written", edit counts)
       :refused(e) => @add_left(decision.file.path(), e.unquoted(), edit counts)
     }
   }

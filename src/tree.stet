@@ -1,4 +1,5 @@
 // Reads and changes the tree. Every path is below an open folder, so no link is ever followed.
+import file_details
 import io
 import ./names { LogFile }
 import ./plan { Decision }
@@ -34,6 +35,7 @@ pub type Outcome =
   | as_planned
   | spare_name  // The file was already in place, and this was only its old name.
   | name_taken
+  | being_written
   | refused(io.Error)
 
 // Moves the files, makes that durable, and returns an outcome for each decision. It keeps no
@@ -66,15 +68,40 @@ fn make_folders(root: io.Folder, decisions: [Decision]) -> Map<Text, Outcome> {
     folder = decision.folder()
     if tried.has(folder) { continue }
     tried.add(folder)
-    root.make_folders(folder, durable: false) catch e { unmade[folder] = refused_or_fail(e) }
+    make_hour_folder(root, folder, like: decision.file.folder()) catch e {
+      unmade[folder] = refused_or_fail(e)
+    }
   }
 
   unmade
 }
 
+// A new folder takes after the one that its first file leaves, and those above it after that one's
+// day. Otherwise a run by root could show the logs to everyone, or lock their owner out.
+fn make_hour_folder(root: io.Folder, hour: Str, like: Str) {
+  for folder in with_parents(hour) {
+    if is_folder(root, folder) { continue }
+    model = root.subfolder(if folder == hour { like } else { like.cut_last('/').0 })
+    mode = file_details.metadata_of(model).mode
+    root.make_folders(folder, mode: mode & 0o777, durable: false)
+
+    made = root.subfolder(folder)
+    if file_details.copy_permissions(model, made) {
+      file_details.set_metadata(made, mode: mode)  // This adds the setgid and sticky bits.
+    } else {
+      file_details.set_metadata(made, mode: mode & 0o700)  // It has another group than its model.
+    }
+  }
+}
+
 fn move(root: io.Folder, decision: Decision) -> Outcome {
   from = decision.file.path()
   to = decision.target()
+
+  // Its writer might open it again by name, and start a second file.
+  is_open = root.is_open_for_writing(from) catch e { return refused_or_fail(e) }
+  if is_open == true { return :being_written }
+
   root.rename_new(from, to, durable: false) catch e {
     if e.reason is not :exists { return refused_or_fail(e) }
     if not is_same_file(root, from, to) { return :name_taken }
@@ -109,7 +136,7 @@ fn folders_of(decisions: [Decision]) -> List<Text> {
   var hours = Set<Text>()
   for decision in decisions {
     log = decision.file.log
-    hours.extend([log.folder(:local), log.folder(decision.file.place), decision.folder()])
+    hours.extend([log.folder(:local), decision.file.folder(), decision.folder()])
   }
 
   var folders = Set<Text>()
