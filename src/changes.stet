@@ -43,6 +43,16 @@ pub fn Table.times_of(self, reading: Reading) -> List<Instant> {
   offsets.map(offset => reading.at_offset(offset)).sorted()
 }
 
+// Returns the offset that's in force at a reading. If a change skips or repeats the reading, it
+// returns the offsets on both sides, the greater first.
+pub fn Table.offsets_at(self, reading: Reading) -> List<Offset> {
+  change = @changes.last_where(each_change => each_change.window().from <= reading.seconds)
+    else return [@first_offset]
+
+  if not change.window().has(reading) { return [change.after] }
+  [max(change.before, change.after), min(change.before, change.after)]
+}
+
 data Line { number: Int, words: List<Str> }
 
 fn Line.bad(self, problem: Problem) -> BadTable { BadTable { line_number: @number, problem } }

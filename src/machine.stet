@@ -1,25 +1,29 @@
 // Decides where each of one machine's files belongs. The files are in the order of their counters.
 import ./changes { Table }
+import ./clocks { Clock, Finding }
 import ./names { LogFile, Place }
 import ./timeline { Gap }
 import ./times { Instant, Offset, Reading }
+import ./trouble { Trouble }
 
-// Why none of a machine's files can be moved. One wrong file puts the others in doubt, since
-// nothing says which is the wrong one.
-pub type Trouble =
-  | not_covered(LogFile)
-  | skipped_hour(LogFile)
-  | out_of_order(earlier: LogFile, later: LogFile)
+pub data Settled { finding: Finding, places: List<Place> }
 
-// Returns a place for each file.
-pub fn places(files: [LogFile], table: Table) -> List<Place> {
+pub fn settle(files: [LogFile], table: Table) -> Settled {
   require not files.is_empty()
 
   if files.first_where(file => not table.covers(file.log.reading)) is some(file) {
     fail Trouble.not_covered(file)
   }
 
-  possible = files.map(file => possible_times(file, table))
+  finding = clocks.find(files, table)
+  Settled { places: places(files, finding.clock, table), finding }
+}
+
+// Returns a place for each file.
+fn places(files: [LogFile], clock: Clock, table: Table) -> List<Place> {
+  require not files.is_empty()
+
+  possible = files.map(file => possible_times(file, clock, table))
   left = timeline.narrow(possible, counter_gaps(files)) catch dead_end {
     if possible[dead_end.at].is_empty() { fail Trouble.skipped_hour(files[dead_end.at]) }
     fail Trouble.out_of_order(files[dead_end.at - 1], files[dead_end.at])
@@ -30,8 +34,8 @@ pub fn places(files: [LogFile], table: Table) -> List<Place> {
 
 // A file that has been refiled keeps its time. One that was set aside gets another chance, since
 // files that have arrived since may settle it.
-fn possible_times(file: LogFile, table: Table) -> List<Instant> {
-  if file.refiled_time() is some(time) { [time] } else { table.times_of(file.log.reading) }
+fn possible_times(file: LogFile, clock: Clock, table: Table) -> List<Instant> {
+  if file.refiled_time() is some(time) { [time] } else { clock.times_of(file.log.reading, table) }
 }
 
 // Files with the same counter, such as a log and its index, were written at the same time.

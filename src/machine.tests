@@ -5,7 +5,7 @@ fn minute_text(time: Instant) -> Text { times.time_of_day_text(time, ":")[..5] }
 // Shows each file's true time, or the times that it's set aside with.
 fn outcome(files: [LogFile]) -> Text {
   var shown = List<Text>()
-  for i, place in places(files, dutch()) {
+  for i, place in settle(files, dutch()).places {
     shown.push(match place {
       :local => "local"
       :refiled(offset) => minute_text(files[i].log.reading.at_offset(offset))
@@ -43,7 +43,7 @@ test "a refiled file keeps its time, and settles its neighbors" {
 
 test "a file that was set aside is settled by one that arrives later" {
   var files = files_on(autumn, "02:40 02:05")
-  files[0].place = places(files[..1], dutch())[0]
+  files[0].place = settle(files[..1], dutch()).places[0]
   expect files[0].place is :aside(_)
   expect outcome(files) == "00:40 01:05"
 }
@@ -62,10 +62,17 @@ test "a machine whose files can't be put in order is refused" {
   expect trouble(files) == :out_of_order(files[1], files[2])
 }
 
-test "so is one with a file that the table doesn't cover, or in the hour that's skipped" {
+test "so is one with a file that the table doesn't cover" {
   early = files_on("1970-01-01", "00:00")
   expect trouble(early) == :not_covered(early[0])
+}
 
-  skipped = files_on(spring, "01:30 02:30")
-  expect trouble(skipped) == :skipped_hour(skipped[1])
+test "a clock that's said to change can't show the hour that's skipped" {
+  files = files_on(spring, "01:30 02:30")
+  expect places(files, :changing, dutch()) fails Trouble.skipped_hour(_)
+}
+
+test "a clock that never changed keeps its offset" {
+  expect outcome(files_on(spring, "01:30 02:30 03:30")) == "00:30 01:30 02:30"
+  expect outcome(files_on(spring, "02:30 03:30")) == "00:30|01:30 01:30|02:30"
 }

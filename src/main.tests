@@ -28,6 +28,8 @@ fn has_folder(path: Str) -> Bool { main_host().edit_disk(disk => disk.is_folder(
 
 fn lines(texts: [Text]) -> Text { texts.join("\n") + "\n" }
 
+const assumed = "changes its clock (assumed, since its files don't show)"
+
 // Machine a's counters settle its files, and b's don't.
 const autumn_night: [Str] = [
   "2026-10-25/02/a_021000_10.log",
@@ -42,6 +44,8 @@ test "a dry run lists each move and each ambiguous file, and changes nothing" wi
       "move: 2026-10-25/02/a_021000_10.log -> 2026-10-25/01/a_011000Z_10_was+0100.log",
       "move: 2026-10-25/02/b_023000_1.log -> "
         + "ambiguous/2026-10-25/02/b_023000_1_20261025T003000Z-or-20261025T013000Z.log",
+      "a: changes its clock (it made the change of 2026-10-25T01:00:00Z)",
+      "b: {assumed}",
       "ambiguous: 2026-10-25/02/b_023000_1.log: 2026-10-25T00:30:00Z or 2026-10-25T01:30:00Z",
       "2 refiled, 0 already refiled, 1 ambiguous, 0 left alone",
       "This was a dry run, so nothing has changed.",
@@ -55,6 +59,8 @@ test "a dry run lists each move and each ambiguous file, and changes nothing" wi
 test "a run moves the files, and removes the folders that it empties" with scenarios {
   with_logs(autumn_night, () => {
     stdout = lines([
+      "a: changes its clock (it made the change of 2026-10-25T01:00:00Z)",
+      "b: {assumed}",
       "ambiguous: 2026-10-25/02/b_023000_1.log: 2026-10-25T00:30:00Z or 2026-10-25T01:30:00Z",
       "2 refiled, 0 already refiled, 1 ambiguous, 0 left alone",
     ])
@@ -71,12 +77,27 @@ test "a run moves the files, and removes the folders that it empties" with scena
   })
 }
 
+test "a machine that never changed its clock is reported, and shifted by its own" with scenarios {
+  with_logs(
+    ["2026-03-29/01/a_013000_1", "2026-03-29/02/a_023000_2", "2026-07-01/12/a_120000_3"],
+    () => {
+      stdout = lines([
+        "a: never changes its clock, which is taken to be on +01:00 "
+          + "(it missed the change of 2026-03-29T01:00:00Z)",
+        "3 refiled, 0 already refiled, 0 ambiguous, 0 left alone",
+      ])
+      expect run_command("table logs") == CommandResult { stdout }
+      expect logs()[2].0 == "2026-07-01/11/a_110000Z_3_was+0100"
+    },
+  )
+}
+
 test "a second run shifts only the files that are new, even in the same folder" with scenarios {
   with_logs(["2026-07-01/12/a_120000_1.log"], () => {
     expect run_command("table logs").exit_code == 0
     write_file("logs/2026-07-01/10/a_100000_0.log", "late")
-    expect run_command("table logs")
-      == CommandResult { stdout: "1 refiled, 1 already refiled, 0 ambiguous, 0 left alone\n" }
+    stdout = lines(["a: {assumed}", "1 refiled, 1 already refiled, 0 ambiguous, 0 left alone"])
+    expect run_command("table logs") == CommandResult { stdout }
     expect logs() == [
       ("2026-07-01/08/a_080000Z_0_was+0200.log", "late"),
       ("2026-07-01/10/a_100000Z_1_was+0200.log", "2026-07-01/12/a_120000_1.log"),
@@ -101,6 +122,7 @@ test "a file that's sent again doesn't replace the one that was refiled" with sc
     expect run_command("table logs").exit_code == 0
     write_file("logs/{path}", "again")
     stdout = lines([
+      "a: {assumed}",
       "left alone: {path}: something else is at {target}",
       "0 refiled, 1 already refiled, 0 ambiguous, 1 left alone",
     ])

@@ -1,11 +1,15 @@
 // Decides where every file in the tree belongs, before anything is moved.
 import ./changes { Table }
-import ./machine { Trouble }
+import ./clocks { Finding }
+import ./machine
 import ./names { LogFile, Place }
+import ./trouble { Trouble }
 
 pub data Decision { file: LogFile, to: Place }
 
-pub data Machine { name: Text, trouble: Trouble? }
+pub type Verdict = settled(Finding) | left_alone(Trouble)
+
+pub data Machine { name: Text, verdict: Verdict }
 
 pub data Plan {
   machines: List<Machine> = [],
@@ -27,12 +31,13 @@ pub fn make(take files: List<LogFile>, table: Table) -> Plan {
 }
 
 fn Plan.add_machine(edit self, files: [LogFile], table: Table) {
-  var trouble: Trouble? = none
-  places = machine.places(files, table) catch e {
-    trouble = e
-    files.map(file => file.place)
+  name = files[0].log.machine
+  settled = machine.settle(files, table) catch e {
+    @machines.push(Machine { name, verdict: :left_alone(e) })
+    for file in files { @decisions.push(Decision { file, to: file.place }) }
+    return
   }
 
-  @machines.push(Machine { name: files[0].log.machine, trouble })
-  for i, file in files { @decisions.push(Decision { file, to: places[i] }) }
+  @machines.push(Machine { name, verdict: :settled(settled.finding) })
+  for i, file in files { @decisions.push(Decision { file, to: settled.places[i] }) }
 }

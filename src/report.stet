@@ -1,6 +1,6 @@
 // Tells the operator what was done, and what needs a person.
 import printf
-import ./machine { Trouble }
+import ./clocks { Basis, Clock }
 import ./plan { Decision, Plan }
 import ./times
 import ./tree { Outcome }
@@ -29,9 +29,11 @@ pub fn of_dry_run(planned: Plan, strays: [Text]) -> Report {
 }
 
 fn Report.add_results(edit self, planned: Plan, strays: [Text], outcomes: [Outcome]) {
-  for each_machine in planned.machines {
-    if each_machine.trouble is some(trouble) {
-      @warn("{each_machine.name}: left alone, since {trouble_text(trouble)}")
+  for machine in planned.machines {
+    match machine.verdict {
+      :settled(found) =>
+        @say("{machine.name}: {clock_text(found.clock)} ({basis_text(found.basis)})")
+      :left_alone(trouble) => @warn("{machine.name}: left alone, since {trouble.explanation()}")
     }
   }
 
@@ -71,12 +73,20 @@ fn Report.add_left(edit self, path: Str, reason: Str, edit counts: Counts) {
   @warn("left alone: {path}: {reason}")
 }
 
-fn trouble_text(trouble: Trouble) -> Text {
-  match trouble {
-    :not_covered(file) => "the table doesn't cover {file.path()}"
-    :skipped_hour(file) => "{file.path()} has a time that the clocks skipped"
-    :out_of_order(earlier, later) =>
-      "the times and counters of {earlier.path()} and " + "{later.path()} disagree"
+fn clock_text(clock: Clock) -> Text {
+  match clock {
+    :changing => "changes its clock"
+    :fixed(offsets) => "never changes its clock, which is taken to be on "
+      + offsets.map(offset => times.offset_text(offset)).join(" or ")
+  }
+}
+
+fn basis_text(basis: Basis) -> Text {
+  match basis {
+    :made(at) => "it made the change of {times.instant_text(at)}"
+    :missed(at) => "it missed the change of {times.instant_text(at)}"
+    :earlier_run => "as in an earlier run"
+    :assumed => "assumed, since its files don't show"
   }
 }
 

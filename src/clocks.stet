@@ -1,0 +1,71 @@
+// Works out whether a machine changes its clock. Its files are in the order of their counters.
+import ./changes { Table }
+import ./crossings
+import ./names { LogFile }
+import ./times { Instant, Offset, Reading }
+import ./trouble { Trouble }
+
+pub type Clock =
+  | changing
+  | fixed(List<Offset>)  // on one of these offsets, from the greatest down
+
+// What a finding rests on.
+pub type Basis = made(Instant) | missed(Instant) | earlier_run | assumed
+
+pub data Finding { clock: Clock, basis: Basis }
+
+// Returns each time at which this clock shows the reading, earliest first.
+pub fn Clock.times_of(self, reading: Reading, table: Table) -> List<Instant> {
+  match self {
+    :changing => table.times_of(reading)
+    :fixed(offsets) => offsets.map(offset => reading.at_offset(offset))
+  }
+}
+
+// Files that were refiled by this finding lead to the same clock again, so an interrupted run can
+// be finished by another.
+pub fn find(files: [LogFile], table: Table) -> Finding {
+  require not files.is_empty()
+
+  signs = table.changes.map(change => (change.at, crossings.of(files, change).signs(files)))
+  made = signs.first_where(((_, seen)) => seen.made)?.0
+  missed = signs.first_where(((_, seen)) => seen.missed)?.0
+  finding = match (made, missed) {
+    (some(made_at), some(missed_at)) => fail Trouble.erratic(made_at, missed_at)
+    (some(at), none) => Finding { clock: :changing, basis: :made(at) }
+    (none, some(at)) => Finding { clock: fixed_clock(files, table), basis: :missed(at) }
+    (none, none) => without_signs(files, table)
+  }
+
+  if first_misfit(files, finding.clock, table) is some(file) {
+    fail Trouble.refiled_otherwise(file)
+  }
+
+  finding
+}
+
+// An earlier run may have known more, from files that have since been deleted.
+fn without_signs(files: [LogFile], table: Table) -> Finding {
+  if first_misfit(files, :changing, table) is none {
+    Finding { clock: :changing, basis: :assumed }
+  } else {
+    Finding { clock: fixed_clock(files, table), basis: :earlier_run }
+  }
+}
+
+// Names can't show which offset a fixed clock is on. Unless an earlier run has settled that, the
+// clock is taken to have been right at the first file.
+fn fixed_clock(files: [LogFile], table: Table) -> Clock {
+  for file in files {
+    if file.place is :refiled(offset) { return :fixed([offset]) }
+  }
+
+  :fixed(table.offsets_at(files[0].log.reading))
+}
+
+// Returns a refiled file whose time this clock can't have given it.
+fn first_misfit(files: [LogFile], clock: Clock, table: Table) -> read LogFile? {
+  files.first_where(file => {
+    file.refiled_time() is some(time) and not clock.times_of(file.log.reading, table).has(time)
+  })
+}

@@ -1,0 +1,52 @@
+import ./samples { autumn, dutch, files_on, files_showing, shown, spring, utc }
+
+fn found(files: [LogFile]) -> Finding { find(files, dutch()) }
+
+fn trouble(files: [LogFile]) -> Trouble? {
+  _ = found(files) catch Trouble(e) { return e }
+  none
+}
+
+fn files_at(readings: [Str]) -> List<LogFile> { files_showing(readings.map(text => shown(text))) }
+
+const spring_change = utc("2026-03-29 01:00")
+const autumn_change = utc("2026-10-25 01:00")
+
+test "a clock that runs backward in autumn was changed" {
+  expect found(files_on(autumn, "02:40 02:05"))
+    == Finding { clock: :changing, basis: :made(autumn_change) }
+}
+
+test "one that shows the skipped hour wasn't, and keeps the offset of its first file" {
+  expect found(files_on(spring, "01:59 02:00"))
+    == Finding { clock: :fixed([3_600]), basis: :missed(spring_change) }
+  expect found(files_at(["2026-07-01 12:00", "2027-03-28 02:59"])).clock == :fixed([7_200])
+}
+
+test "if its first file is at a change, it could be on either offset" {
+  expect found(files_on(spring, "02:30 12:00")).clock == :fixed([7_200, 3_600])
+  expect found(files_at(["2026-10-25 02:30", "2027-03-28 02:30"])).clock == :fixed([7_200, 3_600])
+}
+
+test "a machine that shows nothing is taken to change its clock" {
+  files = files_on(each(spring, autumn), each("12:00", "01:59 03:00"))
+  expect found(files) == Finding { clock: :changing, basis: :assumed }
+}
+
+test "one that made a change and missed another is left to a person" {
+  expect trouble(files_at(["2026-03-29 02:30", "2026-10-25 02:40", "2026-10-25 02:05"]))
+    == :erratic(autumn_change, spring_change)
+}
+
+test "a fixed clock is remembered after the files that showed it are gone" {
+  var files = files_at(["2026-12-01 12:00", "2026-12-02 12:00"])
+  files[0].place = :refiled(7_200)
+  expect found(files) == Finding { clock: :fixed([7_200]), basis: :earlier_run }
+}
+
+test "new files that disprove an earlier run's assumption stop the machine's refiling" {
+  var files = files_at(["2026-07-01 12:00", "2026-12-01 12:00", "2027-03-28 02:30"])
+  files[0].place = :refiled(7_200)
+  files[1].place = :refiled(3_600)
+  expect trouble(files) == :refiled_otherwise(files[1])
+}

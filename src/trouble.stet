@@ -1,0 +1,24 @@
+import ./names { LogFile }
+import ./times { Instant }
+
+// Why none of a machine's files can be moved. One wrong file puts the others in doubt, since
+// nothing says which is the wrong one.
+pub type Trouble =
+  | not_covered(LogFile)
+  | skipped_hour(LogFile)
+  | out_of_order(earlier: LogFile, later: LogFile)
+  | erratic(made: Instant, missed: Instant)
+  | refiled_otherwise(LogFile)
+
+pub fn Trouble.explanation(self) -> Text {
+  match self {
+    :not_covered(file) => "the table doesn't cover {file.path()}"
+    :skipped_hour(file) => "{file.path()} has a time that the clocks skipped"
+    :out_of_order(earlier, later) =>
+      "the times and counters of {earlier.path()} and {later.path()} disagree"
+    :erratic(made, missed) =>
+      "it seems to have made the change of {times.instant_text(made)}, but missed that of "
+        + times.instant_text(missed)
+    :refiled_otherwise(file) => "{file.path()} was refiled by a clock that no longer fits"
+  }
+}
