@@ -22,6 +22,8 @@ pub table Problem | message: Str {
 
 pub data BadTable { line_number: Int, problem: Problem }
 
+pub fn Change.size(self) -> Size { (Int(@after) - @before).abs() }
+
 pub fn Change.window(self) -> Window {
   Window { from: @at + min(@before, @after), to: @at + max(@before, @after) }
 }

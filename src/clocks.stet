@@ -27,7 +27,7 @@ pub fn Clock.times_of(self, reading: Reading, table: Table) -> List<Instant> {
 pub fn find(files: [LogFile], table: Table) -> Finding {
   require not files.is_empty()
 
-  signs = table.changes.map(change => (change.at, crossings.of(files, change).signs(files)))
+  signs = table.changes.map(change => (change.at, crossings.of(files, change).signs(files, table)))
   made = signs.first_where(((_, seen)) => seen.made)?.0
   missed = signs.first_where(((_, seen)) => seen.missed)?.0
   finding = match (made, missed) {

@@ -1,4 +1,4 @@
-import ./samples { autumn, dutch, files_on, files_showing, shown, spring, utc }
+import ./samples { autumn, dutch, files_on, files_showing, shown, spring, steady_files, utc }
 
 fn found(files: [LogFile]) -> Finding { find(files, dutch()) }
 
@@ -49,4 +49,45 @@ test "new files that disprove an earlier run's assumption stop the machine's ref
   files[0].place = :refiled(7_200)
   files[1].place = :refiled(3_600)
   expect trouble(files) == :refiled_otherwise(files[1])
+}
+
+test "a steady machine that goes through the repeated hour only once missed the change" {
+  files = steady_files("2026-10-24 12:10", each(5, 25, 60), 300, fixed: 7_200)
+  expect found(files) == Finding { clock: :fixed([7_200]), basis: :missed(autumn_change) }
+}
+
+test "a steady machine whose readings jump made the change" {
+  minutes = each(5, 60, 120)
+  expect found(steady_files("2026-03-28 12:10", minutes, 300)).basis == :made(spring_change)
+  expect found(steady_files("2026-10-24 12:10", minutes, 300)).basis == :made(autumn_change)
+}
+
+test "files that have gone missing still count toward the pace" {
+  var files = steady_files("2026-10-24 20:00", 10, 60)
+  files.remove_range(27, 33)  // The readings now go from 02:20 to 02:30.
+  expect found(files).basis == :made(autumn_change)
+}
+
+test "a job that runs by the machine's own clock isn't taken for a fixed clock" {
+  files = steady_files("2026-10-19 00:30", each(120, 1_440), 100, fixed: 7_200)
+  expect found(files).basis == :assumed
+}
+
+test "nor is a machine that rests for an hour every night, or one with too few files" {
+  var resting = steady_files("2026-10-23 12:00", 10, 432, fixed: 7_200)
+  resting.retain(file => times.hour_text(file.log.reading.seconds) != "04")
+  expect found(files_showing(resting.map(file => file.log.reading))).basis == :assumed
+  expect found(steady_files("2026-10-24 23:10", 10, 20, fixed: 7_200)).basis == :assumed
+}
+
+test "a clock that's put forward a moment late isn't taken for a fixed one" {
+  var files = steady_files("2026-03-28 20:00", 10, 60)
+  files[30].log.reading = shown("2026-03-29 02:00")
+  expect trouble(files) == :erratic(spring_change, spring_change)
+}
+
+test "a counter that leaps says nothing" {
+  var files = steady_files("2026-10-24 20:00", 10, 60, fixed: 7_200)
+  for edit file in files[27..] { file.log.counter += Int.max_value() - 60 }
+  expect found(files).basis == :assumed
 }

@@ -1,9 +1,12 @@
 // How one machine's files pass through a clock change, and what that shows about its clock.
-import ./changes { Change }
+import ./changes { Change, Table }
 import ./names { LogFile }
+import ./pace { Pace }
+import ./timeline { Gap }
+import ./times { Instant }
 
 // The files from `start` up to `end` have readings that the change skips or repeats.
-pub data Crossing { change: Change, start: Size, end: Size } where start <= end
+pub type Crossing { change: Change, start: Size, end: Size, pace: Pace? } where start <= end
 
 // What a machine's clock seems to have done at a change. It may be neither, or both.
 pub data Signs { made: Bool = false, missed: Bool = false }
@@ -12,19 +15,41 @@ pub data Signs { made: Bool = false, missed: Bool = false }
 pub fn of(files: [LogFile], change: Change) -> Crossing {
   window = change.window()
   start = files.find_where(file => file.log.reading.seconds >= window.from) else files.size
-  inside =
-    files[start..].find_where(file => not window.has(file.log.reading)) else files.size - start
-  Crossing { change, start, end: start + inside }
+  end = start
+    + (files[start..].find_where(file => not window.has(file.log.reading)) else files.size - start)
+  Crossing { change, start, end, pace: pace.around(files[..start], files[end..], change.size()) }
 }
 
-pub fn Crossing.signs(self, files: [LogFile]) -> Signs {
-  readings = files[@start..@end].map(file => file.log.reading.seconds)
-
+pub fn Crossing.signs(self, files: [LogFile], table: Table) -> Signs {
   // A clock that's put forward never shows the hour that it skips, and only one that's put back
   // runs backward.
-  if @change.after > @change.before {
-    Signs { missed: not readings.is_empty() }
-  } else {
-    Signs { made: not readings.is_sorted() }
+  readings = files[@start..@end].map(file => file.log.reading.seconds)
+  is_forward = @change.after > @change.before
+  shows_skipped = is_forward and not readings.is_empty()
+  runs_backward = not is_forward and not readings.is_sorted()
+  steady = @pace else return Signs { made: runs_backward, missed: shows_skipped }
+
+  span = files[@start - 1..@end + 1]
+  gaps = pace.gaps(span, steady)
+  fits_changing = timeline.exists(span.map(file => table.times_of(file.log.reading)), gaps)
+  fits_fixed = timeline.exists(span.map(file => [file.log.reading.at_offset(0)]), gaps)
+
+  // A job that runs at six by the machine's clock keeps its pace on that clock, changed or not. So
+  // an unbroken pace only counts if there's a file in every hour.
+  is_frequent = steady.shortest_step <= @change.size()
+  Signs {
+    made: runs_backward or (not fits_fixed and (fits_changing or shows_skipped)),
+    missed: shows_skipped or (fits_fixed and not fits_changing and is_frequent),
+  }
+}
+
+// Holds the files to their machine's pace across this change, if it has one and they can keep it.
+// `possible` and `gaps` are for all of the files.
+pub fn Crossing.tighten(self, files: [LogFile], possible: [List<Instant>], edit gaps: [Gap]) {
+  steady = @pace else return
+  first = @start - 1
+  paced = pace.gaps(files[first..@end + 1], steady)
+  if timeline.exists(possible[first..@end + 1], paced) {
+    for i, gap in paced { gaps[first + i] = gap }
   }
 }

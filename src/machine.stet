@@ -1,8 +1,10 @@
 // Decides where each of one machine's files belongs. The files are in the order of their counters.
 import ./changes { Table }
 import ./clocks { Clock, Finding }
+import ./crossings
 import ./names { LogFile, Place }
-import ./timeline { Gap }
+import ./pace
+import ./timeline
 import ./times { Instant, Offset, Reading }
 import ./trouble { Trouble }
 
@@ -24,7 +26,14 @@ fn places(files: [LogFile], clock: Clock, table: Table) -> List<Place> {
   require not files.is_empty()
 
   possible = files.map(file => possible_times(file, clock, table))
-  left = timeline.narrow(possible, counter_gaps(files)) catch dead_end {
+  var gaps = pace.gaps(files, none)
+  if clock is :changing {
+    for change in table.changes {
+      crossings.of(files, change).tighten(files, possible, edit gaps)
+    }
+  }
+
+  left = timeline.narrow(possible, gaps) catch dead_end {
     if possible[dead_end.at].is_empty() { fail Trouble.skipped_hour(files[dead_end.at]) }
     fail Trouble.out_of_order(files[dead_end.at - 1], files[dead_end.at])
   }
@@ -36,13 +45,6 @@ fn places(files: [LogFile], clock: Clock, table: Table) -> List<Place> {
 // files that have arrived since may settle it.
 fn possible_times(file: LogFile, clock: Clock, table: Table) -> List<Instant> {
   if file.refiled_time() is some(time) { [time] } else { clock.times_of(file.log.reading, table) }
-}
-
-// Files with the same counter, such as a log and its index, were written at the same time.
-fn counter_gaps(files: [LogFile]) -> List<Gap> {
-  List.filled_by(files.size - 1, i => {
-    if files[i].log.counter == files[i + 1].log.counter { Gap { most: 0 } } else { Gap {} }
-  })
 }
 
 fn place_for(reading: Reading, left: [Instant]) -> Place {

@@ -1,4 +1,4 @@
-import ./samples { autumn, dutch, files_on, spring }
+import ./samples { autumn, dutch, files_on, spring, steady_files }
 
 fn minute_text(time: Instant) -> Text { times.time_of_day_text(time, ":")[..5] }
 
@@ -75,4 +75,16 @@ test "a clock that's said to change can't show the hour that's skipped" {
 test "a clock that never changed keeps its offset" {
   expect outcome(files_on(spring, "01:30 02:30 03:30")) == "00:30 01:30 02:30"
   expect outcome(files_on(spring, "02:30 03:30")) == "00:30|01:30 01:30|02:30"
+}
+
+test "a steady pace settles files that their order doesn't" {
+  expect outcome(steady_files("2026-10-24 18:30", 60, 14)).contains("23:30 00:30 01:30 02:30")
+  expect outcome(steady_files("2026-10-24 12:30", 120, 14)).contains("22:30 00:30 02:30")
+  expect outcome(steady_files("2026-10-24 13:30", 120, 14)).contains("23:30 01:30 03:30")
+}
+
+test "a pace that's broken at the change settles nothing" {
+  var files = steady_files("2026-10-24 12:30", 120, 14)
+  for edit file in files[7..] { file.log.reading.seconds += 5 * times.hour }
+  expect outcome(files).contains("22:30 00:30|01:30 07:30")
 }

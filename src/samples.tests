@@ -45,3 +45,14 @@ pub fn files_on(date: Str, readings: Str) -> List<LogFile> {
 
 pub const spring = "2026-03-29"
 pub const autumn = "2026-10-25"
+
+// Makes the files of a machine that writes one every so many minutes, `count` times from the true
+// time `first`. Its clock is on the `fixed` offset, or else is kept right.
+pub fn steady_files(first: Str, minutes: Int, count: Size, fixed: Int? = none) -> List<LogFile> {
+  table = dutch()
+  start = utc(first)
+  files_showing(List.filled_by(count, i => {
+    time = start + i * minutes * 60
+    Reading { seconds: time + (fixed else table.offset_at(time)) }
+  }))
+}

@@ -32,3 +32,10 @@ pub fn narrow(possible: [List<Instant>], gaps: [Gap]) -> List<List<Instant>> {
 
   left
 }
+
+pub fn exists(possible: [List<Instant>], gaps: [Gap]) -> Bool {
+  require gaps.size == possible.size - 1
+
+  _ = narrow(possible, gaps) catch _ { return false }
+  true
+}

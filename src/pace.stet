@@ -1,0 +1,71 @@
+// How fast a machine's counter runs around a clock change, going by the neighboring files. If it's
+// steady enough, then an hour too many or too few between two files stands out.
+import ./names { Counter, LogFile }
+import ./timeline { Gap }
+import ./times
+
+// The steps from one file to the next that each side of the change has to have.
+const min_steps = 5
+
+pub type Pace {
+  shortest: Size,  // seconds for each count
+  longest: Size,
+  slack: Size,                       // how far a gap may stray from that: half of the change
+  pub readonly shortest_step: Size,  // seconds from one file to the next, whatever their counters
+}
+
+data Step { seconds: Int, counts: Counter }
+
+fn step(earlier: LogFile, later: LogFile) -> Step {
+  Step {
+    seconds: later.log.reading.seconds - earlier.log.reading.seconds,
+    counts: later.log.counter - earlier.log.counter,
+  }
+}
+
+// Takes a machine's files before and after a change of this many seconds, in the order of their
+// counters. Returns none unless they keep a steady pace.
+pub fn around(before: [LogFile], after: [LogFile], change_size: Size) -> Pace? {
+  steps = (try nearest_steps(before.size - 1, i => {
+    step(before[before.size - 2 - i], before[before.size - 1 - i])
+  })) + (try nearest_steps(after.size - 1, i => step(after[i], after[i + 1])))
+
+  shortest_step = try Size.of(try steps.map(each_step => each_step.seconds).min())
+  shortest = try steps.map(each_step => each_step.seconds / each_step.counts).min()
+  longest = try steps.map(each_step => each_step.seconds.ceil_div(each_step.counts)).max()
+  slack = change_size / 2
+  if longest - shortest >= slack { return none }
+  Pace { shortest, longest, slack, shortest_step }
+}
+
+// Goes outward from the change for a whole day, so that a machine which rests every night isn't
+// taken for a steady one.
+fn nearest_steps(count: Int, step_at: fn(Int) -> Step) -> List<Step>? {
+  var steps = List<Step>(), covered = 0
+  for i in 0..count {
+    if covered >= times.day and steps.size >= min_steps { break }
+    next = step_at(i)
+    covered += next.seconds
+    if next.counts > 0 { steps.push(next) }
+  }
+
+  if steps.size >= min_steps { steps } else { none }
+}
+
+// Returns the gap that's allowed after each file but the last. Without a pace, all that's known is
+// their order.
+pub fn gaps(files: [LogFile], pace: Pace?) -> List<Gap> {
+  require not files.is_empty()
+
+  List.filled_by(files.size - 1, i => gap(step(files[i], files[i + 1]).counts, pace))
+}
+
+fn gap(counts: Counter, pace: Pace?) -> Gap {
+  // Files with the same counter, such as a log and its index, were written at the same time.
+  if counts == 0 { return Gap { most: 0 } }
+  steady = pace else return Gap {}
+
+  // A counter that leaps too far to work with says nothing about the time.
+  longest = Size.of(counts.checked_mul(steady.longest) else return Gap {}) else return Gap {}
+  Gap { least: max(counts * steady.shortest - steady.slack, 0), most: longest + steady.slack }
+}
