@@ -1,0 +1,106 @@
+// These tests make up machines whose true times are known, and compare the plan with the truth.
+import random
+import ./names { Log }
+import ./samples { dutch, utc }
+import ./times { Instant, Reading }
+
+type Habit = keeps_pace | at_random | in_bursts
+type MeanMinutes = Int where 2 <= it <= 180
+
+data Made { seed: u32, habit: Habit, minutes: MeanMinutes, is_fixed: Bool }
+
+fn Made.pause(self, edit rng: random.Rng) -> Int {
+  mean = @minutes * 60
+  match @habit {
+    :keeps_pace => mean - 20 + rng.below(41)
+    :at_random => (-(1.0 - rng.float()).ln() * F64(mean)).to_int() else panic("it's finite")
+    :in_bursts => if rng.below(5) == 0 { rng.below(10 * mean) } else { rng.below(3) }
+  }
+}
+
+// Returns each file with its true time, for two days on either side of a change. The offsets are
+// worked out here, and not by the table.
+fn Made.history(self, name: Str, is_autumn: Bool) -> List<(LogFile, Instant)> {
+  change = utc(if is_autumn { "2026-10-25 01:00" } else { "2026-03-29 01:00" })
+  (before, after) = if is_autumn { (7_200, 3_600) } else { (3_600, 7_200) }
+  var rng = random.new(@seed), history = List<(LogFile, Instant)>(), counter = 0
+  var time: Int = change - 2 * times.day + rng.below(3_600)
+  while time < change + 2 * times.day {
+    reading = Reading { seconds: time + if @is_fixed or time < change { before } else { after } }
+    log = Log { machine: name, counter, counter_width: 4, reading, extension: "" }
+    if rng.below(50) > 0 { history.push((LogFile { log, place: :local }, time)) }  // Some get lost.
+    counter += 1
+    time += @pause(edit rng)
+  }
+
+  history
+}
+
+fn plan_for(history: [(LogFile, Instant)]) -> Plan { make(history.map(item => item.0), dutch()) }
+
+fn Plan.finding(self) -> Finding? {
+  if @machines[0].verdict is :settled(finding) { finding } else { none }
+}
+
+test "each file gets its true time, or is set aside with it" (made: Made, is_autumn: Bool) {
+  history = made.history("m", is_autumn)
+  planned = plan_for(history)
+  finding = try planned.finding()
+
+  // An irregular machine may leave no sign that its clock is fixed. See NOTES.md, question 2.
+  if made.is_fixed and finding.basis is :assumed { return }
+
+  expect (finding.clock is :fixed(_)) == made.is_fixed
+  for i, decision in planned.decisions {
+    truth = history[i].1
+    match decision.to {
+      :refiled(offset) => expect decision.file.log.reading.seconds - offset == truth
+      :aside(possible) => expect possible.size == 2 and possible.has(truth)
+      :local => expect false
+    }
+  }
+}
+
+type BusyMinutes = Int where 2 <= it <= 20
+
+test "a busy, steady machine always shows what its clock did, and has no ambiguous file" (
+  seed: u32,
+  minutes: BusyMinutes,
+  is_fixed: Bool,
+  is_autumn: Bool,
+) {
+  planned = plan_for(Made { seed, habit: :keeps_pace, minutes, is_fixed }.history("m", is_autumn))
+  expect (try planned.finding()).basis is :made(_) | :missed(_)
+  expect planned.decisions.all(decision => decision.to is :refiled(_))
+}
+
+test "whichever moves were made before an interruption, the next plan has the same places" (
+  machines: [Made; 2],
+  is_autumn: Bool,
+  seed: u32,
+  percent_moved: u8,
+) {
+  first = plan_for(machines[0].history("a", is_autumn) + machines[1].history("b", is_autumn))
+  var rng = random.new(seed), files = List<LogFile>()
+  for decision in first.decisions {
+    is_moved = rng.below(100) < percent_moved
+    place = if is_moved { decision.to } else { decision.file.place }
+    files.push(LogFile { log: decision.file.log, place })
+  }
+
+  rng.shuffle(edit files)
+  second = make(files, dutch())
+  expect second.decisions.map(decision => decision.target())
+    == first.decisions.map(decision => decision.target())
+}
+
+test "a listing of the refiled tree has a machine's files in the order of their counters" (
+  made: Made,
+  is_autumn: Bool,
+) {
+  refiled =
+    plan_for(made.history("m", is_autumn)).decisions.filter(each_one => each_one.to is :refiled(_))
+  expect refiled.map(decision => decision.target()).is_sorted()
+}
+
+test "an empty tree has an empty plan" { expect make([], dutch()) == Plan {} }
