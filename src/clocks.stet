@@ -10,7 +10,12 @@ pub type Clock =
   | fixed(List<Offset>)  // on one of these offsets, from the greatest down
 
 // What a finding rests on.
-pub type Basis = made(Instant) | missed(Instant) | earlier_run | assumed
+pub type Basis =
+  | made(Instant)
+  | missed(Instant)
+  | earlier_run
+  | assumed
+  | operator(differs_from_earlier_run: Bool)
 
 pub data Finding { clock: Clock, basis: Basis }
 
@@ -20,6 +25,16 @@ pub fn Clock.times_of(self, reading: Reading, table: Table) -> List<Instant> {
     :changing => table.times_of(reading)
     :fixed(offsets) => offsets.map(offset => reading.at_offset(offset))
   }
+}
+
+// Reads "changing", or an offset such as +01:00.
+pub fn parse(text: Str) -> Clock? {
+  if text == "changing" { :changing } else { :fixed([try times.parse_offset(text)]) }
+}
+
+// The operator's word may differ from an earlier run's, as it does once a fixed clock is repaired.
+pub fn as_told(clock: Clock, files: [LogFile], table: Table) -> Finding {
+  Finding { clock, basis: :operator(first_misfit(files, clock, table) is not none) }
 }
 
 // Files that were refiled by this finding lead to the same clock again, so an interrupted run can

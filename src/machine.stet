@@ -10,14 +10,20 @@ import ./trouble { Trouble }
 
 pub data Settled { finding: Finding, places: List<Place> }
 
-pub fn settle(files: [LogFile], table: Table) -> Settled {
+// `told` is the clock that the operator says the machine has.
+pub fn settle(files: [LogFile], table: Table, told: Clock? = none) -> Settled {
   require not files.is_empty()
 
   if files.first_where(file => not table.covers(file.log.reading)) is some(file) {
     fail Trouble.not_covered(file)
   }
 
-  finding = clocks.find(files, table)
+  finding = if told is some(clock) {
+    clocks.as_told(clock, files, table)
+  } else {
+    clocks.find(files, table)
+  }
+
   Settled { places: places(files, finding.clock, table), finding }
 }
 

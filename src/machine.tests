@@ -69,7 +69,7 @@ test "so is one with a file that the table doesn't cover" {
 
 test "a clock that's said to change can't show the hour that's skipped" {
   files = files_on(spring, "01:30 02:30")
-  expect places(files, :changing, dutch()) fails Trouble.skipped_hour(_)
+  expect settle(files, dutch(), told: :changing) fails Trouble.skipped_hour(_)
 }
 
 test "a clock that never changed keeps its offset" {

@@ -3,18 +3,23 @@ import cli
 import io
 import system
 import ./changes { Table }
+import ./clocks { Clock }
+import ./names { LogFile }
 import ./plan
 import ./report { Report }
 import ./tree
 
 // Refiles a tree of day and hour folders from local time into universal time.
 data Options {
-  table: cli.File,  // the table of clock changes
-  tree: cli.File,   // the folder that holds the day folders
-  dry_run: Bool,    // list the moves, and change nothing
+  table: cli.File,    // the table of clock changes
+  tree: cli.File,     // the folder that holds the day folders
+  dry_run: Bool,      // list the moves, and change nothing
+  clock: List<Text>,  // say what a machine's clock does, as in belt7=changing or belt7=+01:00
 }
 
-Options is cli.Cli { table as "TABLE", tree as "TREE", dry_run as "-n --dry-run" }
+Options is cli.Cli {
+  table as "TABLE", tree as "TREE", dry_run as "-n --dry-run", clock as "--clock MACHINE=CLOCK"
+}
 
 table Exit        | code: u8 {
   finished        | 0
@@ -34,12 +39,36 @@ fn read_table(file: cli.File) -> Table {
   }
 }
 
+fn parse_clocks(settings: [Text]) -> Map<Text, Clock> {
+  var told = Map<Text, Clock>()
+  for setting in settings {
+    (machine, text) = setting.cut_last('=')
+    clock = clocks.parse(text else "")
+      else fail not_started("--clock {setting}: expected MACHINE=changing or MACHINE=+HH:MM")
+
+    if told.has(machine) { fail not_started("--clock is given twice for {machine}") }
+    told[machine] = clock
+  }
+
+  told
+}
+
+// If a mistyped name were ignored, the machine that was meant would be refiled by the wrong clock.
+fn check_machines(named: [Text], files: [LogFile]) {
+  for machine in named {
+    if not files.any(file => file.log.machine == machine) {
+      fail not_started("the tree has no files from {machine}")
+    }
+  }
+}
+
 fn open_tree(options: Options) -> io.Folder {
   path = options.tree.path()
   if options.dry_run { io.Folder.open_to_read(path) } else { io.Folder.open_to_edit(path) }
 }
 
 fn run(options: Options) -> Report {
+  told = parse_clocks(options.clock)
   table = read_table(options.table)
   root = open_tree(options) catch e { fail not_started(e.unquoted()) }
   _lock = root.lock(wait: 0s, shared: options.dry_run) catch e {
@@ -47,7 +76,8 @@ fn run(options: Options) -> Report {
   }
 
   contents = tree.scan(root) catch e { fail not_started(e.unquoted()) }
-  planned = plan.make(take contents.files, table)
+  check_machines(told.keys(), contents.files)
+  planned = plan.make(take contents.files, table, told)
   if options.dry_run { return report.of_dry_run(planned, contents.strays) }
 
   outcomes = tree.carry_out(root, planned.decisions) catch e {

@@ -183,6 +183,43 @@ test "a missing tree or a bad table stops it before it starts" with scenarios {
   })
 }
 
+test "the operator can say what a machine's clock does" with scenarios {
+  with_logs(autumn_night, () => {
+    result = run_command("table logs --clock b=+01:00 --clock a=changing")
+    stdout = lines([
+      "a: changes its clock (as --clock says)",
+      "b: never changes its clock, which is taken to be on +01:00 (as --clock says)",
+      "3 refiled, 0 already refiled, 0 ambiguous, 0 left alone",
+    ])
+    expect result == CommandResult { stdout }
+    expect logs().has(("2026-10-25/01/b_013000Z_1_was+0100.log", autumn_night[2]))
+  })
+}
+
+test "but that never shifts a file again" with scenarios {
+  with_logs(["2026-07-01/12/a_120000_1.log"], () => {
+    expect run_command("table logs").exit_code == 0
+    before = logs()
+    expect run_command("table logs --clock a=+01:00").stdout.contains("keep their times")
+    expect logs() == before
+  })
+}
+
+test "a mistake in --clock stops it before it starts" with scenarios {
+  with_logs(autumn_night, () => {
+    before = logs()
+    expect run_command("table logs --clock c=changing") == refused("the tree has no files from c")
+    expect run_command("table logs --clock a=changing --clock a=+01:00")
+      == refused("--clock is given twice for a")
+    for setting in ["a", "a=", "a=+25:00"] {
+      expect run_command("table logs --clock {setting}")
+        == refused("--clock {setting}: expected MACHINE=changing or MACHINE=+HH:MM")
+    }
+
+    expect logs() == before
+  })
+}
+
 // The first file goes to another day, the second into a folder that others leave, and the last is
 // set aside.
 const crossing_night: [Str] = [

@@ -1,6 +1,6 @@
 // Decides where every file in the tree belongs, before anything is moved.
 import ./changes { Table }
-import ./clocks { Finding }
+import ./clocks { Clock, Finding }
 import ./machine
 import ./names { LogFile, Place }
 import ./trouble { Trouble }
@@ -22,17 +22,18 @@ pub fn Decision.folder(self) -> Text { @file.log.folder(@to) }
 
 pub fn Decision.target(self) -> Text { @file.log.path(@to) }
 
-pub fn make(take files: List<LogFile>, table: Table) -> Plan {
+// `told` has the clocks that the operator knows, by machine.
+pub fn make(take files: List<LogFile>, table: Table, told: Map<Text, Clock> = Map()) -> Plan {
   files.sort_by(file => (file.log.machine[..], file.log.counter, file.log.reading.seconds))
 
   var plan = Plan {}
-  for own in files.chunks_by(file => file.log.machine[..]) { plan.add_machine(own, table) }
+  for own in files.chunks_by(file => file.log.machine[..]) { plan.add_machine(own, table, told) }
   plan
 }
 
-fn Plan.add_machine(edit self, files: [LogFile], table: Table) {
+fn Plan.add_machine(edit self, files: [LogFile], table: Table, told: Map<Text, Clock>) {
   name = files[0].log.machine
-  settled = machine.settle(files, table) catch e {
+  settled = machine.settle(files, table, told.get(name)) catch e {
     @machines.push(Machine { name, verdict: :left_alone(e) })
     for file in files { @decisions.push(Decision { file, to: file.place }) }
     return
