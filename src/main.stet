@@ -11,14 +11,19 @@ import ./tree
 
 // Refiles a tree of day and hour folders from local time into universal time.
 data Options {
-  table: cli.File,    // the table of clock changes
-  tree: cli.File,     // the folder that holds the day folders
-  dry_run: Bool,      // list the moves, and change nothing
-  clock: List<Text>,  // say what a machine's clock does, as in belt7=changing or belt7=+01:00
-}
+  table: cli.File,       // the table of clock changes
+  tree: cli.File,        // the folder that holds the day folders
+  dry_run: Bool,         // list the moves, and change nothing
+  clock: List<Text>,     // say what a machine's clock does, as in belt7=changing or belt7=+01:00
+  put_back: List<Text>,  // only return this machine's files to local time, to undo a wrong clock
+} where clock.is_empty() or put_back.is_empty(), "--clock and --put-back take a run each"
 
 Options is cli.Cli {
-  table as "TABLE", tree as "TREE", dry_run as "-n --dry-run", clock as "--clock MACHINE=CLOCK"
+  table as "TABLE",
+  tree as "TREE",
+  dry_run as "-n --dry-run",
+  clock as "--clock MACHINE=CLOCK",
+  put_back as "--put-back MACHINE"
 }
 
 table Exit        | code: u8 {
@@ -76,11 +81,16 @@ fn run(options: Options) -> Report {
   }
 
   contents = tree.scan(root) catch e { fail not_started(e.unquoted()) }
-  check_machines(told.keys(), contents.files)
-  planned = plan.make(take contents.files, table, told)
+  check_machines(told.keys() + options.put_back, contents.files)
+  planned = if options.put_back.is_empty() {
+    plan.make(take contents.files, table, told)
+  } else {
+    plan.put_back(contents.files, options.put_back)
+  }
+
   if options.dry_run { return report.of_dry_run(planned, contents.strays) }
 
-  outcomes = tree.carry_out(root, planned.decisions) catch e {
+  outcomes = tree.carry_out(root, planned.decisions, contents.folders) catch e {
     fail Stop { exit: :unfinished, message: "{e.unquoted()}. Run it again to finish." }
   }
 

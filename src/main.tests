@@ -255,3 +255,34 @@ test "whatever fails, no log is lost, and another run ends with the same tree" w
     expect not has_folder("2026-10-25/03")
   })
 }
+
+test "putting a machine back restores its paths, so that it can be refiled afresh" with scenarios {
+  with_logs(crossing_night, () => {
+    before = logs()
+    expect run_command("table logs").exit_code == 1
+    stdout = lines([
+      "a: put back into local time",
+      "0 refiled, 0 already refiled, 0 ambiguous, 0 left alone, 4 put back",
+    ])
+    expect run_command("table logs --put-back a") == CommandResult { stdout }
+    expect logs().has(crossing_night_refiled[4]) and not has_folder("2026-10-24")
+    expect run_command("table logs --put-back a --put-back b").exit_code == 0
+    expect logs() == before and not has_folder("ambiguous")
+
+    expect run_command("table logs").exit_code == 1
+    expect logs() == crossing_night_refiled
+    expect run_command("table logs --put-back a --clock a=changing").exit_code == 2
+    expect run_command("table logs --put-back c") == refused("the tree has no files from c")
+  })
+}
+
+test "whatever fails while files are put back, another run finishes that" with scenarios {
+  with_logs(crossing_night, () => {
+    before = logs()
+    expect run_command("table logs").exit_code == 1
+    simulate(() => { _ = run_command("table logs --put-back a --put-back b") })
+    expect run_command("table logs --put-back a --put-back b").exit_code == 0
+    power_loss()
+    expect logs() == before
+  })
+}

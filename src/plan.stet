@@ -7,13 +7,13 @@ import ./trouble { Trouble }
 
 pub data Decision { file: LogFile, to: Place }
 
-pub type Verdict = settled(Finding) | left_alone(Trouble)
+pub type Verdict = settled(Finding) | left_alone(Trouble) | put_back
 
 pub data Machine { name: Text, verdict: Verdict }
 
 pub data Plan {
   machines: List<Machine> = [],
-  decisions: List<Decision> = [],  // one for each file, by machine and then by counter
+  decisions: List<Decision> = [],  // one for each of those machines' files
 }
 
 pub fn Decision.is_move(self) -> Bool { @to != @file.place }
@@ -28,6 +28,17 @@ pub fn make(take files: List<LogFile>, table: Table, told: Map<Text, Clock> = Ma
 
   var plan = Plan {}
   for own in files.chunks_by(file => file.log.machine[..]) { plan.add_machine(own, table, told) }
+  plan
+}
+
+// Plans to return these machines' files to where they were first filed, and to move no others.
+pub fn put_back(files: [LogFile], machines: [Text]) -> Plan {
+  var plan = Plan {}
+  for name in Set.of(machines) { plan.machines.push(Machine { name, verdict: :put_back }) }
+  for file in files {
+    if machines.has(file.log.machine) { plan.decisions.push(Decision { file, to: :local }) }
+  }
+
   plan
 }
 

@@ -7,7 +7,13 @@ import ./tree { Outcome }
 
 pub type Report { pub readonly text: Text = "", pub readonly needs_attention: Bool = false }
 
-data Counts { refiled: Int = 0, earlier: Int = 0, ambiguous: Int = 0, left: Int = 0 }
+data Counts {
+  refiled: Int = 0,
+  earlier: Int = 0,
+  ambiguous: Int = 0,
+  left: Int = 0,
+  put_back: Int = 0,
+}
 
 pub fn of_run(planned: Plan, strays: [Text], outcomes: [Outcome]) -> Report {
   var report = Report {}
@@ -33,6 +39,7 @@ fn Report.add_results(edit self, planned: Plan, strays: [Text], outcomes: [Outco
     match machine.verdict {
       :settled(found) =>
         @say("{machine.name}: {clock_text(found.clock)} ({basis_text(found.basis)})")
+      :put_back => @say("{machine.name}: put back into local time")
       :left_alone(trouble) => @warn("{machine.name}: left alone, since {trouble.explanation()}")
     }
   }
@@ -50,15 +57,12 @@ fn Report.add_results(edit self, planned: Plan, strays: [Text], outcomes: [Outco
   }
 
   for path in strays { @add_left(path, "it isn't a log file", edit counts) }
-  @say(
-    "{counts.refiled} refiled, {counts.earlier} already refiled, {counts.ambiguous} ambiguous, "
-      + "{counts.left} left alone"
-  )
+  @say(counts.summary())
 }
 
 fn Report.add_file(edit self, decision: Decision, edit counts: Counts) {
   match decision.to {
-    :local => counts.left += 1
+    :local => if decision.is_move() { counts.put_back += 1 } else { counts.left += 1 }
     :refiled(_) => if decision.is_move() { counts.refiled += 1 } else { counts.earlier += 1 }
     :aside(possible) => {
       counts.ambiguous += 1
@@ -71,6 +75,11 @@ fn Report.add_file(edit self, decision: Decision, edit counts: Counts) {
 fn Report.add_left(edit self, path: Str, reason: Str, edit counts: Counts) {
   counts.left += 1
   @warn("left alone: {path}: {reason}")
+}
+
+fn Counts.summary(self) -> Text {
+  put_back = if @put_back > 0 { ", {@put_back} put back" } else { "" }
+  "{@refiled} refiled, {@earlier} already refiled, {@ambiguous} ambiguous, {@left} left alone{put_back}"
 }
 
 fn clock_text(clock: Clock) -> Text {

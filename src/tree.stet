@@ -7,14 +7,17 @@ import ./plan { Decision }
 pub data Contents {
   files: List<LogFile> = [],
   strays: List<Text> = [],  // what's among the log files but isn't one
+  folders: List<Text> = [],
 }
 
 // Fails if any folder can't be read, since the files in it could change what others mean.
 pub fn scan(root: io.Folder) -> Contents {
   var contents = Contents {}
   for entry in root.walk("", path => is_in_archive(path)) {
-    if entry.stat.kind is :folder or not is_in_archive(entry.name) { continue }
-    if entry.stat.kind is :file and names.parse(entry.name) is some(file) {
+    if not is_in_archive(entry.name) { continue }
+    if entry.stat.kind is :folder {
+      contents.folders.push(entry.name)
+    } else if entry.stat.kind is :file and names.parse(entry.name) is some(file) {
       contents.files.push(file)
     } else {
       contents.strays.push(entry.name)
@@ -40,8 +43,9 @@ pub type Outcome =
 
 // Moves the files, makes that durable, and returns an outcome for each decision. It keeps no
 // journal: each move is one rename, so after a crash the names say what's left to do.
-pub fn carry_out(root: io.Folder, decisions: [Decision]) -> List<Outcome> {
-  folders = folders_of(decisions)
+pub fn carry_out(root: io.Folder, decisions: [Decision], scanned: [Text]) -> List<Outcome> {
+  involved = folders_of(decisions)
+  folders = Set.of(involved + scanned).keys()  // An interrupted run may have left any unsynced.
   unmade = make_folders(root, decisions)
   sync_folders(root, folders)  // A power cut that lost a new folder would lose the files in it.
 
@@ -55,7 +59,7 @@ pub fn carry_out(root: io.Folder, decisions: [Decision]) -> List<Outcome> {
   }
 
   sync_folders(root, folders)
-  remove_empty_folders(root, folders)
+  remove_empty_folders(root, involved)
   sync_folders(root, folders)
   outcomes
 }
@@ -131,7 +135,7 @@ fn is_about_one_path(e: io.Error) -> Bool {
 
 // Returns each folder that these files are in, are going to or may have come from, and those above
 // it, with children before their parents. That includes any that an interrupted run didn't get to
-// sync or remove.
+// remove.
 fn folders_of(decisions: [Decision]) -> List<Text> {
   var hours = Set<Text>()
   for decision in decisions {
