@@ -39,8 +39,18 @@ pub fn Table.offset_at(self, instant: Instant) -> Offset {
 // Returns each time at which a clock that's kept right shows this reading, earliest first. There
 // are two in the hour that's repeated, and none in the hour that's skipped.
 pub fn Table.times_of(self, reading: Reading) -> List<Instant> {
+  claim every time: Instant {
+    result.has(time) == (time + @offset_at(time) == reading.seconds)
+  }
+
   var offsets: List<Offset> = [@first_offset]
-  for change in @changes { offsets.push_unique(change.after) }
+  for at, change in @changes {
+    invariant offsets.has(@first_offset) and every i in 0..at { offsets.has(@changes[i].after) }
+
+    offsets.push_unique(change.after)
+  }
+
+  prove every time: Instant { offsets.has(@offset_at(time)) }
   offsets.retain(offset => @offset_at(reading.at_offset(offset)) == offset)
   offsets.map(offset => reading.at_offset(offset)).sorted()
 }

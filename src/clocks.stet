@@ -42,6 +42,11 @@ pub fn as_told(clock: Clock, files: [LogFile], table: Table) -> Finding {
 pub fn find(files: [LogFile], table: Table) -> Finding {
   require not files.is_empty()
 
+  // A machine that's seen to have missed a change is never taken to change its clock.
+  claim if succeeds and result.clock is :changing {
+    every change in table.changes { not crossings.of(files, change).signs(files, table).missed }
+  }
+
   signs = table.changes.map(change => (change.at, crossings.of(files, change).signs(files, table)))
   made = signs.first_where(((_, seen)) => seen.made)?.0
   missed = signs.first_where(((_, seen)) => seen.missed)?.0

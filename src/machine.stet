@@ -2,17 +2,50 @@
 import ./changes { Table }
 import ./clocks { Clock, Finding }
 import ./crossings
-import ./names { LogFile, Place }
+import ./names { Log, LogFile, Place }
 import ./pace
-import ./timeline
+import ./timeline { Gap }
 import ./times { Instant, Offset, Reading }
 import ./trouble { Trouble }
 
 pub data Settled { finding: Finding, places: List<Place> }
 
+// A file that has been refiled stays as it is.
+pub spec fn is_left_if_refiled(file: LogFile, place: Place) -> Bool {
+  if file.place is :refiled(_) { place == file.place }
+}
+
+// If both files are refiled, the first is no later than the second.
+pub spec fn is_in_order(first: Log, first_place: Place, second: Log, second_place: Place) -> Bool {
+  if first_place is :refiled(first_offset) and second_place is :refiled(second_offset) {
+    first.reading.seconds - first_offset <= second.reading.seconds - second_offset
+  }
+}
+
+spec fn admits(log: Log, place: Place, true_time: Instant) -> Bool {
+  match place {
+    :local => false
+    :refiled(offset) => log.reading.seconds - offset == true_time
+    :aside(possible) => possible.size >= 2 and possible.has(true_time)
+  }
+}
+
 // `told` is the clock that the operator says the machine has.
 pub fn settle(files: [LogFile], table: Table, told: Clock? = none) -> Settled {
   require not files.is_empty()
+
+  claim if succeeds {
+    result.places.size == files.size
+      and every i in 0..files.size { is_left_if_refiled(files[i], result.places[i]) }
+  }
+
+  claim if succeeds {
+    every i in 0..files.size {
+      every j in i..files.size {
+        is_in_order(files[i].log, result.places[i], files[j].log, result.places[j])
+      }
+    }
+  }
 
   if files.first_where(file => not table.covers(file.log.reading)) is some(file) {
     fail Trouble.not_covered(file)
@@ -24,18 +57,31 @@ pub fn settle(files: [LogFile], table: Table, told: Clock? = none) -> Settled {
     clocks.find(files, table)
   }
 
-  Settled { places: places(files, finding.clock, table), finding }
-}
-
-// Returns a place for each file.
-fn places(files: [LogFile], clock: Clock, table: Table) -> List<Place> {
-  require not files.is_empty()
-
-  possible = files.map(file => possible_times(file, clock, table))
+  possible = files.map(file => possible_times(file, finding.clock, table))
   var gaps = pace.gaps(files, none)
-  if clock is :changing {
+  if finding.clock is :changing {
     for change in table.changes {
       crossings.of(files, change).tighten(files, possible, edit gaps)
+    }
+  }
+
+  Settled { finding, places: places(files, possible, gaps) }
+}
+
+// A file that has been refiled keeps its time. One that was set aside gets another chance, since
+// files that have arrived since may settle it.
+fn possible_times(file: LogFile, clock: Clock, table: Table) -> List<Instant> {
+  if file.refiled_time() is some(time) { [time] } else { clock.times_of(file.log.reading, table) }
+}
+
+fn places(files: [LogFile], possible: [List<Instant>], gaps: [Gap]) -> List<Place> {
+  require possible.size == files.size, gaps.size == files.size - 1
+
+  // If the true times are among the possible ones and keep to the gaps, then each file is refiled
+  // at its true time, or else set aside with it and another.
+  claim every truth: List<Instant> {
+    if timeline.is_timeline(truth, possible, gaps) {
+      succeeds and every i in 0..files.size { admits(files[i].log, result[i], truth[i]) }
     }
   }
 
@@ -45,12 +91,6 @@ fn places(files: [LogFile], clock: Clock, table: Table) -> List<Place> {
   }
 
   List.filled_by(files.size, i => place_for(files[i].log.reading, left[i]))
-}
-
-// A file that has been refiled keeps its time. One that was set aside gets another chance, since
-// files that have arrived since may settle it.
-fn possible_times(file: LogFile, clock: Clock, table: Table) -> List<Instant> {
-  if file.refiled_time() is some(time) { [time] } else { clock.times_of(file.log.reading, table) }
 }
 
 fn place_for(reading: Reading, left: [Instant]) -> Place {

@@ -73,6 +73,10 @@ fn open_tree(options: Options) -> io.Folder {
 }
 
 fn run(options: Options) -> Report {
+  // A dry run changes nothing.
+  claim if options.dry_run { tree.carry_out never called }
+  claim never uses files except [files.read, open_tree, io.Folder.lock, tree.carry_out]
+
   told = parse_clocks(options.clock)
   table = read_table(options.table)
   root = open_tree(options) catch e { fail not_started(e.unquoted()) }

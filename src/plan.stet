@@ -22,13 +22,72 @@ pub fn Decision.folder(self) -> Text { @file.log.folder(@to) }
 
 pub fn Decision.target(self) -> Text { @file.log.path(@to) }
 
+// Two files that both stay put may be out of order, if someone has renamed them by hand.
+spec fn keeps_order(first: Decision, second: Decision) -> Bool {
+  a = first.file.log
+  b = second.file.log
+  is_either_moved = first.to != first.file.place or second.to != second.file.place
+  if a.machine == b.machine and a.counter < b.counter and is_either_moved {
+    machine.is_in_order(a, first.to, b, second.to)
+  }
+}
+
+spec fn all_keep_order(decisions: [Decision]) -> Bool {
+  every first in decisions {
+    every second in decisions { keeps_order(first, second) }
+  }
+}
+
+spec fn shifts_none_twice(decisions: [Decision]) -> Bool {
+  every decision in decisions { machine.is_left_if_refiled(decision.file, decision.to) }
+}
+
 // `told` has the clocks that the operator knows, by machine.
 pub fn make(take files: List<LogFile>, table: Table, told: Map<Text, Clock> = Map()) -> Plan {
+  // Every file gets a decision, and no refiled file is moved again.
+  claim is_permutation(result.decisions.map(decision => decision.file), old files)
+  claim shifts_none_twice(result.decisions)
+
+  // No file is refiled out of the order of its machine's counters.
+  claim all_keep_order(result.decisions)
+
   files.sort_by(file => (file.log.machine[..], file.log.counter, file.log.reading.seconds))
 
-  var plan = Plan {}
-  for own in files.chunks_by(file => file.log.machine[..]) { plan.add_machine(own, table, told) }
-  plan
+  var machines = List<Machine>(), decisions = List<Decision>(), start: Size = 0
+  while start < files.size {
+    invariant start <= files.size and decisions.map(decision => decision.file) == files[..start]
+    invariant shifts_none_twice(decisions) and all_keep_order(decisions)
+    invariant every i in 0..start {
+      every j in start..files.size { files[i].log.machine != files[j].log.machine }
+    }
+
+    name = files[start].log.machine
+    count = files[start..].find_where(file => file.log.machine != name) else files.size - start
+    (verdict, own) = decide(files[start..start + count], table, told.get(name))
+    machines.push(Machine { name, verdict })
+    decisions.append(own)
+    start += count
+  }
+
+  Plan { machines, decisions }
+}
+
+// Takes one machine's files.
+fn decide(files: [LogFile], table: Table, told: Clock?) -> (Verdict, List<Decision>) {
+  require not files.is_empty()
+  proved require every i in 0..files.size {
+    every j in i..files.size { files[i].log.counter <= files[j].log.counter }
+  }
+
+  claim result.1.map(decision => decision.file) == files
+  claim shifts_none_twice(result.1) and all_keep_order(result.1)
+
+  settled = machine.settle(files, table, told) catch e {
+    return (:left_alone(e), files.map(file => Decision { file, to: file.place }))
+  }
+
+  decisions = List.filled_by(files.size, i => Decision { file: files[i], to: settled.places[i] })
+  (:settled(settled.finding), decisions)
 }
 
 // Plans to return these machines' files to where they were first filed, and to move no others.
@@ -40,16 +99,4 @@ pub fn put_back(files: [LogFile], machines: [Text]) -> Plan {
   }
 
   plan
-}
-
-fn Plan.add_machine(edit self, files: [LogFile], table: Table, told: Map<Text, Clock>) {
-  name = files[0].log.machine
-  settled = machine.settle(files, table, told.get(name)) catch e {
-    @machines.push(Machine { name, verdict: :left_alone(e) })
-    for file in files { @decisions.push(Decision { file, to: file.place }) }
-    return
-  }
-
-  @machines.push(Machine { name, verdict: :settled(settled.finding) })
-  for i, file in files { @decisions.push(Decision { file, to: settled.places[i] }) }
 }

@@ -44,6 +44,19 @@ pub type Outcome =
 // Moves the files, makes that durable, and returns an outcome for each decision. It keeps no
 // journal: each move is one rename, so after a crash the names say what's left to do.
 pub fn carry_out(root: io.Folder, decisions: [Decision], scanned: [Text]) -> List<Outcome> {
+  // Nothing is written to a file, and nothing is renamed over one.
+  claim never uses files except [
+    files.read,
+    io.Folder.rename_new,
+    io.Folder.remove,
+    io.Folder.remove_folder_if_empty,
+    io.Folder.sync,
+    io.Folder.sync_all,
+    make_hour_folder,
+  ]
+
+  claim never uses io.Folder.remove except [move]
+
   involved = folders_of(decisions)
   folders = Set.of(involved + scanned).keys()  // An interrupted run may have left any unsynced.
   unmade = make_folders(root, decisions)
@@ -83,6 +96,13 @@ fn make_folders(root: io.Folder, decisions: [Decision]) -> Map<Text, Outcome> {
 // A new folder takes after the one that its first file leaves, and those above it after that one's
 // day. Otherwise a run by root could show the logs to everyone, or lock their owner out.
 fn make_hour_folder(root: io.Folder, hour: Str, like: Str) {
+  claim never uses files except [
+    files.read,
+    io.Folder.make_folders,
+    file_details.copy_permissions,
+    file_details.set_metadata,
+  ]
+
   for folder in with_parents(hour) {
     if is_folder(root, folder) { continue }
     model = root.subfolder(if folder == hour { like } else { like.cut_last('/').0 })
@@ -99,6 +119,11 @@ fn make_hour_folder(root: io.Folder, hour: Str, like: Str) {
 }
 
 fn move(root: io.Folder, decision: Decision) -> Outcome {
+  // A name is only removed after the same file has been found at its target.
+  claim before io.Folder.remove(_, path, _) {
+    last is_same_file(one: path, other: decision.target()) returned true
+  }
+
   from = decision.file.path()
   to = decision.target()
 
