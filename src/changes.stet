@@ -44,11 +44,7 @@ pub fn Table.times_of(self, reading: Reading) -> List<Instant> {
   }
 
   var offsets: List<Offset> = [@first_offset]
-  for at, change in @changes {
-    invariant offsets.has(@first_offset) and every i in 0..at { offsets.has(@changes[i].after) }
-
-    offsets.push_unique(change.after)
-  }
+  for change in @changes { offsets.push_unique(change.after) }
 
   prove every time: Instant { offsets.has(@offset_at(time)) }
   offsets.retain(offset => @offset_at(reading.at_offset(offset)) == offset)
