@@ -37,16 +37,17 @@ const autumn_night: [Str] = [
   "2026-10-25/02/b_023000_1.log",
 ]
 
+const b_aside = "ambiguous/2026-10-25/02/b_023000_1_20261025T003000Z-or-20261025T013000Z.log"
+
 test "a dry run lists each move and each ambiguous file, and changes nothing" with scenarios {
   with_logs(autumn_night, () => {
     stdout = lines([
       "move: 2026-10-25/02/a_024000_9.log -> 2026-10-25/00/a_004000Z_9_was+0200.log",
       "move: 2026-10-25/02/a_021000_10.log -> 2026-10-25/01/a_011000Z_10_was+0100.log",
-      "move: 2026-10-25/02/b_023000_1.log -> "
-        + "ambiguous/2026-10-25/02/b_023000_1_20261025T003000Z-or-20261025T013000Z.log",
+      "move: 2026-10-25/02/b_023000_1.log -> {b_aside}",
       "a: changes its clock (it made the change of 2026-10-25T01:00:00Z)",
       "b: {assumed}",
-      "ambiguous: 2026-10-25/02/b_023000_1.log: 2026-10-25T00:30:00Z or 2026-10-25T01:30:00Z",
+      "set aside: {b_aside}: 2026-10-25T00:30:00Z or 2026-10-25T01:30:00Z",
       "2 refiled, 0 already refiled, 1 ambiguous, 0 left alone",
       "This was a dry run, so nothing has changed.",
     ])
@@ -61,17 +62,14 @@ test "a run moves the files, and removes the folders that it empties" with scena
     stdout = lines([
       "a: changes its clock (it made the change of 2026-10-25T01:00:00Z)",
       "b: {assumed}",
-      "ambiguous: 2026-10-25/02/b_023000_1.log: 2026-10-25T00:30:00Z or 2026-10-25T01:30:00Z",
+      "set aside: {b_aside}: 2026-10-25T00:30:00Z or 2026-10-25T01:30:00Z",
       "2 refiled, 0 already refiled, 1 ambiguous, 0 left alone",
     ])
     expect run_command("table logs") == CommandResult { exit_code: 1, stdout }
     expect logs() == [
       ("2026-10-25/00/a_004000Z_9_was+0200.log", autumn_night[1]),
       ("2026-10-25/01/a_011000Z_10_was+0100.log", autumn_night[0]),
-      (
-        "ambiguous/2026-10-25/02/b_023000_1_20261025T003000Z-or-20261025T013000Z.log",
-        autumn_night[2],
-      ),
+      (b_aside, autumn_night[2]),
     ]
     expect not has_folder("2026-10-25/02")
   })
@@ -235,10 +233,7 @@ const crossing_night_refiled: List<(Text, Text)> = [
   ("2026-10-25/00/a_004000Z_9_was+0200.log", crossing_night[2]),
   ("2026-10-25/01/a_011000Z_10_was+0100.log", crossing_night[1]),
   ("2026-10-25/02/a_021000Z_11_was+0100.log", crossing_night[4]),
-  (
-    "ambiguous/2026-10-25/02/b_023000_1_20261025T003000Z-or-20261025T013000Z.log",
-    crossing_night[3],
-  ),
+  (b_aside, crossing_night[3]),
 ]
 
 test "whatever fails, no log is lost, and another run ends with the same tree" with scenarios {

@@ -67,7 +67,7 @@ fn Report.add_file(edit self, decision: Decision, edit counts: Counts) {
     :aside(possible) => {
       counts.ambiguous += 1
       either = possible.map(time => times.instant_text(time)).join(" or ")
-      @warn("ambiguous: {decision.file.log.path(:local)}: {either}")
+      @warn("set aside: {decision.target()}: {either}")
     }
   }
 }

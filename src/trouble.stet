@@ -16,9 +16,14 @@ pub fn Trouble.explanation(self) -> Text {
     :skipped_hour(file) => "{file.path()} has a time that the clocks skipped"
     :out_of_order(earlier, later) =>
       "the times and counters of {earlier.path()} and {later.path()} disagree"
+    :erratic(made, missed) if made == missed =>
+      "its files disagree on whether it made the change of {times.instant_text(made)}"
     :erratic(made, missed) =>
       "it seems to have made the change of {times.instant_text(made)}, but missed that of "
         + times.instant_text(missed)
     :refiled_otherwise(file) => "{file.path()} was refiled by a clock that no longer fits"
   }
 }
+
+expect Trouble.erratic(0, 0).explanation()
+  == "its files disagree on whether it made the change of 1970-01-01T00:00:00Z"
