@@ -142,6 +142,23 @@ test "a folder that can't be made holds up only its own files" with scenarios {
   )
 }
 
+test "a disk that keeps no permissions can be refiled" with scenarios {
+  with_logs(crossing_night, () => {
+    main_host().edit_disk(disk => { disk.fixed_mode = 0o777 })
+    expect run_command("table logs").exit_code == 1
+    expect logs() == crossing_night_refiled
+  })
+}
+
+test "a folder that can't be read stops it before it starts" with scenarios {
+  with_logs(crossing_night, () => {
+    before = logs()
+    main_host().edit_disk(disk => { disk.denied = ["logs/2026-10-25/03"] })
+    expect run_command("table logs").exit_code == 2
+    expect logs() == before
+  })
+}
+
 test "two runs at once act as if one ran after the other" with scenarios {
   first = each("table logs", "--dry-run table logs")
   second = each("table logs", "--dry-run table logs")
