@@ -26,9 +26,10 @@ fn step(earlier: LogFile, later: LogFile) -> Step {
 // Takes a machine's files before and after a change of this many seconds, in the order of their
 // counters. Returns none unless they keep a steady pace.
 pub fn around(before: [LogFile], after: [LogFile], change_size: Size) -> Pace? {
-  steps = (try nearest_steps(before.size - 1, i => {
-    step(before[before.size - 2 - i], before[before.size - 1 - i])
-  })) + (try nearest_steps(after.size - 1, i => step(after[i], after[i + 1])))
+  last = before.size - 1
+  earlier = try nearest_steps(last, i => step(before[last - i - 1], before[last - i]))
+  later = try nearest_steps(after.size - 1, i => step(after[i], after[i + 1]))
+  steps = earlier + later
 
   shortest_step = try Size.of(try steps.map(each_step => each_step.seconds).min())
   shortest = try steps.map(each_step => each_step.seconds / each_step.counts).min()
