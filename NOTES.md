@@ -20,6 +20,29 @@ SPEC.md is a short brief, so these were decided without the owner.
 2. No file is shifted twice, however often the program is run or interrupted.
 3. Each machine's refiled files are in the order of their counters.
 4. A file is refiled only if just one time fits it. If two do, it's set aside with both.
-5. A machine that's seen to have missed a clock change isn't treated as if it had changed.
-6. A run that's interrupted and started again ends with the same tree as one that wasn't.
+5. A machine that's seen to have missed a clock change isn't treated as if it had changed, unless
+   the operator says so.
+6. A run that's interrupted and started again puts every file where an unbroken run would.
 7. A dry run changes nothing.
+
+## Other rules that a user would notice
+- A pace is steady if the seconds per count vary by less than half of the change, over a day on each
+  side of it (or as far as the files go) and at least five steps on each side. A gap across the
+  change may stray from that pace by half of the change. If none can keep to it, only order counts.
+- Files of one machine with the same counter must have the same time, and stay together.
+- Two files in the same second are in order, though a listing sorts unpadded counters as text.
+- A machine is left alone if one of its files is outside the table's days, if it made one change and
+  missed another, or if its refiled files don't fit the clock that's now found.
+- `--clock` holds for one run, and doesn't touch refiled files. A later run keeps a fixed offset that
+  the refiled files show, unless they show a change. A repaired clock needs `=changing` each time.
+- A fixed clock whose first file is in a skipped or repeated hour could be on either offset, so all
+  of its files are set aside with both times.
+- At the top of the tree, only `ambiguous` and names that begin with a digit are looked at. Below
+  those, links, pipes, names that begin with a dot and misnamed files are left alone and listed.
+- A file is left alone and listed if its target is taken, it can't be renamed, or it's open for
+  writing (where the kernel can tell). A dry run doesn't foresee those.
+- A new folder gets the owner and permissions of the one that its first file leaves. A crash just
+  after it's made can leave it with the runner's.
+- Folders that the files came from are removed once they're empty. An interrupted `--put-back` may
+  leave some.
+- A run refuses to start while another is using the tree. Dry runs may share it.
