@@ -33,8 +33,9 @@ SPEC.md is a short brief, so these were decided without the owner.
 - Two files in the same second are in order, though a listing sorts unpadded counters as text.
 - A machine is left alone if one of its files is outside the table's days, if it made one change and
   missed another, or if its refiled files don't fit the clock that's now found.
-- `--clock` holds for one run, and doesn't touch refiled files. A later run keeps a fixed offset that
-  the refiled files show, unless they show a change. A repaired clock needs `=changing` each time.
+- `--clock` holds for one run, so give it each time. It doesn't touch files that are already refiled.
+- If a machine's files show no sign either way, but its refiled ones fit only a fixed clock, it keeps
+  that clock.
 - A fixed clock whose first file is in a skipped or repeated hour could be on either offset, so all
   of its files are set aside with both times.
 - At the top of the tree, only `ambiguous` and names that begin with a digit are looked at. Below
