@@ -58,14 +58,31 @@ pub fn settle(files: [LogFile], table: Table, told: Clock? = none) -> Settled {
   }
 
   possible = files.map(file => possible_times(file, finding.clock, table))
-  var gaps = pace.gaps(files, none)
-  if finding.clock is :changing {
-    for change in table.changes {
-      crossings.of(files, change).tighten(files, possible, edit gaps)
-    }
+  gaps = match finding.clock {
+    :changing => changing_gaps(files, possible, table)
+    :fixed(_) => fixed_gaps(files)
   }
 
   Settled { finding, places: places(files, possible, gaps) }
+}
+
+fn changing_gaps(files: [LogFile], possible: [List<Instant>], table: Table) -> List<Gap> {
+  var gaps = pace.gaps(files, none)
+  for change in table.changes {
+    crossings.of(files, change).tighten(files, possible, edit gaps)
+  }
+
+  gaps
+}
+
+// A fixed clock shows just how much time has passed, even if its offset is in doubt. Otherwise a
+// step back in its readings could be explained by giving two files different offsets.
+fn fixed_gaps(files: [LogFile]) -> List<Gap> {
+  gaps = pace.gaps(files, none)
+  List.filled_by(gaps.size, i => {
+    if files[i].place is :refiled(_) or files[i + 1].place is :refiled(_) { return gaps[i] }
+    gaps[i].only(files[i + 1].log.reading.seconds - files[i].log.reading.seconds)
+  })
 }
 
 // A file that has been refiled keeps its time. One that was set aside gets another chance, since

@@ -77,6 +77,15 @@ test "a clock that never changed keeps its offset" {
   expect outcome(files_on(spring, "02:30 03:30")) == "00:30|01:30 01:30|02:30"
 }
 
+test "a fixed clock whose offset is in doubt is never given one for some files and one for others" {
+  stepped_back = files_on(spring, "02:30 12:10 12:09")
+  expect trouble(stepped_back) == :out_of_order(stepped_back[1], stepped_back[2])
+
+  var an_hour_apart = files_on(spring, "02:30 12:10 13:10")
+  an_hour_apart[2].log.counter = 2
+  expect trouble(an_hour_apart) == :out_of_order(an_hour_apart[1], an_hour_apart[2])
+}
+
 test "a steady pace settles files that their order doesn't" {
   expect outcome(steady_files("2026-10-24 18:30", 60, 14)).contains("23:30 00:30 01:30 02:30")
   expect outcome(steady_files("2026-10-24 12:30", 120, 14)).contains("22:30 00:30 02:30")

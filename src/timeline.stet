@@ -12,6 +12,11 @@ pub fn Gap.allows(self, earlier: Instant, later: Instant) -> Bool {
   elapsed >= @least
 }
 
+// Returns a gap that allows no other length than this one, and that only if this gap does.
+pub fn Gap.only(self, seconds: Int) -> Gap {
+  Gap { least: max(@least, seconds), most: min(@most else seconds, seconds) }
+}
+
 // No timeline gets as far as the file with this index.
 pub data DeadEnd { at: Size }
 
