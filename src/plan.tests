@@ -1,8 +1,10 @@
 // These tests make up machines whose true times are known, and compare the plan with the truth.
 import random
+import ./model
 import ./names { Log }
 import ./samples { dutch, utc }
 import ./times { Instant, Reading }
+import ./zones { Zone }
 
 type Habit = keeps_pace | at_random | in_bursts
 type MeanMinutes = Int where 2 <= it <= 180
@@ -40,6 +42,21 @@ fn plan_for(history: [(LogFile, Instant)]) -> Plan { make(history.map(item => it
 
 fn Plan.finding(self) -> Finding? {
   if @machines[0].verdict is :settled(finding) { finding } else { none }
+}
+
+fn Plan.targets(self) -> List<Text> { @decisions.map(decision => decision.target()).sorted() }
+
+// Returns the files as a later run would find them, in any order.
+fn Plan.after_some_moves(self, percent_moved: Int, edit rng: random.Rng) -> List<LogFile> {
+  var files = List<LogFile>()
+  for decision in @decisions {
+    is_moved = rng.below(100) < percent_moved
+    place = if is_moved { decision.to } else { decision.file.place }
+    files.push(LogFile { log: decision.file.log, place })
+  }
+
+  rng.shuffle(edit files)
+  files
 }
 
 test "each file gets its true time, or is set aside with it" (made: Made, is_autumn: Bool) {
@@ -81,17 +98,8 @@ test "whichever moves were made before an interruption, the next plan has the sa
   percent_moved: u8,
 ) {
   first = plan_for(machines[0].history("a", is_autumn) + machines[1].history("b", is_autumn))
-  var rng = random.new(seed), files = List<LogFile>()
-  for decision in first.decisions {
-    is_moved = rng.below(100) < percent_moved
-    place = if is_moved { decision.to } else { decision.file.place }
-    files.push(LogFile { log: decision.file.log, place })
-  }
-
-  rng.shuffle(edit files)
-  second = make(files, dutch())
-  expect second.decisions.map(decision => decision.target())
-    == first.decisions.map(decision => decision.target())
+  var rng = random.new(seed)
+  expect make(first.after_some_moves(percent_moved, edit rng), dutch()).targets() == first.targets()
 }
 
 test "a listing of the refiled tree has a machine's files in the order of their counters" (
@@ -104,3 +112,80 @@ test "a listing of the refiled tree has a machine's files in the order of their 
 }
 
 test "an empty tree has an empty plan" { expect make([], dutch()) == Plan {} }
+
+type Told = nothing | changing | first_offset | second_offset
+
+fn Told.clock(self, zone: Zone) -> Clock? {
+  match self {
+    :nothing => none
+    :changing => :changing
+    :first_offset => :fixed([zone.offsets[0]])
+    :second_offset => :fixed([zone.offsets[1]])
+  }
+}
+
+// Makes a few files close to the changes. They needn't make sense: their readings can step back
+// or fall in a skipped hour, and an earlier run may have refiled them by either offset.
+fn untidy_files(zone: Zone, edit rng: random.Rng) -> List<LogFile> {
+  var readings = List
+    .filled_by(1 + rng.below(6), _ => {
+      at = zone.changes[rng.below(zone.changes.size)]
+      at + min(zone.offsets[0], zone.offsets[1]) + (rng.below(6) - 1) * zone.shift() / 3
+    })
+    .sorted()
+
+  for i in 1..readings.size {
+    if rng.below(4) == 0 { readings.swap(i - 1, i) }
+  }
+
+  var files = List<LogFile>(), counter = 0
+  for i, seconds in readings {
+    if rng.below(6) > 0 { counter += 1 }
+    place: Place = match rng.below(8) {
+      0 => :refiled(zone.offsets[rng.below(2)])
+      1 => :aside([seconds - zone.offsets[0], seconds - zone.offsets[1]])
+      else => :local
+    }
+
+    log = Log {
+      machine: "m",
+      counter,
+      counter_width: 1,
+      reading: Reading { seconds },
+      extension: ".{i}",
+    }
+
+    files.push(LogFile { log, place })
+  }
+
+  files.sorted_by(file => (file.log.counter, file.log.reading.seconds))
+}
+
+fn Plan.places(self) -> List<Place> { @decisions.map(decision => decision.to) }
+
+fn told_of(clock: Clock?) -> Map<Text, Clock> {
+  var told: Map<Text, Clock> = Map.of_pairs([("another", :fixed([0]))])
+  if clock is some(known) { told["m"] = known }
+  told
+}
+
+test "an untidy machine gets the model's plan, even after an interruption" (
+  drawn: zones.Drawn,
+  seed: u32,
+) {
+  zone = drawn.zone()
+  table = zone.table()
+  var rng = random.new(seed)
+  for _ in 0..50 {
+    files = untidy_files(zone, edit rng)
+    for told in Told.all {
+      clock = told.clock(zone)
+      expected = model.places(files, zone, clock)
+      first = make(files, table, told_of(clock))
+      expect first.places() == (expected else files.map(file => file.place))
+      expect (first.finding() is none) == (expected is none)
+      expect make(first.after_some_moves(50, edit rng), table, told_of(clock)).targets()
+        == first.targets()
+    }
+  }
+}
