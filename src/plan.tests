@@ -2,14 +2,14 @@
 import random
 import ./model
 import ./names { Log }
-import ./samples { dutch, utc }
+import ./samples { dutch }
 import ./times { Instant, Reading }
 import ./zones { Zone }
 
 type Habit = keeps_pace | at_random | in_bursts
 type MeanMinutes = Int where 2 <= it <= 180
 
-data Made { seed: u32, habit: Habit, minutes: MeanMinutes, is_fixed: Bool }
+data Made { seed: u32, habit: Habit, minutes: MeanMinutes, is_fixed: Bool, shares_counters: Bool }
 
 fn Made.pause(self, edit rng: random.Rng) -> Int {
   mean = @minutes * 60
@@ -20,17 +20,23 @@ fn Made.pause(self, edit rng: random.Rng) -> Int {
   }
 }
 
-// Returns each file with its true time, for two days on either side of a change. The offsets are
-// worked out here, and not by the table.
-fn Made.history(self, name: Str, is_autumn: Bool) -> List<(LogFile, Instant)> {
-  change = utc(if is_autumn { "2026-10-25 01:00" } else { "2026-03-29 01:00" })
-  (before, after) = if is_autumn { (7_200, 3_600) } else { (3_600, 7_200) }
+// Returns each file with its true time, from two days before the zone's first change to two days
+// after its last.
+fn Made.history(self, name: Str, zone: Zone) -> List<(LogFile, Instant)> {
   var rng = random.new(@seed), history = List<(LogFile, Instant)>(), counter = 0
-  var time: Int = change - 2 * times.day + rng.below(3_600)
-  while time < change + 2 * times.day {
-    reading = Reading { seconds: time + if @is_fixed or time < change { before } else { after } }
-    log = Log { machine: name, counter, counter_width: 4, reading, extension: "" }
-    if rng.below(50) > 0 { history.push((LogFile { log, place: :local }, time)) }  // Some get lost.
+  var time: Int = zone.changes[0] - 2 * times.day + rng.below(3_600)
+  while time < zone.changes[zone.changes.size - 1] + 2 * times.day {
+    reading = Reading {
+      seconds: time + if @is_fixed { zone.offsets[0] } else { zone.offset_at(time) },
+    }
+
+    for extension in [".log", ".toc"].first_items(if @shares_counters { 2 } else { 1 }) {
+      log = Log { machine: name, counter, counter_width: 6, reading, extension }
+
+      // Some get lost.
+      if rng.below(50) > 0 { history.push((LogFile { log, place: :local }, time)) }
+    }
+
     counter += 1
     time += @pause(edit rng)
   }
@@ -38,7 +44,24 @@ fn Made.history(self, name: Str, is_autumn: Bool) -> List<(LogFile, Instant)> {
   history
 }
 
-fn plan_for(history: [(LogFile, Instant)]) -> Plan { make(history.map(item => item.0), dutch()) }
+fn Made.true_clock(self, zone: Zone) -> Clock {
+  if @is_fixed { :fixed([zone.offsets[0]]) } else { :changing }
+}
+
+fn each_zone(drawn: zones.Drawn) -> Zone {
+  each(zones.dutch_spring, zones.dutch_autumn, drawn.zone())
+}
+
+fn plan_for(history: [(LogFile, Instant)], zone: Zone, told: Clock? = none) -> Plan {
+  make(history.map(item => item.0), zone.table(), told_of(told))
+}
+
+// What the operator says of machine m. What's said of another mustn't matter.
+fn told_of(clock: Clock?) -> Map<Text, Clock> {
+  var told: Map<Text, Clock> = Map.of_pairs([("another", :fixed([0]))])
+  if clock is some(known) { told["m"] = known }
+  told
+}
 
 fn Plan.finding(self) -> Finding? {
   if @machines[0].verdict is :settled(finding) { finding } else { none }
@@ -59,17 +82,10 @@ fn Plan.after_some_moves(self, percent_moved: Int, edit rng: random.Rng) -> List
   files
 }
 
-test "each file gets its true time, or is set aside with it" (made: Made, is_autumn: Bool) {
-  history = made.history("m", is_autumn)
-  planned = plan_for(history)
-  finding = try planned.finding()
-
-  // An irregular machine may leave no sign that its clock is fixed. See NOTES.md, question 2.
-  if made.is_fixed and finding.basis is :assumed { return }
-
-  expect (finding.clock is :fixed(_)) == made.is_fixed
-  for i, decision in planned.decisions {
-    truth = history[i].1
+fn expect_true_times(planned: Plan, history: [(LogFile, Instant)]) {
+  truths = Map.of(history, ((file, time)) => (file.log, time))
+  for decision in planned.decisions {
+    truth = truths[decision.file.log]
     match decision.to {
       :refiled(offset) => expect decision.file.log.reading.seconds - offset == truth
       :aside(possible) => expect possible.size == 2 and possible.has(truth)
@@ -78,36 +94,68 @@ test "each file gets its true time, or is set aside with it" (made: Made, is_aut
   }
 }
 
+test "each file gets its true time, or is set aside with it" (made: Made, drawn: zones.Drawn) {
+  zone = each_zone(drawn)
+  history = made.history("m", zone)
+  planned = plan_for(history, zone)
+  finding = try planned.finding()
+
+  // An irregular machine may leave no sign that its clock is fixed. See NOTES.md, question 2.
+  if made.is_fixed and finding.basis is :assumed { return }
+
+  expect finding.clock == made.true_clock(zone)
+  expect_true_times(planned, history)
+}
+
+test "so does each file of any machine whose clock the operator knows" (
+  made: Made,
+  drawn: zones.Drawn,
+) {
+  zone = each_zone(drawn)
+  history = made.history("m", zone)
+  planned = plan_for(history, zone, told: made.true_clock(zone))
+  expect planned.finding() == Finding { clock: made.true_clock(zone), basis: :operator(false) }
+  expect_true_times(planned, history)
+}
+
 type BusyMinutes = Int where 2 <= it <= 20
 
 test "a busy, steady machine always shows what its clock did, and has no ambiguous file" (
   seed: u32,
   minutes: BusyMinutes,
   is_fixed: Bool,
-  is_autumn: Bool,
+  shares_counters: Bool,
+  drawn: zones.Drawn,
 ) {
-  planned = plan_for(Made { seed, habit: :keeps_pace, minutes, is_fixed }.history("m", is_autumn))
+  zone = each_zone(drawn)
+  made = Made { seed, habit: :keeps_pace, minutes, is_fixed, shares_counters }
+  planned = plan_for(made.history("m", zone), zone)
   expect (try planned.finding()).basis is :made(_) | :missed(_)
   expect planned.decisions.all(decision => decision.to is :refiled(_))
 }
 
 test "whichever moves were made before an interruption, the next plan has the same places" (
   machines: [Made; 2],
-  is_autumn: Bool,
+  drawn: zones.Drawn,
+  told: Told,
   seed: u32,
   percent_moved: u8,
 ) {
-  first = plan_for(machines[0].history("a", is_autumn) + machines[1].history("b", is_autumn))
+  zone = each_zone(drawn)
+  clock = told.clock(zone)
+  first = plan_for(machines[0].history("a", zone) + machines[1].history("m", zone), zone, clock)
   var rng = random.new(seed)
-  expect make(first.after_some_moves(percent_moved, edit rng), dutch()).targets() == first.targets()
+  second = make(first.after_some_moves(percent_moved, edit rng), zone.table(), told_of(clock))
+  expect second.targets() == first.targets()
 }
 
 test "a listing of the refiled tree has a machine's files in the order of their counters" (
   made: Made,
-  is_autumn: Bool,
+  drawn: zones.Drawn,
 ) {
+  zone = each_zone(drawn)
   refiled =
-    plan_for(made.history("m", is_autumn)).decisions.filter(each_one => each_one.to is :refiled(_))
+    plan_for(made.history("m", zone), zone).decisions.filter(each_one => each_one.to is :refiled(_))
   expect refiled.map(decision => decision.target()).is_sorted()
 }
 
@@ -162,12 +210,6 @@ fn untidy_files(zone: Zone, edit rng: random.Rng) -> List<LogFile> {
 }
 
 fn Plan.places(self) -> List<Place> { @decisions.map(decision => decision.to) }
-
-fn told_of(clock: Clock?) -> Map<Text, Clock> {
-  var told: Map<Text, Clock> = Map.of_pairs([("another", :fixed([0]))])
-  if clock is some(known) { told["m"] = known }
-  told
-}
 
 test "an untidy machine gets the model's plan, even after an interruption" (
   drawn: zones.Drawn,

@@ -5,7 +5,20 @@ import ./samples { utc }
 import ./times { Instant }
 
 // Its clocks go back and forth between two offsets, starting on the first.
-pub data Zone { offsets: [Int; 2], changes: List<Instant> }
+pub data Zone { offsets: [Int; 2], changes: List<Instant>, is_dutch: Bool = false }
+
+// These two are the days around one change of the Dutch table.
+pub const dutch_spring = Zone {
+  offsets: [3_600, 7_200],
+  changes: [utc("2026-03-29 01:00")],
+  is_dutch: true,
+}
+
+pub const dutch_autumn = Zone {
+  offsets: [7_200, 3_600],
+  changes: [utc("2026-10-25 01:00")],
+  is_dutch: true,
+}
 
 pub table Standard | minutes: Int {
   amsterdam        | 60
@@ -50,13 +63,13 @@ pub fn Zone.shift(self) -> Int { (@offsets[0] - @offsets[1]).abs() }
 
 pub fn Zone.offset_at(self, time: Int) -> Int { @offsets[@changes.count(at => at <= time) % 2] }
 
-pub fn Zone.table_text(self) -> Text {
+pub fn Zone.table(self) -> Table {
+  if @is_dutch { return samples.dutch() }
+
   var text = "from 2026-01-01 {times.offset_text(@offsets[0])}\n"
   for at in @changes {
     text.add("{times.instant_text(at)} {times.offset_text(@offset_at(at))}\n")
   }
 
-  text + "until 2027-12-31\n"
+  changes.parse(text + "until 2027-12-31\n")
 }
-
-pub fn Zone.table(self) -> Table { changes.parse(@table_text()) }
