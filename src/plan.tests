@@ -159,6 +159,97 @@ test "a listing of the refiled tree has a machine's files in the order of their 
   expect refiled.map(decision => decision.target()).is_sorted()
 }
 
+// How a history is split among runs. Runs at a change have the least to go on.
+type Arrival = in_order | around_a_change | in_any_order
+
+fn Arrival.batches(
+  self,
+  history: [(LogFile, Instant)],
+  zone: Zone,
+  edit rng: random.Rng,
+) -> List<List<LogFile>> {
+  var files = history.map(item => item.0)
+  if self is :in_any_order { rng.shuffle(edit files) }
+
+  change = zone.changes[rng.below(zone.changes.size)]
+  at_change = history.count(item => item.1 < change)
+  cuts = List.filled_by(4, _ => {
+    cut = if self is :around_a_change {
+      at_change - 4 + rng.below(12)
+    } else {
+      rng.below(files.size)
+    }
+
+    cut.clamp(1, files.size)
+  })
+
+  edges = [0] + cuts.sorted() + [files.size]
+  List.filled_by(edges.size - 1, i => copy files[edges[i]..edges[i + 1]])
+}
+
+// Plans a run after each batch has arrived. Some of those runs are cut short.
+fn plans_as_files_arrive(
+  batches: [List<LogFile>],
+  zone: Zone,
+  told: Clock?,
+  edit rng: random.Rng,
+) -> List<Plan> {
+  var plans = List<Plan>(), files = List<LogFile>()
+  for batch in batches {
+    planned = make(files + batch, zone.table(), told_of(told))
+    files = planned.after_some_moves(if rng.below(3) == 0 { 50 } else { 100 }, edit rng)
+    plans.push(planned)
+  }
+
+  plans
+}
+
+test "files that arrive between runs get their true times, and end as they would in one run" (
+  made: Made,
+  drawn: zones.Drawn,
+  arrival: Arrival,
+  is_told: Bool,
+) {
+  zone = each_zone(drawn)
+  history = made.history("m", zone)
+  told = if is_told or made.is_fixed { made.true_clock(zone) } else { none }
+  var rng = random.new(made.seed)
+  plans = plans_as_files_arrive(arrival.batches(history, zone, edit rng), zone, told, edit rng)
+  for planned in plans { expect_true_times(planned, history) }
+
+  // A run that had fewer files may have seen a pace where a later one sees none.
+  targets = Set.of(plans[plans.size - 1].targets())
+  for decision in plan_for(history, zone, told).decisions {
+    if decision.to is :refiled(_) { expect targets.has(decision.target()) }
+  }
+}
+
+test "a fixed clock that's only seen in a later run gets one offset, or is left alone" (
+  seed: u32,
+  minutes: BusyMinutes,
+  drawn: zones.Drawn,
+  arrival: Arrival,
+) {
+  zone = each_zone(drawn)
+  made = Made { seed, habit: :keeps_pace, minutes, is_fixed: true, shares_counters: false }
+  history = made.history("m", zone)
+  var rng = random.new(seed)
+  plans = plans_as_files_arrive(arrival.batches(history, zone, edit rng), zone, none, edit rng)
+  last = plans[plans.size - 1]
+  if last.finding() is some(finding) {
+    :fixed([offset]) = finding.clock else panic("it was taken to change, or to be on two offsets")
+    expect last.places().all(place => place == :refiled(offset))
+    if arrival is not :in_any_order { expect offset == zone.offsets[0] }
+  } else {
+    expect last.machines[0].verdict is :left_alone(:refiled_otherwise(_))
+    expect not last.decisions.any(decision => decision.is_move())
+  }
+
+  // Putting its files back undoes whatever the earlier runs assumed.
+  restored = put_back(last.after_some_moves(100, edit rng), ["m"]).after_some_moves(100, edit rng)
+  expect_true_times(make(restored, zone.table()), history)
+}
+
 test "an empty tree has an empty plan" { expect make([], dutch()) == Plan {} }
 
 type Told = nothing | changing | first_offset | second_offset
