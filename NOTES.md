@@ -26,9 +26,10 @@ SPEC.md is a short brief, so these were decided without the owner.
 7. A dry run changes nothing.
 
 ## Other rules that a user would notice
-- A pace is steady if the seconds per count vary by less than half of the change, over a day on each
-  side of it (or as far as the files go) and at least five steps on each side. A gap across the
-  change may stray from that pace by half of the change. If none can keep to it, only order counts.
+- A pace is steady if the seconds per count, times the counts in a typical step, vary by less than
+  half of the change, over a day on each side of it (or as far as the files go) and at least five
+  steps on each side. A gap across the change may stray from that pace by half of the change. If
+  none can keep to it, only order counts.
 - Files of one machine with the same counter must have the same time, and stay together.
 - Two files in the same second are in order, though a listing sorts unpadded counters as text.
 - A machine is left alone if one of its files is outside the table's days, if it made one change and
@@ -37,7 +38,7 @@ SPEC.md is a short brief, so these were decided without the owner.
 - If a machine's files show no sign either way, but its refiled ones fit only a fixed clock, it keeps
   that clock.
 - A fixed clock whose first file is in a skipped or repeated hour could be on either offset, so all
-  of its files are set aside with both times.
+  of its files are set aside with both times. If its readings step back, it's left alone.
 - At the top of the tree, only `ambiguous` and names that begin with a digit are looked at. Below
   those, links, pipes, names that begin with a dot and misnamed files are left alone and listed.
 - A file is left alone and listed if its target is taken, it can't be renamed, or it's open for

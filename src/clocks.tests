@@ -1,4 +1,6 @@
-import ./samples { autumn, dutch, files_on, files_showing, shown, spring, steady_files, utc }
+import ./samples {
+  autumn, dutch, files_on, files_showing, shown, spring, steady_files, uneven_files, utc,
+}
 
 fn found(files: [LogFile]) -> Finding { find(files, dutch()) }
 
@@ -90,4 +92,8 @@ test "a counter that leaps says nothing" {
   var files = steady_files("2026-10-24 20:00", 10, 60, fixed: 7_200)
   for edit file in files[27..] { file.log.counter += Int.max_value() - 60 }
   expect found(files).basis == :assumed
+}
+
+test "uneven steps of many counts aren't taken for a fixed clock's steady pace" {
+  expect found(uneven_files("01:10 03:10", 1)).basis == :assumed
 }

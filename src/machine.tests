@@ -1,4 +1,4 @@
-import ./samples { autumn, dutch, files_on, spring, steady_files }
+import ./samples { autumn, dutch, files_on, spring, steady_files, uneven_files }
 
 fn minute_text(time: Instant) -> Text { times.time_of_day_text(time, ":")[..5] }
 
@@ -96,4 +96,8 @@ test "a pace that's broken at the change settles nothing" {
   var files = steady_files("2026-10-24 12:30", 120, 14)
   for edit file in files[7..] { file.log.reading.seconds += 5 * times.hour }
   expect outcome(files).contains("22:30 00:30|01:30 07:30")
+}
+
+test "nor do uneven steps that only look steady because each spans many counts" {
+  expect outcome(uneven_files("01:30 02:10 04:00", 2)).contains("23:30 00:10|01:10 03:00")
 }

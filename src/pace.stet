@@ -35,7 +35,11 @@ pub fn around(before: [LogFile], after: [LogFile], change_size: Size) -> Pace? {
   shortest = try steps.map(each_step => each_step.seconds / each_step.counts).min()
   longest = try steps.map(each_step => each_step.seconds.ceil_div(each_step.counts)).max()
   slack = change_size / 2
-  if longest - shortest >= slack { return none }
+
+  // If most steps span many counts, a little variation in each count can put a whole step an hour
+  // off. So it's judged over a typical step.
+  usual_counts = steps.map(each_step => each_step.counts).sorted()[steps.size / 2]
+  if longest - shortest >= slack.ceil_div(usual_counts) { return none }
   Pace { shortest, longest, slack, shortest_step }
 }
 

@@ -9,7 +9,16 @@ import ./zones { Zone }
 type Habit = keeps_pace | at_random | in_bursts
 type MeanMinutes = Int where 2 <= it <= 180
 
-data Made { seed: u32, habit: Habit, minutes: MeanMinutes, is_fixed: Bool, shares_counters: Bool }
+type OneIn = Int where 2 <= it <= 40
+
+data Made {
+  seed: u32,
+  habit: Habit,
+  minutes: MeanMinutes,
+  is_fixed: Bool,
+  shares_counters: Bool,
+  files_one_in: OneIn? = none,  // if most counts leave no file
+}
 
 fn Made.pause(self, edit rng: random.Rng) -> Int {
   mean = @minutes * 60
@@ -33,12 +42,17 @@ fn Made.history(self, name: Str, zone: Zone) -> List<(LogFile, Instant)> {
     for extension in [".log", ".toc"].first_items(if @shares_counters { 2 } else { 1 }) {
       log = Log { machine: name, counter, counter_width: 6, reading, extension }
 
-      // Some get lost.
-      if rng.below(50) > 0 { history.push((LogFile { log, place: :local }, time)) }
+      // Some get lost, but a machine has at least one.
+      if rng.below(50) > 0 or history.is_empty() {
+        history.push((LogFile { log, place: :local }, time))
+      }
     }
 
-    counter += 1
-    time += @pause(edit rng)
+    loop {
+      counter += 1
+      time += @pause(edit rng)
+      if @files_one_in is not some(one_in) or rng.below(one_in) == 0 { break }
+    }
   }
 
   history

@@ -43,6 +43,22 @@ pub fn files_on(date: Str, readings: Str) -> List<LogFile> {
   files_showing(readings.words().map(time => shown("{date} {time}")))
 }
 
+// Makes the files of a machine whose counter rises by 20 from one to the next. They have these
+// readings in the night of the autumn change. On either side, they're `hours` apart and an hour
+// more than that, by turns.
+pub fn uneven_files(readings: Str, hours: Int) -> List<LogFile> {
+  var all = readings.words().map(time => shown("{autumn} {time}"))
+  for i in 0..32 {
+    step = (hours + i % 2) * times.hour
+    all.insert(0, Reading { seconds: all[0].seconds - step })
+    all.push(Reading { seconds: all[all.size - 1].seconds + step })
+  }
+
+  var files = files_showing(all)
+  for edit file in files { file.log.counter *= 20 }
+  files
+}
+
 pub const spring = "2026-03-29"
 pub const autumn = "2026-10-25"
 
