@@ -1,7 +1,10 @@
 // These tests run the real main on a simulated machine.
+import file_details
+import io
 import server/scenarios {
-  CommandResult, check_concurrent, main_host, power_loss, run_command, write_file,
+  CommandResult, check_concurrent, main_host, power_loss, read_file, run_command, write_file,
 }
+import sim
 import ./samples
 
 // Starts with the Dutch table and these files below logs/. Each holds the path that it began at.
@@ -296,5 +299,137 @@ test "whatever fails while files are put back, another run finishes that" with s
     expect run_command("table logs --put-back a --put-back b").exit_code == 0
     power_loss()
     expect logs() == before
+  })
+}
+
+// A tree that an earlier run has been through, by where each file is and where it should end.
+const second_night: [(Str, Str)] = [
+  // Machine b's file comes back from the ambiguous folder, since a later one settles it.
+  (b_aside, "2026-10-25/00/b_003000Z_1_was+0200.log"),
+  ("2026-10-25/02/b_021500_2.log", "2026-10-25/01/b_011500Z_2_was+0100.log"),
+
+  // Machine f's clock is fixed. Its second file goes where another has already been refiled, and
+  // has an index with the same counter.
+  ("2026-03-29/01/f_013000_1.log", "2026-03-29/00/f_003000Z_1_was+0100.log"),
+  ("2026-03-29/02/f_023000_2.idx", "2026-03-29/01/f_013000Z_2_was+0100.idx"),
+  ("2026-03-29/02/f_023000_2.log", "2026-03-29/02/f_023000_2.log"),
+  ("2026-03-29/01/f_013000Z_2_was+0100.log", "2026-03-29/01/f_013000Z_2_was+0100.log"),
+  ("2026-10-25/02/f_023000_3.log", "2026-10-25/01/f_013000Z_3_was+0100.log"),
+
+  // Machine g's clock is fixed on either offset, and its file's target is taken.
+  ("2026-03-29/02/g_023000_1.log", "2026-03-29/02/g_023000_1.log"),
+  (g_aside, g_aside),
+
+  // Machine x's files are out of order, and the last of these isn't a log.
+  ("2026-10-25/03/x_030000_2.log", "2026-10-25/03/x_030000_2.log"),
+  ("2026-10-25/03/x_031000_1.log", "2026-10-25/03/x_031000_1.log"),
+  ("2026-10-25/02/notes.txt", "2026-10-25/02/notes.txt"),
+]
+
+const g_aside = "ambiguous/2026-03-29/02/g_023000_1_20260329T003000Z-or-20260329T013000Z.log"
+
+// Expects that every log is still there, and only ever where it began or where it should end.
+fn expect_on_their_way(moves: [(Str, Str)]) {
+  found = logs()
+  for (from, to) in moves {
+    expect found.any(log => log.1 == from)
+    expect found.all(log => log.1 != from or log.0 == from or log.0 == to)
+  }
+}
+
+fn expect_arrived(moves: [(Str, Str)]) {
+  expect logs() == moves.map(((from, to)) => ("{to}", "{from}")).sorted()
+
+  // The listing shows a file that has two names under only one of them.
+  for (from, to) in moves { expect from == to or read_file("logs/{from}") is none }
+}
+
+test "whatever fails in a tree that's partly refiled, another run ends the same" with scenarios {
+  is_like_nfs = each(false, true)
+  with_logs(second_night.map(move => move.0), () => {
+    main_host().edit_disk(disk => { disk.supports_new_renames = not is_like_nfs })
+    simulate(() => { _ = run_command("table logs") })
+    expect_on_their_way(second_night)
+
+    last_run = run_command("table logs")
+    expect last_run.exit_code == 1 and last_run.stdout.ends_with(" 1 ambiguous, 5 left alone\n")
+    power_loss()
+    expect_arrived(second_night)
+    expect not has_folder("ambiguous/2026-10-25")
+  })
+}
+
+test "whatever fails in a run that's told of a clock, another run ends the same" with scenarios {
+  is_like_nfs = each(false, true)
+  moves: List<(Str, Str)> = [
+    (b_aside, "2026-10-25/01/b_013000Z_1_was+0100.log"),
+    ("2026-10-25/01/b_013000_0.log", "2026-10-25/00/b_003000Z_0_was+0100.log"),
+  ]
+  with_logs(moves.map(move => move.0), () => {
+    main_host().edit_disk(disk => { disk.supports_new_renames = not is_like_nfs })
+    simulate(() => { _ = run_command("table logs --clock b=+01:00") })
+    expect_on_their_way(moves)
+    expect run_command("table logs --clock b=+01:00").exit_code == 0
+    power_loss()
+    expect_arrived(moves)
+  })
+}
+
+test "whatever fails, putting back overwrites no file that was sent again" with scenarios {
+  is_like_nfs = each(false, true)
+  moves: List<(Str, Str)> = [
+    ("2026-03-29/00/f_003000Z_1_was+0100.log", "2026-03-29/01/f_013000_1.log"),
+    ("2026-03-29/01/f_013000Z_2_was+0100.log", "2026-03-29/01/f_013000Z_2_was+0100.log"),
+    ("2026-03-29/02/f_023000_2.log", "2026-03-29/02/f_023000_2.log"),
+    (g_aside, "2026-03-29/02/g_023000_1.log"),
+  ]
+  with_logs(moves.map(move => move.0), () => {
+    main_host().edit_disk(disk => { disk.supports_new_renames = not is_like_nfs })
+    simulate(() => { _ = run_command("table logs --put-back f --put-back g") })
+    expect_on_their_way(moves)
+    expect run_command("table logs --put-back f --put-back g").exit_code == 1
+    power_loss()
+    expect_arrived(moves)
+  })
+}
+
+test "a file that appears at a target in the middle of a run is never replaced" with scenarios {
+  from = "2026-07-01/12/a_120000_1.log"
+  to = "2026-07-01/10/a_100000Z_1_was+0200.log"
+  is_like_nfs = each(false, true)
+  operation = each(1..=120)
+  with_logs([from], () => {
+    main_host().edit_disk(disk => { disk.supports_new_renames = not is_like_nfs })
+    (_, was_free) = sim.pause_at_file_operation(
+      operation,
+      1m,
+      () => run_command("table logs"),
+      _ => {
+        is_free = read_file("logs/{to}") is none
+        if is_free { write_file("logs/{to}", "newcomer") }
+        is_free
+      },
+    )
+
+    if operation == 120 { expect was_free is none }  // So no operation was left out.
+    expect logs() == if was_free == true { [(to, "newcomer"), (from, from)] } else { [(to, from)] }
+  })
+}
+
+test "whatever fails after a crash has left a file with both names, it keeps one" with scenarios {
+  from = "2026-07-01/12/a_120000_1.log"
+  to = "2026-07-01/10/a_100000Z_1_was+0200.log"
+  with_logs([from], () => {
+    main_host().run_function(() => {
+      root = io.Folder.open_to_edit("logs")
+      root.make_folders("2026-07-01/10")
+      file_details.make_hard_link_in(root, from, to)
+    })
+
+    simulate(() => { _ = run_command("table logs") })
+    expect_on_their_way([(from, to)])
+    expect run_command("table logs").exit_code == 0
+    power_loss()
+    expect_arrived([(from, to)])
   })
 }
