@@ -433,3 +433,69 @@ test "whatever fails after a crash has left a file with both names, it keeps one
     expect_arrived([(from, to)])
   })
 }
+
+data Access { user: Int, group: Int, mode: Int }
+
+fn set_access(path: Str, access: Access) {
+  main_host().run_function(() => {
+    root = io.Folder.open_to_edit("logs")
+    file_details.set_metadata(root, path, mode: access.mode, user: access.user, group: access.group)
+  })
+}
+
+fn access_of(path: Str) -> Access? {
+  main_host().run_function(() => {
+    found = file_details.metadata_in(io.Folder.open_to_read("logs"), path) else return none
+    Access { user: found.user, group: found.group, mode: found.mode }
+  })
+}
+
+test "root gives a new folder the owner of the one that its first file leaves" with scenarios {
+  day = Access { user: 1_001, group: 2_001, mode: 0o751 }
+  midnight = Access { user: 1_002, group: 2_002, mode: 0o2750 }
+  repeated = Access { user: 1_003, group: 2_003, mode: 0o1770 }
+  with_logs(crossing_night, () => {
+    set_access("2026-10-25", day)
+    set_access("2026-10-25/00", midnight)
+    set_access("2026-10-25/02", repeated)
+    expect run_command("table logs").exit_code == 1
+
+    expect access_of("2026-10-24") == day and access_of("2026-10-24/22") == midnight
+    expect access_of("2026-10-25/01") == repeated
+    expect access_of("ambiguous") == day and access_of("ambiguous/2026-10-25") == day
+    expect access_of("ambiguous/2026-10-25/02") == repeated
+
+    // These were there already, and got files from folders with other owners.
+    expect access_of("2026-10-25/00") == midnight and access_of("2026-10-25/02") == repeated
+  })
+}
+
+test "another user keeps what it can't give away, and opens it to no other group" with scenarios {
+  (old_folder, new_folder) = each(
+    // It can't give a folder away, but the group is its own.
+    (
+      Access { user: 1_001, group: 100, mode: 0o2770 },
+      Access { user: 1_000, group: 100, mode: 0o2770 },
+    ),
+    // It isn't in the group, whose rights mustn't pass to its own.
+    (
+      Access { user: 1_000, group: 2_001, mode: 0o750 },
+      Access { user: 1_000, group: 100, mode: 0o700 },
+    ),
+    // It isn't in the group, which has no more rights than anyone.
+    (
+      Access { user: 1_000, group: 2_001, mode: 0o755 },
+      Access { user: 1_000, group: 100, mode: 0o755 },
+    ),
+  )
+  with_logs(["2026-07-01/12/a_120000_1.log"], () => {
+    set_access("2026-07-01/12", old_folder)
+    main_host().edit_disk(disk => {
+      disk.user = 1_000
+      disk.group = 100
+    })
+
+    expect run_command("table logs").exit_code == 0
+    expect access_of("2026-07-01/10") == new_folder
+  })
+}
