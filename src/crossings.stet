@@ -43,9 +43,26 @@ pub fn Crossing.signs(self, files: [LogFile], table: Table) -> Signs {
   }
 }
 
+// Whether these times keep to the machine's pace across this change, if it has one.
+pub spec fn Crossing.is_kept_by(self, files: [LogFile], times: [Instant]) -> Bool {
+  if @pace is some(steady) {
+    every i in max(@start, 1)..min(@end + 1, min(files.size, times.size)) {
+      steady.allows(files[i - 1], files[i], times[i] - times[i - 1])
+    }
+  }
+}
+
 // Holds the files to their machine's pace across this change, if it has one and they can keep it.
 // `possible` and `gaps` are for all of the files.
 pub fn Crossing.tighten(self, files: [LogFile], possible: [List<Instant>], edit gaps: [Gap]) {
+  claim every truth: List<Instant> {
+    if pace.are_in_step(files, truth)
+        and @is_kept_by(files, truth)
+        and timeline.keeps_to(truth, old gaps) {
+      timeline.keeps_to(truth, gaps)
+    }
+  }
+
   steady = @pace else return
   first = @start - 1
   paced = pace.gaps(files[first..@end + 1], steady)

@@ -22,11 +22,64 @@ pub spec fn is_in_order(first: Log, first_place: Place, second: Log, second_plac
   }
 }
 
-spec fn admits(log: Log, place: Place, true_time: Instant) -> Bool {
+// Whether a machine with this clock could have written the file at this time. A file that has been
+// refiled is believed.
+spec fn could_write(clock: Clock, table: Table, file: LogFile, time: Instant) -> Bool {
+  ahead = file.log.reading.seconds - time
+  if file.place is :refiled(offset) { return ahead == offset }
+  match clock {
+    :changing => ahead == table.offset_at(time)
+    :fixed(offsets) => any offset in offsets { ahead == offset }
+  }
+}
+
+spec fn keeps_pace(files: [LogFile], table: Table, times: [Instant]) -> Bool {
+  every change in table.changes {
+    if crossings.of(files, change) returns crossing { crossing.is_kept_by(files, times) }
+  }
+}
+
+// Neighbors that are yet to be refiled are on the same offset.
+spec fn keeps_offset(files: [LogFile], times: [Instant]) -> Bool {
+  every i in 1..min(files.size, times.size) {
+    files[i - 1].place is :refiled(_)
+      or files[i].place is :refiled(_)
+      or files[i].log.reading.seconds - times[i] == files[i - 1].log.reading.seconds - times[i - 1]
+  }
+}
+
+// Whether these could be the true times of a machine's files, if it has this clock.
+pub spec fn could_be_true(times: [Instant], files: [LogFile], clock: Clock, table: Table) -> Bool {
+  pace.are_in_step(files, times)
+    and (every i in 0..files.size { could_write(clock, table, files[i], times[i]) })
+    and if clock is :changing {
+      keeps_pace(files, table, times)
+    } else {
+      keeps_offset(files, times)
+    }
+}
+
+// The clock that the operator gives or the files show. It's none if they contradict each other.
+pub spec fn clock_of(files: [LogFile], table: Table, told: Clock?) -> Clock? {
+  if told is some(clock) { return clock }
+  if clocks.find(files, table) returns found { found.clock } else { none }
+}
+
+// The file is refiled at its true time, or set aside with that among its times.
+pub spec fn admits(log: Log, place: Place, true_time: Instant) -> Bool {
   match place {
     :local => false
     :refiled(offset) => log.reading.seconds - offset == true_time
     :aside(possible) => possible.size >= 2 and possible.has(true_time)
+  }
+}
+
+// The place gives the file only times at which this clock shows its reading.
+pub spec fn fits_clock(clock: Clock, table: Table, file: LogFile, place: Place) -> Bool {
+  match place {
+    :local => false
+    :refiled(offset) => could_write(clock, table, file, file.log.reading.at_offset(offset))
+    :aside(possible) => every time in possible { could_write(clock, table, file, time) }
   }
 }
 
@@ -43,6 +96,23 @@ pub fn settle(files: [LogFile], table: Table, told: Clock? = none) -> Settled {
     every i in 0..files.size {
       every j in i..files.size {
         is_in_order(files[i].log, result.places[i], files[j].log, result.places[j])
+      }
+    }
+  }
+
+  // It goes by the clock that it reports, and makes up no time.
+  claim if succeeds {
+    clock_of(files, table, told) == result.finding.clock and every i in 0..files.size {
+      fits_clock(result.finding.clock, table, files[i], result.places[i])
+    }
+  }
+
+  // Whatever the true times are, each file is refiled at its own, or else set aside with it.
+  claim if clock_of(files, table, told) is some(clock)
+      and every file in files { table.covers(file.log.reading) } {
+    every truth: List<Instant> {
+      if could_be_true(truth, files, clock, table) {
+        succeeds and every i in 0..files.size { admits(files[i].log, result.places[i], truth[i]) }
       }
     }
   }
@@ -67,6 +137,12 @@ pub fn settle(files: [LogFile], table: Table, told: Clock? = none) -> Settled {
 }
 
 fn changing_gaps(files: [LogFile], possible: [List<Instant>], table: Table) -> List<Gap> {
+  claim every truth: List<Instant> {
+    if pace.are_in_step(files, truth) and keeps_pace(files, table, truth) {
+      timeline.keeps_to(truth, result)
+    }
+  }
+
   var gaps = pace.gaps(files, none)
   for change in table.changes {
     crossings.of(files, change).tighten(files, possible, edit gaps)
@@ -78,6 +154,12 @@ fn changing_gaps(files: [LogFile], possible: [List<Instant>], table: Table) -> L
 // A fixed clock shows just how much time has passed, even if its offset is in doubt. Otherwise a
 // step back in its readings could be explained by giving two files different offsets.
 fn fixed_gaps(files: [LogFile]) -> List<Gap> {
+  claim every truth: List<Instant> {
+    if pace.are_in_step(files, truth) and keeps_offset(files, truth) {
+      timeline.keeps_to(truth, result)
+    }
+  }
+
   gaps = pace.gaps(files, none)
   List.filled_by(gaps.size, i => {
     if files[i].place is :refiled(_) or files[i + 1].place is :refiled(_) { return gaps[i] }
@@ -88,6 +170,8 @@ fn fixed_gaps(files: [LogFile]) -> List<Gap> {
 // A file that has been refiled keeps its time. One that was set aside gets another chance, since
 // files that have arrived since may settle it.
 fn possible_times(file: LogFile, clock: Clock, table: Table) -> List<Instant> {
+  claim every time: Instant { result.has(time) == could_write(clock, table, file, time) }
+
   if file.refiled_time() is some(time) { [time] } else { clock.times_of(file.log.reading, table) }
 }
 
@@ -99,6 +183,17 @@ fn places(files: [LogFile], possible: [List<Instant>], gaps: [Gap]) -> List<Plac
   claim every truth: List<Instant> {
     if timeline.is_timeline(truth, possible, gaps) {
       succeeds and every i in 0..files.size { admits(files[i].log, result[i], truth[i]) }
+    }
+  }
+
+  // It gives a file no time but its possible ones.
+  claim if succeeds {
+    result.size == files.size and every i in 0..files.size {
+      match result[i] {
+        :local => false
+        :refiled(offset) => possible[i].has(files[i].log.reading.at_offset(offset))
+        :aside(aside) => every time in aside { possible[i].has(time) }
+      }
     }
   }
 

@@ -2,7 +2,7 @@
 // steady enough, then an hour too many or too few between two files stands out.
 import ./names { Counter, LogFile }
 import ./timeline { Gap }
-import ./times
+import ./times { Instant }
 
 // The steps from one file to the next that each side of the change has to have.
 const min_steps = 5
@@ -12,6 +12,22 @@ pub type Pace {
   longest: Size,
   slack: Size,                       // how far a gap may stray from that: half of the change
   pub readonly shortest_step: Size,  // seconds from one file to the next, whatever their counters
+}
+
+// Whether this many seconds from one file to the next keep to the pace.
+pub spec fn Pace.allows(self, earlier: LogFile, later: LogFile, seconds: Int) -> Bool {
+  counts = later.log.counter - earlier.log.counter
+  counts * @shortest - @slack <= seconds <= counts * @longest + @slack
+}
+
+// Time never runs backward as the counter rises, and stands still while it doesn't.
+pub spec fn is_in_step(earlier: LogFile, later: LogFile, seconds: Int) -> Bool {
+  if earlier.log.counter == later.log.counter { seconds == 0 } else { seconds >= 0 }
+}
+
+pub spec fn are_in_step(files: [LogFile], times: [Instant]) -> Bool {
+  times.size == files.size
+    and every i in 1..files.size { is_in_step(files[i - 1], files[i], times[i] - times[i - 1]) }
 }
 
 data Step { seconds: Int, counts: Counter }
@@ -61,6 +77,17 @@ fn nearest_steps(count: Int, step_at: fn(Int) -> Step) -> List<Step>? {
 // their order.
 pub fn gaps(files: [LogFile], pace: Pace?) -> List<Gap> {
   require not files.is_empty()
+
+  // No gap rules out a length that keeps to the order and the pace.
+  claim result.size == files.size - 1
+  claim every i in 0..result.size {
+    every seconds: Int {
+      if is_in_step(files[i], files[i + 1], seconds)
+          and (pace is not some(steady) or steady.allows(files[i], files[i + 1], seconds)) {
+        timeline.is_within(result[i], seconds)
+      }
+    }
+  }
 
   List.filled_by(files.size - 1, i => gap(step(files[i], files[i + 1]).counts, pace))
 }

@@ -3,7 +3,10 @@ import ./changes { Table }
 import ./clocks { Clock, Finding }
 import ./machine
 import ./names { LogFile, Place }
+import ./times { Instant }
 import ./trouble { Trouble }
+
+part proofs/plan
 
 pub data Decision { file: LogFile, to: Place }
 
@@ -42,6 +45,75 @@ spec fn shifts_none_twice(decisions: [Decision]) -> Bool {
   every decision in decisions { machine.is_left_if_refiled(decision.file, decision.to) }
 }
 
+// Whether one machine's decisions are what its verdict says, and go by the right clock.
+spec fn follows_verdict(own: [Decision], verdict: Verdict, table: Table, told: Clock?) -> Bool {
+  match verdict {
+    :settled(finding) => machine.clock_of(own.map(decision => decision.file), table, told)
+        == finding.clock
+      and every decision in own {
+        machine.fits_clock(finding.clock, table, decision.file, decision.to)
+      }
+    :left_alone(_) => every decision in own { decision.to == decision.file.place }
+    :put_back => false
+  }
+}
+
+// Whatever true times one machine's files could have, each is refiled at its own, or else set aside
+// with it. So a machine that the table covers is only left alone if no clock or no times fit it.
+spec fn finds_true_times(own: [Decision], verdict: Verdict, table: Table, told: Clock?) -> Bool {
+  files = own.map(decision => decision.file)
+  is_covered = every file in files { table.covers(file.log.reading) }
+  if is_covered and machine.clock_of(files, table, told) is some(clock) {
+    every truth: List<Instant> {
+      if machine.could_be_true(truth, files, clock, table) {
+        verdict is :settled(_)
+          and every i in 0..own.size { machine.admits(own[i].file.log, own[i].to, truth[i]) }
+      }
+    }
+  }
+}
+
+spec fn is_in_counter_order(own: [Decision]) -> Bool {
+  every i in 0..own.size {
+    every j in i..own.size { own[i].file.log.counter <= own[j].file.log.counter }
+  }
+}
+
+spec fn is_decided_rightly(own: [Decision], verdict: Verdict, table: Table, told: Clock?) -> Bool {
+  opaque
+  not own.is_empty()
+    and is_in_counter_order(own)
+    and follows_verdict(own, verdict, table, told)
+    and finds_true_times(own, verdict, table, told)
+}
+
+spec fn decisions_for(name: Text, decisions: [Decision]) -> [Decision] {
+  decisions.filter(decision => decision.file.log.machine == name)
+}
+
+spec fn all_decided_rightly(
+  machines: [Machine],
+  decisions: [Decision],
+  table: Table,
+  told: Map<Text, Clock>,
+) -> Bool {
+  opaque
+  every listed in machines {
+    is_decided_rightly(
+      decisions_for(listed.name, decisions),
+      listed.verdict,
+      table,
+      told.get(listed.name),
+    )
+  }
+}
+
+spec fn lists_every_machine(machines: [Machine], decisions: [Decision]) -> Bool {
+  every decision in decisions {
+    any listed in machines { listed.name == decision.file.log.machine }
+  }
+}
+
 // `told` has the clocks that the operator knows, by machine.
 pub fn make(take files: List<LogFile>, table: Table, told: Map<Text, Clock> = Map()) -> Plan {
   // Every file gets a decision, and no refiled file is moved again.
@@ -50,6 +122,10 @@ pub fn make(take files: List<LogFile>, table: Table, told: Map<Text, Clock> = Ma
 
   // No file is refiled out of the order of its machine's counters.
   claim all_keep_order(result.decisions)
+
+  // Every machine gets a verdict, and its files get their true times.
+  claim lists_every_machine(result.machines, result.decisions)
+  claim all_decided_rightly(result.machines, result.decisions, table, told)
 
   files.sort_by(file => (file.log.machine[..], file.log.counter, file.log.reading.seconds))
 
@@ -61,9 +137,18 @@ pub fn make(take files: List<LogFile>, table: Table, told: Map<Text, Clock> = Ma
       every j in start..files.size { files[i].log.machine != files[j].log.machine }
     }
 
+    invariant lists_every_machine(machines, decisions)
+    invariant all_decided_rightly(machines, decisions, table, told)
+    invariant every listed in machines {
+      every j in start..files.size { listed.name != files[j].log.machine }
+    }
+
     name = files[start].log.machine
     count = files[start..].find_where(file => file.log.machine != name) else files.size - start
     (verdict, own) = decide(files[start..start + count], table, told.get(name))
+    prove every decision in own { decision.file.log.machine == name }
+    prove every decision in decisions { decision.file.log.machine != name }
+    proof one_more_machine(machines, decisions, Machine { name, verdict }, own, table, told)
     machines.push(Machine { name, verdict })
     decisions.append(own)
     start += count
@@ -81,6 +166,7 @@ fn decide(files: [LogFile], table: Table, told: Clock?) -> (Verdict, List<Decisi
 
   claim result.1.map(decision => decision.file) == files
   claim shifts_none_twice(result.1) and all_keep_order(result.1)
+  claim is_decided_rightly(result.1, result.0, table, told)
 
   settled = machine.settle(files, table, told) catch e {
     return (:left_alone(e), files.map(file => Decision { file, to: file.place }))

@@ -20,15 +20,19 @@ pub fn Gap.only(self, seconds: Int) -> Gap {
 // No timeline gets as far as the file with this index.
 pub data DeadEnd { at: Size }
 
-spec fn is_within(gap: Gap, seconds: Int) -> Bool {
+pub spec fn is_within(gap: Gap, seconds: Int) -> Bool {
   seconds >= gap.least and seconds <= (gap.most else seconds)
 }
 
 pub spec fn is_timeline(times: [Instant], possible: [List<Instant>], gaps: [Gap]) -> Bool {
   times.size == possible.size
-    and gaps.size == possible.size - 1
     and (every i in 0..times.size { possible[i].has(times[i]) })
-    and (every i in 0..gaps.size { is_within(gaps[i], times[i + 1] - times[i]) })
+    and keeps_to(times, gaps)
+}
+
+pub spec fn keeps_to(times: [Instant], gaps: [Gap]) -> Bool {
+  gaps.size == times.size - 1
+    and every i in 0..gaps.size { is_within(gaps[i], times[i + 1] - times[i]) }
 }
 
 spec fn is_part(part: [Instant], whole: [Instant]) -> Bool {
