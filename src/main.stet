@@ -26,6 +26,9 @@ Options is cli.Cli {
   put_back as "--put-back MACHINE"
 }
 
+// Only `run` can change anything, so its claims cover the whole program.
+claim never uses files except [files.read, run]
+
 table Exit        | code: u8 {
   finished        | 0
   needs_attention | 1
@@ -68,6 +71,8 @@ fn check_machines(named: [Text], files: [LogFile]) {
 }
 
 fn open_tree(options: Options) -> io.Folder {
+  claim never uses files except [files.read, io.Folder.open_to_edit]
+
   path = options.tree.path()
   if options.dry_run { io.Folder.open_to_read(path) } else { io.Folder.open_to_edit(path) }
 }
@@ -76,6 +81,24 @@ fn run(options: Options) -> Report {
   // A dry run changes nothing.
   claim if options.dry_run { tree.carry_out never called }
   claim never uses files except [files.read, open_tree, io.Folder.lock, tree.carry_out]
+
+  // What's carried out is the plan for the files that were found, by this table and these clocks.
+  claim before tree.carry_out(_, decisions, _) {
+    any tree.scan returned found {
+      if options.put_back.is_empty() {
+        any plan.make(files, table, told) returned planned {
+          decisions == planned.decisions
+            and files == found.files
+            and (any read_table returned given { table == given })
+            and (any parse_clocks returned given { identical(told, given) })
+        }
+      } else {
+        any plan.put_back(files, machines) returned planned {
+          decisions == planned.decisions and files == found.files and machines == options.put_back
+        }
+      }
+    }
+  }
 
   told = parse_clocks(options.clock)
   table = read_table(options.table)

@@ -178,6 +178,10 @@ fn decide(files: [LogFile], table: Table, told: Clock?) -> (Verdict, List<Decisi
 
 // Plans to return these machines' files to where they were first filed, and to move no others.
 pub fn put_back(files: [LogFile], machines: [Text]) -> Plan {
+  claim result.decisions.map(decision => decision.file)
+    == files.filter(file => machines.has(file.log.machine))
+  claim every decision in result.decisions { decision.to is :local }
+
   var plan = Plan {}
   for name in Set.of(machines) { plan.machines.push(Machine { name, verdict: :put_back }) }
   for file in files {

@@ -41,6 +41,28 @@ pub type Outcome =
   | being_written
   | refused(io.Error)
 
+// Whether one of the decisions takes a file from this path to that one.
+spec fn plans_move(decisions: [Decision], from: Str, to: Str) -> Bool {
+  any decision in decisions {
+    decision.to != decision.file.place
+      and from == decision.file.log.path(decision.file.place)
+      and to == decision.file.log.path(decision.to)
+  }
+}
+
+spec fn was_renamed(decision: Decision) -> Bool {
+  any io.Folder.rename_new(_, from, to, _, _) returned _ {
+    from == decision.file.log.path(decision.file.place)
+      and to == decision.file.log.path(decision.to)
+  }
+}
+
+spec fn are_true_outcomes(outcomes: [Outcome], decisions: [Decision]) -> Bool {
+  outcomes.size == decisions.size and every i, decision in decisions {
+    if outcomes[i] is :as_planned and decision.to != decision.file.place { was_renamed(decision) }
+  }
+}
+
 // Moves the files, makes that durable, and returns an outcome for each decision. It keeps no
 // journal: each move is one rename, so after a crash the names say what's left to do.
 pub fn carry_out(root: io.Folder, decisions: [Decision], scanned: [Text]) -> List<Outcome> {
@@ -56,6 +78,15 @@ pub fn carry_out(root: io.Folder, decisions: [Decision], scanned: [Text]) -> Lis
   ]
 
   claim never uses io.Folder.remove except [move]
+  claim before move(_, moved) { decisions.has(moved) and moved.to != moved.file.place }
+
+  // A file is only ever renamed to its target.
+  claim before io.Folder.rename_new(_, from, to, _, into) {
+    plans_move(decisions, from, to) and into is none
+  }
+
+  // A move is only said to have gone as planned if its rename succeeded.
+  claim if succeeds { are_true_outcomes(result, decisions) }
 
   involved = folders_of(decisions)
   folders = Set.of(involved + scanned).keys()  // An interrupted run may have left any unsynced.
@@ -79,6 +110,10 @@ pub fn carry_out(root: io.Folder, decisions: [Decision], scanned: [Text]) -> Lis
 
 // Returns the outcome for the files of each folder that couldn't be made.
 fn make_folders(root: io.Folder, decisions: [Decision]) -> Map<Text, Outcome> {
+  claim if succeeds {
+    every _, outcome in result { outcome is :refused(_) }
+  }
+
   var tried = Set<Text>(), unmade = Map<Text, Outcome>()
   for decision in decisions {
     if not decision.is_move() { continue }
@@ -119,10 +154,13 @@ fn make_hour_folder(root: io.Folder, hour: Str, like: Str) {
 }
 
 fn move(root: io.Folder, decision: Decision) -> Outcome {
-  // A name is only removed after the same file has been found at its target.
+  // Only the file's old name is removed, after the same file has been found at its target.
   claim before io.Folder.remove(_, path, _) {
-    last is_same_file(one: path, other: decision.target()) returned true
+    path == decision.file.path()
+      and last is_same_file(one: path, other: decision.target()) returned true
   }
+
+  claim if succeeds and result is :as_planned { was_renamed(decision) }
 
   from = decision.file.path()
   to = decision.target()
@@ -145,6 +183,14 @@ fn move(root: io.Folder, decision: Decision) -> Outcome {
 }
 
 fn is_same_file(root: io.Folder, one: Str, other: Str) -> Bool {
+  claim if succeeds and result {
+    any io.Folder.stat(_, first_path) returned some(first) {
+      first_path == one and any io.Folder.stat(_, second_path) returned some(second) {
+        second_path == other and first.is_same_file(second)
+      }
+    }
+  }
+
   root.stat(one) is some(first) and root.stat(other) is some(second) and first.is_same_file(second)
 }
 
