@@ -6,6 +6,8 @@
 //   aside    ambiguous/2026-10-25/02/belt7_021530_000123_20261025T001530Z-or-20261025T011530Z.log
 import ./times { Instant, Offset, Reading }
 
+part proofs/names
+
 pub const aside_folder = "ambiguous"
 
 pub type Counter = Int where it >= 0
@@ -26,6 +28,21 @@ pub data Log {
 
 pub data LogFile { log: Log, place: Place }
 
+// Whether a path can hold all of this. Whatever was read from a path can be written to another.
+pub spec fn Log.is_nameable(self) -> Bool {
+  @machine.size > 0
+    and @machine.bytes[0] != '.'
+    and not @machine.bytes.has('/')
+    and @counter_width == zero_padded(@counter, @counter_width).size
+    and (@extension.size == 0 or @extension.bytes[0] == '.')
+    and not @extension.bytes.has('_')
+    and not @extension.bytes.has('/')
+}
+
+pub spec fn Place.is_nameable(self) -> Bool { self is not :aside(possible) or possible.size >= 2 }
+
+pub spec fn LogFile.is_nameable(self) -> Bool { @log.is_nameable() and @place.is_nameable() }
+
 // Returns the file's true time, if it has been refiled.
 pub fn LogFile.refiled_time(self) -> Instant? {
   if @place is :refiled(offset) { @log.reading.at_offset(offset) } else { none }
@@ -36,6 +53,8 @@ pub fn LogFile.folder(self) -> Text { @log.folder(@place) }
 pub fn LogFile.path(self) -> Text { @log.path(@place) }
 
 pub fn Log.folder(self, place: Place) -> Text {
+  claim result == spelled_folder(self, place)
+
   match place {
     :local => hour_folder(@reading.seconds)
     :refiled(offset) => hour_folder(@reading.at_offset(offset))
@@ -44,6 +63,8 @@ pub fn Log.folder(self, place: Place) -> Text {
 }
 
 pub fn Log.path(self, place: Place) -> Text {
+  claim result == spelled_path(self, place)
+
   (time, mark) = match place {
     :local => (times.time_of_day_text(@reading.seconds), "")
     :refiled(offset) => (
@@ -65,14 +86,40 @@ fn hour_folder(seconds: Instant) -> Text { "{times.day_text(seconds)}/{times.hou
 // hour isn't its folder's, and a file that was dragged into or out of the ambiguous folder.
 pub fn parse(path: Str) -> LogFile? {
   claim if result is some(file) { file.path() == path }
+  claim if result is some(file) { file.is_nameable() }
+
+  claim every file: LogFile {
+    if file.is_nameable() and path == spelled_path(file.log, file.place) { result == file }
+  } by {
+    path_splits(file)
+  }
 
   [date, _, name] = path.trim_prefix("{aside_folder}/").split('/').list() else return none
   file = try parse_name(name, try times.parse_day(date))
   if file.path() == path { file } else { none }
 }
 
+// Wherever a file is moved, its new path reads back as the same log, in that place.
+pub proof fn path_reads_back(log: Log, place: Place) {
+  require log.is_nameable(), place.is_nameable()
+
+  claim parse(log.path(place)) == LogFile { log, place }
+}
+
 // Reads from the right, since a machine's name may have underscores and dots in it.
 fn parse_name(name: Str, midnight: Instant) -> LogFile? {
+  claim every file: LogFile {
+    if file.is_nameable()
+        and name == spelled_name(file.log, file.place)
+        and midnight == midnight_of(file) {
+      result == file
+    }
+  } by {
+    name_splits(file)
+  }
+
+  claim if result is some(file) and not name.bytes.has('/') { file.is_nameable() }
+
   if name.starts_with(".") { return none }  // Editors and rsync keep their drafts under such names.
   (front, some(tail)) = name.cut_last('_') else return none
   ending = tail.cut('.').0
@@ -82,6 +129,7 @@ fn parse_name(name: Str, midnight: Instant) -> LogFile? {
   (rest, counter_text) = if place is :local { (front, some(ending)) } else { front.cut_last('_') }
   digits = try counter_text
   counter = try Counter.of(try digits.parse_digits(10))
+  proof fits_its_width(digits.bytes)
   (machine, some(time)) = rest.cut_last('_') else return none
   if machine.is_empty() { return none }
 
@@ -92,6 +140,19 @@ fn parse_name(name: Str, midnight: Instant) -> LogFile? {
 
 // Reads what comes between a name's last underscore and its extension.
 fn parse_mark(ending: Str) -> Place? {
+  claim if times.is_digits(ending) { result == Place.local }
+  claim every offset: Offset {
+    if ending == "was".bytes + times.spelled_offset(offset) { result == Place.refiled(offset) }
+  }
+
+  claim every possible: List<Instant> {
+    if possible.size >= 2 and ending == spelled_times(possible) { result == Place.aside(possible) }
+  } by {
+    times_split(possible)
+  }
+
+  claim if result is some(place) { place.is_nameable() }
+
   if ending.strip_prefix("was") is some(offset) { return :refiled(try times.parse_offset(offset)) }
   if not ending.contains("-or-") { return :local }
 

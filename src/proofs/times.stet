@@ -1,3 +1,4 @@
+// Why the days, times and offsets in a path read back as they were written.
 part of times
 
 pub spec fn is_digits(text: [u8]) -> Bool {
