@@ -79,7 +79,8 @@ pub spec fn fits_clock(clock: Clock, table: Table, file: LogFile, place: Place) 
   match place {
     :local => false
     :refiled(offset) => could_write(clock, table, file, file.log.reading.at_offset(offset))
-    :aside(possible) => every time in possible { could_write(clock, table, file, time) }
+    :aside(possible) => possible.size >= 2
+      and every time in possible { could_write(clock, table, file, time) }
   }
 }
 
@@ -192,7 +193,7 @@ fn places(files: [LogFile], possible: [List<Instant>], gaps: [Gap]) -> List<Plac
       match result[i] {
         :local => false
         :refiled(offset) => possible[i].has(files[i].log.reading.at_offset(offset))
-        :aside(aside) => every time in aside { possible[i].has(time) }
+        :aside(aside) => aside.size >= 2 and every time in aside { possible[i].has(time) }
       }
     }
   }

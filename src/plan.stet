@@ -41,8 +41,19 @@ spec fn all_keep_order(decisions: [Decision]) -> Bool {
   }
 }
 
-spec fn shifts_none_twice(decisions: [Decision]) -> Bool {
+pub spec fn shifts_none_twice(decisions: [Decision]) -> Bool {
   every decision in decisions { machine.is_left_if_refiled(decision.file, decision.to) }
+}
+
+// Whether each file's path and its target will read back.
+pub spec fn all_nameable(decisions: [Decision]) -> Bool {
+  every decision in decisions { decision.file.is_nameable() and decision.to.is_nameable() }
+}
+
+spec fn keeps_nameable(decisions: [Decision]) -> Bool {
+  every decision in decisions {
+    decision.to == decision.file.place or decision.to.is_nameable()
+  }
 }
 
 // Whether one machine's decisions are what its verdict says, and go by the right clock.
@@ -127,6 +138,8 @@ pub fn make(take files: List<LogFile>, table: Table, told: Map<Text, Clock> = Ma
   claim lists_every_machine(result.machines, result.decisions)
   claim all_decided_rightly(result.machines, result.decisions, table, told)
 
+  claim if every file in old files { file.is_nameable() } { all_nameable(result.decisions) }
+
   files.sort_by(file => (file.log.machine[..], file.log.counter, file.log.reading.seconds))
 
   var machines = List<Machine>(), decisions = List<Decision>(), start: Size = 0
@@ -137,6 +150,7 @@ pub fn make(take files: List<LogFile>, table: Table, told: Map<Text, Clock> = Ma
       every j in start..files.size { files[i].log.machine != files[j].log.machine }
     }
 
+    invariant keeps_nameable(decisions)
     invariant lists_every_machine(machines, decisions)
     invariant all_decided_rightly(machines, decisions, table, told)
     invariant every listed in machines {
@@ -166,6 +180,7 @@ fn decide(files: [LogFile], table: Table, told: Clock?) -> (Verdict, List<Decisi
 
   claim result.1.map(decision => decision.file) == files
   claim shifts_none_twice(result.1) and all_keep_order(result.1)
+  claim keeps_nameable(result.1)
   claim is_decided_rightly(result.1, result.0, table, told)
 
   settled = machine.settle(files, table, told) catch e {
@@ -181,6 +196,7 @@ pub fn put_back(files: [LogFile], machines: [Text]) -> Plan {
   claim result.decisions.map(decision => decision.file)
     == files.filter(file => machines.has(file.log.machine))
   claim every decision in result.decisions { decision.to is :local }
+  claim if every file in files { file.is_nameable() } { all_nameable(result.decisions) }
 
   var plan = Plan {}
   for name in Set.of(machines) { plan.machines.push(Machine { name, verdict: :put_back }) }

@@ -12,6 +12,10 @@ pub data Contents {
 
 // Fails if any folder can't be read, since the files in it could change what others mean.
 pub fn scan(root: io.Folder) -> Contents {
+  claim if succeeds {
+    every file in result.files { file.is_nameable() }
+  }
+
   var contents = Contents {}
   for entry in root.walk("", path => is_in_archive(path)) {
     if not is_in_archive(entry.name) { continue }
@@ -66,6 +70,8 @@ spec fn are_true_outcomes(outcomes: [Outcome], decisions: [Decision]) -> Bool {
 // Moves the files, makes that durable, and returns an outcome for each decision. It keeps no
 // journal: each move is one rename, so after a crash the names say what's left to do.
 pub fn carry_out(root: io.Folder, decisions: [Decision], scanned: [Text]) -> List<Outcome> {
+  proved require plan.all_nameable(decisions)
+
   // Nothing is written to a file, and nothing is renamed over one.
   claim never uses files except [
     files.read,
@@ -83,6 +89,17 @@ pub fn carry_out(root: io.Folder, decisions: [Decision], scanned: [Text]) -> Lis
   // A file is only ever renamed to its target.
   claim before io.Folder.rename_new(_, from, to, _, into) {
     plans_move(decisions, from, to) and into is none
+  }
+
+  // A later run will read its new path as the same log, in the place that was planned.
+  claim before io.Folder.rename_new(_, from, to, _, _) {
+    if names.parse(from) returns was and names.parse(to) returns now {
+      any decision in decisions {
+        decision.to != decision.file.place
+          and was == decision.file
+          and now == LogFile { log: decision.file.log, place: decision.to }
+      }
+    }
   }
 
   // A move is only said to have gone as planned if its rename succeeded.
@@ -154,6 +171,20 @@ fn make_hour_folder(root: io.Folder, hour: Str, like: Str) {
 }
 
 fn move(root: io.Folder, decision: Decision) -> Outcome {
+  proved require decision.file.is_nameable() and decision.to.is_nameable()
+
+  claim before io.Folder.rename_new(_, from, to, _, into) {
+    from == decision.file.log.path(decision.file.place)
+      and to == decision.file.log.path(decision.to)
+      and into is none
+  }
+
+  claim before io.Folder.rename_new(_, from, to, _, _) {
+    if names.parse(from) returns was and names.parse(to) returns now {
+      was == decision.file and now == LogFile { log: decision.file.log, place: decision.to }
+    }
+  }
+
   // Only the file's old name is removed, after the same file has been found at its target.
   claim before io.Folder.remove(_, path, _) {
     path == decision.file.path()
@@ -164,6 +195,8 @@ fn move(root: io.Folder, decision: Decision) -> Outcome {
 
   from = decision.file.path()
   to = decision.target()
+  proof names.path_reads_back(decision.file.log, decision.file.place)
+  proof names.path_reads_back(decision.file.log, decision.to)
 
   // Its writer might open it again by name, and start a second file.
   is_open = root.is_open_for_writing(from) catch e { return refused_or_fail(e) }
@@ -183,6 +216,8 @@ fn move(root: io.Folder, decision: Decision) -> Outcome {
 }
 
 fn is_same_file(root: io.Folder, one: Str, other: Str) -> Bool {
+  require one != other  // Otherwise a file's only name would pass for a spare one.
+
   claim if succeeds and result {
     any io.Folder.stat(_, first_path) returned some(first) {
       first_path == one and any io.Folder.stat(_, second_path) returned some(second) {
