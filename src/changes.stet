@@ -11,6 +11,17 @@ pub type Table {
   first_offset: Offset,
   pub readonly changes: List<Change>,
 }
+  claim are_consecutive(@first_offset, @changes)
+
+// The changes are in order of time, and each starts from the offset that the one before it left.
+spec fn are_consecutive(first_offset: Offset, changes: [Change]) -> Bool {
+  (every j in 0..changes.size {
+    every i in 0..j { changes[i].at < changes[j].at }
+  })
+    and every i, change in changes {
+      change.before == if i == 0 { first_offset } else { changes[i - 1].after }
+    }
+}
 
 pub table Problem | message: Str {
   no_from         | "expected a first line such as: from 2026-01-01 +01:00"
@@ -33,6 +44,14 @@ pub fn Window.has(self, reading: Reading) -> Bool { @from <= reading.seconds < @
 pub fn Table.covers(self, reading: Reading) -> Bool { @days.has(reading) }
 
 pub fn Table.offset_at(self, instant: Instant) -> Offset {
+  // A change's offset is in force from its very second, up to the next change.
+  claim if @changes.is_empty() or instant < @changes[0].at { result == @first_offset }
+  claim every i, change in @changes {
+    if change.at <= instant and (i + 1 == @changes.size or instant < @changes[i + 1].at) {
+      result == change.after
+    }
+  }
+
   @changes.last_where(change => change.at <= instant)?.after else @first_offset
 }
 

@@ -15,7 +15,19 @@ data Counts {
   put_back: Int = 0,
 }
 
+// Nothing is ambiguous, was left alone or failed to move.
+spec fn is_all_in_place(planned: Plan, strays: [Text], outcomes: [Outcome]) -> Bool {
+  strays.is_empty()
+    and (every machine in planned.machines { machine.verdict is not :left_alone(_) })
+    and every i in 0..min(planned.decisions.size, outcomes.size) {
+      outcomes[i] is :spare_name
+        or (outcomes[i] is :as_planned and planned.decisions[i].to is not :aside(_))
+    }
+}
+
 pub fn of_run(planned: Plan, strays: [Text], outcomes: [Outcome]) -> Report {
+  claim result.needs_attention == not is_all_in_place(planned, strays, outcomes)
+
   var report = Report {}
   report.add_results(planned, strays, outcomes)
   report
