@@ -195,7 +195,8 @@ fn move(root: io.Folder, decision: Decision) -> Outcome {
 
   from = decision.file.path()
   to = decision.target()
-  proof names.path_reads_back(decision.file.log, decision.file.place)
+
+  // This is why a later run will know where the file has got to.
   proof names.path_reads_back(decision.file.log, decision.to)
 
   // Its writer might open it again by name, and start a second file.

@@ -90,15 +90,11 @@ proof fn last_underscore(front: [u8], tail: [u8]) {
   spec text = front + "_" + tail
   claim text.find_last('_') == some(front.size)
   claim text[..front.size] == front and text[front.size + 1..] == tail
-
-  prove text[front.size] == '_'
 }
 
 proof fn ending_is_one_word(log: Log, place: Place) {
   claim is_one_word(spelled_ending(log, place))
 
-  number_reads_back(log.counter, log.counter_width)
-  if place is :refiled(offset) { times.offset_reads_back(offset) }
   if place is :aside(possible) { times_split(possible) }
 }
 

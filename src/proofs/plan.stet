@@ -18,7 +18,6 @@ proof fn one_more_machine(
 
   claim all_decided_rightly(machines + [added], decisions + own, table, told)
 
-  prove decisions_for(added.name, decisions + own) == own by { splits(added.name, decisions, own) }
   prove every listed in machines {
     decisions_for(listed.name, decisions + own) == decisions_for(listed.name, decisions)
   } by {

@@ -19,12 +19,8 @@ pub proof fn day_reads_back(seconds: Instant) {
   claim spelled_day(seconds).size == 10
     and every c in spelled_day(seconds) { c == '-' or '0' <= c <= '9' }
 
-  time.date_round_trip_from_day(seconds.floor_div(day))
   date = time.date_of_epoch_day(seconds.floor_div(day))
   time.date_text_round_trip(date, spelled_day(seconds))
-  number_reads_back(date.year, 4)
-  number_reads_back(date.month, 2)
-  number_reads_back(date.day, 2)
 }
 
 proof fn three_pairs(a: Int, b: Int, c: Int) {
@@ -38,9 +34,6 @@ proof fn three_pairs(a: Int, b: Int, c: Int) {
   two_digits(a)
   two_digits(b)
   two_digits(c)
-  prove value_of_digits(text, 10) == a * 10_000 + b * 100 + c by {
-    unfold value_of_digits(text, 10) 7
-  }
 }
 
 pub proof fn time_reads_back(seconds: Int) {
@@ -65,18 +58,12 @@ proof fn removes_first(front: [u8], c: u8, rest: [u8]) {
 
   spec text = front + [c] + rest
   prove appears_at(text, [c], front.size)
-  prove every j in 0..front.size { text[j] != c and not appears_at(text, [c], j) }
-  prove text.find_bytes([c]) == some(front.size)
 }
 
 proof fn appends_pair(front: [u8], n: Int) {
   require 0 <= n < 100
 
   claim value_of_digits(front + zero_padded(n, 2), 10) == value_of_digits(front, 10) * 100 + n
-
-  two_digits(n)
-  spec text = front + zero_padded(n, 2)
-  prove text[..text.size - 1][..text.size - 2] == front
 }
 
 proof fn date_reads_back(date: time.Date) {
@@ -88,13 +75,9 @@ proof fn date_reads_back(date: time.Date) {
   spec month = zero_padded(date.month, 2)
   spec day_of_month = zero_padded(date.day, 2)
   number_reads_back(date.year, 4)
-  number_reads_back(date.month, 2)
-  number_reads_back(date.day, 2)
   removes_first(year, '-', month + "-" + day_of_month)
   removes_first(month, '-', day_of_month)
   nothing_to_remove(day_of_month, '-')
-  prove time.date_text(date) == year + ['-'] + (month + "-" + day_of_month)
-  prove digits == year + month + day_of_month
   appends_pair(year, date.month)
   appends_pair(year + month, date.day)
 }
@@ -110,9 +93,7 @@ pub proof fn instant_reads_back(instant: Instant) {
   claim spelled_time(instant).replace(":", "") == spelled_time(instant)
   claim every c in spelled_instant(instant) { c == 'T' or c == 'Z' or '0' <= c <= '9' }
 
-  time.date_round_trip_from_day(instant.floor_div(day))
   date_reads_back(date)
-  time_reads_back(instant)
   nothing_to_remove(digits, '-')
   nothing_to_remove(spelled_time(instant), ':')
   cut_join(digits, 'T', spelled_time(instant) + "Z")
@@ -124,12 +105,6 @@ pub proof fn offset_reads_back(offset: Offset) {
   claim text.size == 5 and text[0] == if offset < 0 { '-' } else { '+' }
   claim is_digits(text[1..]) and text[1..].replace(":", "") + "00" == spelled_time(offset.abs())
 
-  spec minutes = offset.abs() / 60
-  two_digits(minutes / 60)
-  two_digits(minutes % 60)
   two_digits(0)
-  prove text[1..] == zero_padded(minutes / 60, 2) + zero_padded(minutes % 60, 2)
   nothing_to_remove(text[1..], ':')
-  prove spelled_time(offset.abs())
-    == zero_padded(minutes / 60, 2) + zero_padded(minutes % 60, 2) + zero_padded(0, 2)
 }
