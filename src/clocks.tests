@@ -97,3 +97,10 @@ test "a counter that leaps says nothing" {
 test "uneven steps of many counts aren't taken for a fixed clock's steady pace" {
   expect found(uneven_files("01:10 03:10", 1)).basis == :assumed
 }
+
+test "where the change is half an hour, it takes a file every half hour to show a fixed clock" {
+  table = changes.parse("from 2026-01-01 +02:00\n2026-10-25T01:00:00Z +01:30\nuntil 2026-12-31")
+  expect find(steady_files("2026-10-24 12:10", 30, 100, fixed: 7_200), table).basis
+    == :missed(autumn_change)
+  expect find(steady_files("2026-10-24 12:10", 60, 100, fixed: 7_200), table).basis == :assumed
+}

@@ -65,6 +65,10 @@ test "a machine whose files can't be put in order is refused" {
 test "so is one with a file that the table doesn't cover" {
   early = files_on("1970-01-01", "00:00")
   expect trouble(early) == :not_covered(early[0])
+
+  late =
+    samples.files_showing([samples.shown("2027-09-30 23:59"), samples.shown("2027-10-01 00:00")])
+  expect trouble(late) == :not_covered(late[1])
 }
 
 test "a clock that's said to change can't show the hour that's skipped" {

@@ -162,6 +162,16 @@ test "a folder that can't be read stops it before it starts" with scenarios {
   })
 }
 
+test "a disk that fails stops the run, which says to run it again" with scenarios {
+  with_logs(crossing_night, () => {
+    main_host().edit_disk(disk => { disk.failing_syncs = 1 })
+    failed = run_command("table logs")
+    expect failed.exit_code == 3 and failed.stderr.ends_with(". Run it again to finish.\n")
+    expect run_command("table logs").exit_code == 1
+    expect logs() == crossing_night_refiled
+  })
+}
+
 test "two runs at once act as if one ran after the other" with scenarios {
   first = each("table logs", "--dry-run table logs")
   second = each("table logs", "--dry-run table logs")

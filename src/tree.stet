@@ -191,6 +191,9 @@ fn move(root: io.Folder, decision: Decision) -> Outcome {
       and last is_same_file(one: path, other: decision.target()) returned true
   }
 
+  // Otherwise a power cut could lose the new name as well as the old.
+  claim before io.Folder.remove(_, _, _) { io.Folder.sync(_, decision.folder()) returned _ }
+
   claim if succeeds and result is :as_planned { was_renamed(decision) }
 
   from = decision.file.path()
