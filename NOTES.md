@@ -14,6 +14,9 @@ SPEC.md is a short brief, so these were decided without the owner.
    shift, so a file can't be shifted twice, even in a copy of the tree.
 5. **Can a counter start again?** It's taken never to. If one does, that machine's files can't be put
    in the order of their counters, so they're left alone and reported.
+6. **May a steady pace settle a file that order alone doesn't?** It may, since the brief names a
+   file's neighbors. But a pace is evidence and not proof: a machine that breaks it by about an hour
+   just at a change can have a file refiled an hour off, and nothing reports that.
 
 ## Rules that must always hold
 1. No log is ever lost, overwritten or changed, whatever fails and whenever.
@@ -37,14 +40,18 @@ SPEC.md is a short brief, so these were decided without the owner.
 - `--clock` holds for one run, so give it each time. It doesn't touch files that are already refiled.
 - If a machine's files show no sign either way, but its refiled ones fit only a fixed clock, it keeps
   that clock.
+- A fixed clock keeps the offset of its refiled files, even if earlier files arrive that suggest the
+  other. `--put-back` undoes that.
 - A fixed clock whose first file is in a skipped or repeated hour could be on either offset, so all
   of its files are set aside with both times. If its readings step back, it's left alone.
 - At the top of the tree, only `ambiguous` and names that begin with a digit are looked at. Below
   those, links, pipes, names that begin with a dot and misnamed files are left alone and listed.
 - A file is left alone and listed if its target is taken, it can't be renamed, or it's open for
   writing (where the kernel can tell). A dry run doesn't foresee those.
-- A new folder gets the owner and permissions of the one that its first file leaves. A crash just
-  after it's made can leave it with the runner's.
+- A new folder gets the owner and permissions of the one that its first file leaves. A crash
+  or a disk fault just after it's made can leave it with the runner's. A runner that can't give it
+  away keeps it. If that runner can't give it the old group either, and the group had other rights
+  than everyone's, then only the runner gets any.
 - Folders that the files came from are removed once they're empty. An interrupted `--put-back` may
   leave some.
 - A run refuses to start while another is using the tree. Dry runs may share it.
