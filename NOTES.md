@@ -48,10 +48,10 @@ SPEC.md is a short brief, so these were decided without the owner.
   those, links, pipes, names that begin with a dot and misnamed files are left alone and listed.
 - A file is left alone and listed if its target is taken, it can't be renamed, or it's open for
   writing (where the kernel can tell). A dry run doesn't foresee those.
-- A new folder gets the owner and permissions of the one that its first file leaves. A crash
-  or a disk fault just after it's made can leave it with the runner's. A runner that can't give it
-  away keeps it. If that runner can't give it the old group either, and the group had other rights
-  than everyone's, then only the runner gets any.
+- A new folder gets the owner and permissions of the one that its first file leaves. A crash or a
+  disk fault just after it's made can leave it with the runner's. A runner that can't give it away
+  keeps it. If that runner can't give it the old group either, and that group had different rights
+  from everyone else, then only the runner gets any.
 - Folders that the files came from are removed once they're empty. An interrupted `--put-back` may
   leave some.
 - A run refuses to start while another is using the tree. Dry runs may share it.
