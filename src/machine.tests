@@ -105,3 +105,13 @@ test "a pace that's broken at the change settles nothing" {
 test "nor do uneven steps that only look steady because each spans many counts" {
   expect outcome(uneven_files("01:30 02:10 04:00", 2)).contains("23:30 00:10|01:10 03:00")
 }
+
+test "nor does the pace of a nightly job that runs by the machine's own clock" {
+  readings =
+    "02:15 02:30 02:20 02:25 02:25 02:31 02:15 02:20 02:25 02:20 02:25 02:20 02:25".words().list()
+  files = samples.files_showing(List.filled_by(readings.size, i => {
+    samples.shown("2026-10-{19 + i} {readings[i]}")
+  }))
+
+  expect outcome(files).contains("00:31 00:15|01:15 01:20")
+}
