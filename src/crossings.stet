@@ -43,12 +43,20 @@ pub fn Crossing.signs(self, files: [LogFile], table: Table) -> Signs {
   }
 }
 
-// Whether these times keep to the machine's pace across this change, if it has one.
+// Whether these times keep to the machine's pace across this change, if it has one. It may keep it
+// in true time, or by its own clock, as a scheduled job does.
 pub spec fn Crossing.is_kept_by(self, files: [LogFile], times: [Instant]) -> Bool {
+  first = max(@start, 1)
+  end = min(@end + 1, min(files.size, times.size))
   if @pace is some(steady) {
-    every i in max(@start, 1)..min(@end + 1, min(files.size, times.size)) {
+    (every i in first..end {
       steady.allows(files[i - 1], files[i], times[i] - times[i - 1])
-    }
+    })
+      or every i in first..end {
+        shown = files[i].log.reading.seconds - files[i - 1].log.reading.seconds
+        pace.is_in_step(files[i - 1], files[i], shown)
+          and steady.allows(files[i - 1], files[i], shown)
+      }
   }
 }
 
