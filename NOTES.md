@@ -32,7 +32,8 @@ SPEC.md is a short brief, so these were decided without the owner.
 - A pace is steady if the seconds per count, times the counts in a typical step, vary by less than
   half of the change, over a day on each side of it (or as far as the files go) and at least five
   steps on each side. A gap across the change may stray from that pace by half of the change. If
-  none can keep to it, only order counts.
+  none can keep to it, only order counts. The same goes if the readings keep to it without a jump,
+  as those of a job that runs by the machine's own clock do.
 - Files of one machine with the same counter must have the same time, and stay together.
 - Two files in the same second are in order, though a listing sorts unpadded counters as text.
 - A machine is left alone if one of its files is outside the table's days, if it made one change and

@@ -32,7 +32,7 @@ pub fn Crossing.signs(self, files: [LogFile], table: Table) -> Signs {
   span = files[@start - 1..@end + 1]
   gaps = pace.gaps(span, steady)
   fits_changing = timeline.exists(span.map(file => table.times_of(file.log.reading)), gaps)
-  fits_fixed = timeline.exists(span.map(file => [file.log.reading.at_offset(0)]), gaps)
+  fits_fixed = shows_no_jump(span, gaps)
 
   // A job that runs at six by the machine's clock keeps its pace on that clock, changed or not. So
   // an unbroken pace only counts if there's a file in every hour.
@@ -41,6 +41,17 @@ pub fn Crossing.signs(self, files: [LogFile], table: Table) -> Signs {
     made: runs_backward or (not fits_fixed and (fits_changing or shows_skipped)),
     missed: shows_skipped or (fits_fixed and not fits_changing and is_frequent),
   }
+}
+
+// Whether the readings themselves keep to the gaps.
+fn shows_no_jump(files: [LogFile], gaps: [Gap]) -> Bool {
+  for i, gap in gaps {
+    if not gap.allows(files[i].log.reading.seconds, files[i + 1].log.reading.seconds) {
+      return false
+    }
+  }
+
+  true
 }
 
 // Whether these times keep to the machine's pace across this change, if it has one. It may keep it
@@ -74,6 +85,10 @@ pub fn Crossing.tighten(self, files: [LogFile], possible: [List<Instant>], edit 
   steady = @pace else return
   first = @start - 1
   paced = pace.gaps(files[first..@end + 1], steady)
+
+  // The pace may then be by the machine's own clock, which says nothing about the true times.
+  if shows_no_jump(files[first..@end + 1], paced) { return }
+
   if timeline.exists(possible[first..@end + 1], paced) {
     for i, gap in paced { gaps[first + i] = gap }
   }
