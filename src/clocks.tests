@@ -75,6 +75,12 @@ test "a job that runs by the machine's own clock isn't taken for a fixed clock" 
   expect found(files).basis == :assumed
 }
 
+test "not even if one of its steps happens to be less than an hour" {
+  var files = steady_files("2026-10-23 12:00", 75, 60, fixed: 7_200)
+  for edit file in files[20..] { file.log.reading.seconds -= 16 * 60 }
+  expect found(files).basis == :assumed
+}
+
 test "nor is a machine that rests for an hour every night, or one with too few files" {
   var resting = steady_files("2026-10-23 12:00", 10, 432, fixed: 7_200)
   resting.retain(file => times.hour_text(file.log.reading.seconds) != "04")
