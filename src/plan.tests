@@ -148,6 +148,38 @@ test "a busy, steady machine always shows what its clock did, and has no ambiguo
   expect planned.decisions.all(decision => decision.to is :refiled(_))
 }
 
+type JobMinutes = Int where 75 <= it <= 1_440
+
+// Returns the files of a job that's due every so often by a clock that's kept right, and that runs
+// up to 20 minutes late. It runs once in the repeated hour, in either pass, and not in the skipped.
+fn job_history(zone: Zone, minutes: JobMinutes, edit rng: random.Rng) -> List<(LogFile, Instant)> {
+  table = zone.table()
+  at_change = zone.changes[0] + min(zone.offsets[0], zone.offsets[1])
+  var times_run = List<Instant>()
+  first_due = at_change + rng.below(times.hour) - 25 * minutes * 60
+  for i in 0..50 {
+    due = table.times_of(Reading { seconds: first_due + i * minutes * 60 })
+    if rng.choice(due) is some(time) { times_run.push(time + rng.below(20 * 60)) }
+  }
+
+  readings = times_run.map(time => Reading { seconds: time + zone.offset_at(time) })
+  files = samples.files_showing(readings)
+  List.filled_by(files.size, i => (files[i], times_run[i]))
+}
+
+test "a job that runs less than hourly by its own clock gets its true times" (
+  seed: u32,
+  drawn_minutes: JobMinutes,
+) {
+  zone = each(zones.dutch_spring, zones.dutch_autumn)
+  minutes = each(75, drawn_minutes, 1_440)
+  var rng = random.new(seed)
+  for _ in 0..20 {
+    history = job_history(zone, minutes, edit rng)
+    expect_true_times(plan_for(history, zone), history)
+  }
+}
+
 test "whichever moves were made before an interruption, the next plan has the same places" (
   machines: [Made; 2],
   drawn: zones.Drawn,
