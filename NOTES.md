@@ -34,6 +34,8 @@ SPEC.md is a short brief, so these were decided without the owner.
   steps on each side. A gap across the change may stray from that pace by half of the change. If
   none can keep to it, only order counts. The same goes if the readings keep to it without a jump,
   as those of a job that runs by the machine's own clock do.
+- A machine writes at least hourly if, of those steps that have the fewest counts, more than a
+  quarter take at most an hour and a minute.
 - Files of one machine with the same counter must have the same time, and stay together.
 - Two files in the same second are in order, though a listing sorts unpadded counters as text.
 - A machine is left alone if one of its files is outside the table's days, if it made one change and

@@ -36,10 +36,9 @@ pub fn Crossing.signs(self, files: [LogFile], table: Table) -> Signs {
 
   // A job that runs at six by the machine's clock keeps its pace on that clock, changed or not. So
   // an unbroken pace only counts if there's a file in every hour.
-  is_frequent = steady.shortest_step <= @change.size()
   Signs {
     made: runs_backward or (not fits_fixed and (fits_changing or shows_skipped)),
-    missed: shows_skipped or (fits_fixed and not fits_changing and is_frequent),
+    missed: shows_skipped or (fits_fixed and not fits_changing and steady.is_frequent),
   }
 }
 

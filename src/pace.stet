@@ -7,11 +7,14 @@ import ./times { Instant }
 // The steps from one file to the next that each side of the change has to have.
 const min_steps = 5
 
+// A machine that sleeps for an hour after each file still counts as hourly.
+const seconds_to_write = 60
+
 pub type Pace {
   shortest: Size,  // seconds for each count
   longest: Size,
-  slack: Size,                       // how far a gap may stray from that: half of the change
-  pub readonly shortest_step: Size,  // seconds from one file to the next, whatever their counters
+  slack: Size,                     // how far a gap may stray from that: half of the change
+  pub readonly is_frequent: Bool,  // whether there's a file in every hour, if the change is an hour
 }
 
 // Whether this many seconds from one file to the next keep to the pace.
@@ -46,8 +49,8 @@ pub fn around(before: [LogFile], after: [LogFile], change_size: Size) -> Pace? {
   earlier = try nearest_steps(last, i => step(before[last - i - 1], before[last - i]))
   later = try nearest_steps(after.size - 1, i => step(after[i], after[i + 1]))
   steps = earlier + later
+  if steps.any(each_step => each_step.seconds < 0) { return none }
 
-  shortest_step = try Size.of(try steps.map(each_step => each_step.seconds).min())
   shortest = try steps.map(each_step => each_step.seconds / each_step.counts).min()
   longest = try steps.map(each_step => each_step.seconds.ceil_div(each_step.counts)).max()
   slack = change_size / 2
@@ -56,7 +59,15 @@ pub fn around(before: [LogFile], after: [LogFile], change_size: Size) -> Pace? {
   // off. So it's judged over a typical step.
   usual_counts = steps.map(each_step => each_step.counts).sorted()[steps.size / 2]
   if longest - shortest >= slack.ceil_div(usual_counts) { return none }
-  Pace { shortest, longest, slack, shortest_step }
+  Pace { shortest, longest, slack, is_frequent: is_frequent(steps, change_size) }
+}
+
+// Goes by the steps with the fewest counts, which no lost file has made longer. An hourly machine
+// may be late in about half of those, so it's enough if more than a quarter are short.
+fn is_frequent(steps: [Step], change_size: Size) -> Bool {
+  fewest = steps.map(each_step => each_step.counts).min()
+  single = steps.filter(each_step => each_step.counts == fewest)
+  4 * single.count(each_step => each_step.seconds <= change_size + seconds_to_write) > single.size
 }
 
 // Goes outward from the change for a whole day, so that a machine which rests every night isn't

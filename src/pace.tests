@@ -46,3 +46,14 @@ test "a gap may stray from the pace by half of the change" {
   side = files_apart([3_600, 3_600, 3_600, 3_600, 3_700])
   expect gaps(files_apart([0], counts: 2), around(side, side, change_size)) == [Gap { least, most }]
 }
+
+test "a machine is frequent if over a quarter of its steps are short, leaving out lost files" {
+  slow = files_apart(List.filled(6, 3_661))
+  three = files_apart([3_660, 3_660, 3_660, 3_661, 3_661, 3_661])
+  four = files_apart([3_660, 3_660, 3_660, 3_660, 3_661, 3_661])
+  expect around(three, slow, times.hour)?.is_frequent == false
+  expect around(four, slow, times.hour)?.is_frequent == true
+
+  every_other = files_apart(List.filled(6, 7_200), counts: 2)
+  expect around(three, every_other, times.hour)?.is_frequent == true
+}
