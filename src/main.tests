@@ -162,6 +162,18 @@ test "a folder that can't be read stops it before it starts" with scenarios {
   })
 }
 
+test "but not if it's one that no log could be in" with scenarios {
+  with_logs(["2026-07-01/12/a_120000_1.log", "2026-07-01/12/.snapshot/a_120000_1.log"], () => {
+    set_access("2026-07-01/12/.snapshot", Access { user: 0, group: 0, mode: 0 })
+    stdout = lines([
+      "a: {assumed}",
+      "left alone: 2026-07-01/12/.snapshot: it isn't a log file",
+      "1 refiled, 0 already refiled, 0 ambiguous, 1 left alone",
+    ])
+    expect run_command("table logs") == CommandResult { exit_code: 1, stdout }
+  })
+}
+
 test "a disk that fails stops the run, which says to run it again" with scenarios {
   with_logs(crossing_night, () => {
     main_host().edit_disk(disk => { disk.failing_syncs = 1 })

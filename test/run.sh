@@ -73,3 +73,12 @@ refile 1
 expect_text '1 refiled, 0 already refiled, 0 ambiguous, 1 left alone'
 test -f "$new/${odd}_233000Z_1_was+0100.log"
 test -f "$old/${long}_003000_1.log"
+
+begin "a deep tree of other folders holds up nothing"
+touch $old/a_003000_1.log
+mkdir -p "$old/$(printf 'dd/%.0s' $(seq 3000))"
+code=0
+timeout 20 "$PROGRAM" table logs > out || code=$?
+test $code = 1
+expect_text '1 refiled, 0 already refiled, 0 ambiguous, 1 left alone'
+rm -rf logs
