@@ -174,6 +174,22 @@ test "but not if it's one that no log could be in" with scenarios {
   })
 }
 
+test "any other folder among the logs is listed once, and changes nothing else" with scenarios {
+  parent = each("", "2026-10-25/", "2026-10-25/02/", "ambiguous/", "ambiguous/2026-10-25/")
+  other = parent + each("2025-backup", "2026-02-30", "2", "24", "002")
+  mode = each(0o755, 0)
+  inside = "{other}/02/a_020000_1.log"
+  with_logs(crossing_night, () => {
+    write_file("logs/{inside}", "other")
+    set_access(other, Access { user: 0, group: 0, mode })
+    expect run_command("table logs").stdout.ends_with(lines([
+      "left alone: {other}: it isn't a log file",
+      "4 refiled, 0 already refiled, 1 ambiguous, 1 left alone",
+    ]))
+    expect logs() == (crossing_night_refiled + [(inside, "other")]).sorted()
+  })
+}
+
 test "a disk that fails stops the run, which says to run it again" with scenarios {
   with_logs(crossing_night, () => {
     main_host().edit_disk(disk => { disk.failing_syncs = 1 })
