@@ -49,6 +49,7 @@ SPEC.md is a short brief, so these were decided without the owner.
   of its files are set aside with both times. If its readings step back, it's left alone.
 - At the top of the tree, only `ambiguous` and names that begin with a digit are looked at. Below
   those, links, pipes, names that begin with a dot and misnamed files are left alone and listed.
+  So is a folder that isn't a day's or an hour's, and it isn't looked into.
 - A file is left alone and listed if its target is taken, it can't be renamed, or it's open for
   writing (where the kernel can tell). A dry run doesn't foresee those.
 - A new folder gets the owner and permissions of the one that its first file leaves. A crash or a

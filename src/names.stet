@@ -82,6 +82,13 @@ pub fn Log.path(self, place: Place) -> Text {
 
 fn hour_folder(seconds: Instant) -> Text { "{times.day_text(seconds)}/{times.hour_text(seconds)}" }
 
+// Whether a log could be in this folder, or below it.
+pub fn is_log_folder(path: Str) -> Bool {
+  if path == aside_folder { return true }
+  (date, hour) = path.trim_prefix("{aside_folder}/").cut('/')
+  times.parse_day(date) is not none and times.parse_time_of_day("{hour else "00"}0000") is not none
+}
+
 // Returns none unless `path` is spelled exactly as a log file's is. That also refuses a name whose
 // hour isn't its folder's, and a file that was dragged into or out of the ambiguous folder.
 pub fn parse(path: Str) -> LogFile? {

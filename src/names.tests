@@ -71,6 +71,13 @@ test "any file reads back from its path, in any place" (
   for place in places { expect parse(log.path(place)) == LogFile { log, place } }
 }
 
+test "every folder on the way to a log is one that the scan enters" (reading: Reading) {
+  log = Log { ..belt_log("2026-10-25 02:15"), reading }
+  place: Place = each(:local, :refiled(-86_340), :refiled(86_340), :aside([0, 1]))
+  parts = log.folder(place).split('/').list()
+  for count in 1..=parts.size { expect is_log_folder(parts[..count].join("/")) }
+}
+
 test "a damaged path is refused or read exactly" (position: u8, byte: u8) {
   var path = copy "2026-10-25/00/belt7_001500Z_000123_was+0200.log".bytes
   path[Int(position) % path.size] = byte

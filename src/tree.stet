@@ -10,16 +10,16 @@ pub data Contents {
   folders: List<Text> = [],
 }
 
-// Fails if any folder can't be read, since the files in it could change what others mean.
+// Fails if a folder of logs can't be read, since the files in it could change what others mean.
 pub fn scan(root: io.Folder) -> Contents {
   claim if succeeds {
     every file in result.files { file.is_nameable() }
   }
 
   var contents = Contents {}
-  for entry in root.walk("", path => is_in_archive(path)) {
+  for entry in root.walk("", path => names.is_log_folder(path)) {
     if not is_in_archive(entry.name) { continue }
-    if entry.stat.kind is :folder {
+    if entry.stat.kind is :folder and names.is_log_folder(entry.name) {
       contents.folders.push(entry.name)
     } else if entry.stat.kind is :file and names.parse(entry.name) is some(file) {
       contents.files.push(file)
