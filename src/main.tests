@@ -537,3 +537,15 @@ test "another user keeps what it can't give away, and opens it to no other group
     expect access_of("2026-07-01/10") == new_folder
   })
 }
+
+test "a disk fault just after a folder is made doesn't leave it to the runner" with scenarios {
+  hour = Access { user: 1_002, group: 2_002, mode: 0o2750 }
+  changes_before_fault = each(2, 1)
+  with_logs(["2026-07-01/12/a_120000_1.log"], () => {
+    set_access("2026-07-01/12", hour)
+    main_host().edit_disk(disk => { disk.failing_changes = [changes_before_fault] })
+    expect run_command("table logs").exit_code == 3
+    expect run_command("table logs").exit_code == 0
+    expect access_of("2026-07-01/10") == hour
+  })
+}
