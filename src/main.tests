@@ -488,23 +488,55 @@ fn access_of(path: Str) -> Access? {
   })
 }
 
-test "root gives a new folder the owner of the one that its first file leaves" with scenarios {
-  day = Access { user: 1_001, group: 2_001, mode: 0o751 }
-  midnight = Access { user: 1_002, group: 2_002, mode: 0o2750 }
-  repeated = Access { user: 1_003, group: 2_003, mode: 0o1770 }
+const day_access = Access { user: 1_001, group: 2_001, mode: 0o751 }
+const midnight_access = Access { user: 1_002, group: 2_002, mode: 0o2750 }
+const repeated_access = Access { user: 1_003, group: 2_003, mode: 0o1770 }
+
+fn with_three_owners(scene: fn()) {
   with_logs(crossing_night, () => {
-    set_access("2026-10-25", day)
-    set_access("2026-10-25/00", midnight)
-    set_access("2026-10-25/02", repeated)
+    set_access("2026-10-25", day_access)
+    set_access("2026-10-25/00", midnight_access)
+    set_access("2026-10-25/02", repeated_access)
+    scene()
+  })
+}
+
+// Expects just these folders, so that none that was half made is left behind.
+fn expect_three_owners() {
+  folders = main_host().run_function(() => {
+    entries = io.Folder.open_to_read("logs").walk("", _ => true)
+    entries.filter(entry => entry.stat.kind is :folder).map(entry => entry.name)
+  })
+
+  expected: List<(Text, Access?)> = [
+    ("2026-10-24", day_access),
+    ("2026-10-24/22", midnight_access),
+    ("2026-10-25", day_access),
+    ("2026-10-25/00", midnight_access),  // It was there, and got a file from another owner's.
+    ("2026-10-25/01", repeated_access),
+    ("2026-10-25/02", repeated_access),  // So did this.
+    ("ambiguous", day_access),
+    ("ambiguous/2026-10-25", day_access),
+    ("ambiguous/2026-10-25/02", repeated_access),
+  ]
+  expect folders.map(folder => (folder, access_of(folder))) == expected
+}
+
+test "root gives a new folder the owner of the one that its first file leaves" with scenarios {
+  with_three_owners(() => {
     expect run_command("table logs").exit_code == 1
+    expect_three_owners()
+  })
+}
 
-    expect access_of("2026-10-24") == day and access_of("2026-10-24/22") == midnight
-    expect access_of("2026-10-25/01") == repeated
-    expect access_of("ambiguous") == day and access_of("ambiguous/2026-10-25") == day
-    expect access_of("ambiguous/2026-10-25/02") == repeated
-
-    // These were there already, and got files from folders with other owners.
-    expect access_of("2026-10-25/00") == midnight and access_of("2026-10-25/02") == repeated
+test "whatever fails, another run ends with the same folders, owners and modes" with scenarios {
+  is_like_nfs = each(false, true)
+  with_three_owners(() => {
+    main_host().edit_disk(disk => { disk.supports_new_renames = not is_like_nfs })
+    simulate(() => { _ = run_command("table logs") })
+    expect run_command("table logs").stdout.ends_with(" 1 ambiguous, 0 left alone\n")
+    power_loss()
+    expect_three_owners()
   })
 }
 
