@@ -25,7 +25,8 @@ SPEC.md is a short brief, so these were decided without the owner.
 4. A file is refiled only if just one time fits it. If two do, it's set aside with both.
 5. A machine that's seen to have missed a clock change isn't treated as if it had changed, unless
    the operator says so.
-6. A run that's interrupted and started again puts every file where an unbroken run would.
+6. A run that's interrupted and started again puts every file where an unbroken run would, and
+   gives every new folder the same owner and permissions.
 7. A dry run changes nothing.
 
 ## Other rules that a user would notice
@@ -52,10 +53,11 @@ SPEC.md is a short brief, so these were decided without the owner.
   So is a folder that isn't a day's or an hour's, and it isn't looked into.
 - A file is left alone and listed if its target is taken, it can't be renamed, or it's open for
   writing (where the kernel can tell). A dry run doesn't foresee those.
-- A new folder gets the owner and permissions of the one that its first file leaves. A crash or a
-  disk fault just after it's made can leave it with the runner's. A runner that can't give it away
-  keeps it. If that runner can't give it the old group either, and that group had different rights
-  from everyone else, then only the runner gets any.
+- A new folder gets the owner and permissions of the one that its first file leaves. A runner that
+  can't give it away keeps it. If that runner can't give it the old group either, and that group had
+  different rights from everyone else, then only the runner gets any.
+- Until it has those, a new folder is named `.refile-draft`. An interrupted run may leave one, which
+  isn't listed, and the next removes it. So no folder can be made in one that's append-only.
 - Folders that the files came from are removed once they're empty. An interrupted `--put-back` may
   leave some.
 - A run refuses to start while another is using the tree. Dry runs may share it.

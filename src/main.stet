@@ -100,10 +100,13 @@ fn run(options: Options) -> Report {
     }
   }
 
-  // No file is shifted twice: whatever is renamed is a log that hasn't been refiled, and it's still
-  // the same log by its new path. Only --put-back moves a refiled one, and only to where it began.
+  // No file is shifted twice: apart from a new folder, whatever is renamed is a log that hasn't
+  // been refiled, and it's still the same log by its new path. Only --put-back moves a refiled one,
+  // and only to where it began.
   claim before io.Folder.rename_new(_, from, to, _, _) {
-    if names.parse(from) returns old_path and names.parse(to) returns new_path {
+    if from != tree.draft_name
+        and names.parse(from) returns old_path
+        and names.parse(to) returns new_path {
       old_path is some(was)
         and new_path is some(now)
         and now.log == was.log

@@ -145,9 +145,21 @@ test "a folder that can't be made holds up only its own files" with scenarios {
   )
 }
 
-test "a disk that keeps no permissions can be refiled" with scenarios {
+type Lack = permissions | trust_in_root | folder_syncs | safe_renames
+
+test "a disk that lacks what a local one has can be refiled" with scenarios {
+  lack = each(Lack.all)
   with_logs(crossing_night, () => {
-    main_host().edit_disk(disk => { disk.fixed_mode = 0o777 })
+    main_host().edit_disk(disk => match lack {
+      :permissions => disk.fixed_mode = 0o777
+      :trust_in_root => disk.mapped_user = 65_534
+      :folder_syncs => disk.can_sync_folders = false
+      :safe_renames => {
+        disk.supports_new_renames = false
+        disk.supports_links = false
+      }
+    })
+
     expect run_command("table logs").exit_code == 1
     expect logs() == crossing_night_refiled
   })
@@ -476,8 +488,9 @@ data Access { user: Int, group: Int, mode: Int }
 
 fn set_access(path: Str, access: Access) {
   main_host().run_function(() => {
-    root = io.Folder.open_to_edit("logs")
-    file_details.set_metadata(root, path, mode: access.mode, user: access.user, group: access.group)
+    folder = io.Folder.open_to_edit("logs").subfolder(path)
+    file_details.set_metadata(folder, mode: access.mode, user: access.user, group: access.group)
+    if access.mode != 0 { folder.sync() }  // Otherwise a power cut would undo this.
   })
 }
 
@@ -558,12 +571,17 @@ test "another user keeps what it can't give away, and opens it to no other group
       Access { user: 1_000, group: 100, mode: 0o755 },
     ),
   )
+  has_faults = each(false, true)
   with_logs(["2026-07-01/12/a_120000_1.log"], () => {
     set_access("2026-07-01/12", old_folder)
     main_host().edit_disk(disk => {
       disk.user = 1_000
       disk.group = 100
     })
+
+    if has_faults {
+      simulate(() => { _ = run_command("table logs") })
+    }
 
     expect run_command("table logs").exit_code == 0
     expect access_of("2026-07-01/10") == new_folder

@@ -4,6 +4,9 @@ import io
 import ./names { LogFile }
 import ./plan { Decision }
 
+// A new folder has this name until its owner and permissions are right.
+pub const draft_name = ".refile-draft"
+
 pub data Contents {
   files: List<LogFile> = [],
   strays: List<Text> = [],  // what's among the log files but isn't one
@@ -18,7 +21,7 @@ pub fn scan(root: io.Folder) -> Contents {
 
   var contents = Contents {}
   for entry in root.walk("", path => names.is_log_folder(path)) {
-    if not is_in_archive(entry.name) { continue }
+    if not is_in_archive(entry.name) or is_draft(entry) { continue }
     if entry.stat.kind is :folder and names.is_log_folder(entry.name) {
       contents.folders.push(entry.name)
     } else if entry.stat.kind is :file and names.parse(entry.name) is some(file) {
@@ -35,6 +38,11 @@ pub fn scan(root: io.Folder) -> Contents {
 fn is_in_archive(path: Str) -> Bool {
   top = path.cut('/').0
   top == names.aside_folder or top.get(0) is some('0'..='9')
+}
+
+// An interrupted run may leave one, which the next removes.
+fn is_draft(entry: io.Entry) -> Bool {
+  entry.stat.kind is :folder and entry.name.ends_with("/{draft_name}")
 }
 
 // What became of one decision.
@@ -88,12 +96,12 @@ pub fn carry_out(root: io.Folder, decisions: [Decision], scanned: [Text]) -> Lis
 
   // A file is only ever renamed to its target.
   claim before io.Folder.rename_new(_, from, to, _, into) {
-    plans_move(decisions, from, to) and into is none
+    (from == draft_name or plans_move(decisions, from, to)) and into is none
   }
 
   // A later run will read its new path as the same log, in the place that was planned.
   claim before io.Folder.rename_new(_, from, to, _, _) {
-    if names.parse(from) returns was and names.parse(to) returns now {
+    if from != draft_name and names.parse(from) returns was and names.parse(to) returns now {
       any decision in decisions {
         decision.to != decision.file.place
           and was == decision.file
@@ -120,7 +128,7 @@ pub fn carry_out(root: io.Folder, decisions: [Decision], scanned: [Text]) -> Lis
   }
 
   sync_folders(root, folders)
-  remove_empty_folders(root, involved)
+  remove_empty_folders(root, drafts_beside(folders) + involved)
   sync_folders(root, folders)
   outcomes
 }
@@ -151,23 +159,54 @@ fn make_hour_folder(root: io.Folder, hour: Str, like: Str) {
   claim never uses files except [
     files.read,
     io.Folder.make_folders,
+    io.Folder.remove_folder_if_empty,
+    io.Folder.rename_new,
+    io.Folder.sync,
     file_details.copy_permissions,
     file_details.set_metadata,
   ]
 
-  for folder in with_parents(hour) {
-    if is_folder(root, folder) { continue }
-    model = root.subfolder(if folder == hour { like } else { like.cut_last('/').0 })
-    mode = file_details.metadata_of(model).mode
-    root.make_folders(folder, mode: mode & 0o777, durable: false)
+  claim before io.Folder.rename_new(_, from, _, _, into) { from == draft_name and into is none }
 
-    made = root.subfolder(folder)
-    if file_details.copy_permissions(model, made) {
-      file_details.set_metadata(made, mode: mode)  // This adds the setgid and sticky bits.
-    } else {
-      file_details.set_metadata(made, mode: mode & 0o700)  // It has another group than its model.
+  for folder in with_parents(hour) {
+    if not root.exists(folder) {
+      model = root.subfolder(if folder == hour { like } else { like.cut_last('/').0 })
+      root.with_parent(folder, (parent, name) => make_folder(parent, name, model))
     }
+
+    _ = root.subfolder(folder)  // This fails if a file or a link has the name.
   }
+}
+
+// The folder gets its name last, since a later run takes any that it finds to be finished.
+fn make_folder(parent: io.Folder, name: Str, model: io.Folder) {
+  _ = parent.remove_folder_if_empty(draft_name, durable: false)
+  parent.make_folders(draft_name, mode: 0o700, durable: false)
+  draft = parent.subfolder(draft_name)
+  copy_access(model, draft)
+  draft.sync()
+
+  // A machine may have made the folder in the meantime.
+  parent.rename_new(draft_name, name, durable: false) catch io.Error { reason: :exists, .. } {}
+}
+
+fn copy_access(model: io.Folder, made: io.Folder) {
+  wanted = file_details.metadata_of(model)
+
+  // copy_permissions sets the owners too, but it takes a disk fault for a refusal.
+  file_details.set_metadata(made, group: wanted.group) catch e { fail_unless_refused(e) }
+  file_details.set_metadata(made, user: wanted.user) catch e { fail_unless_refused(e) }
+
+  if file_details.copy_permissions(model, made) {
+    file_details.set_metadata(made, mode: wanted.mode)  // This adds the setgid and sticky bits.
+  } else {
+    file_details.set_metadata(made, mode: wanted.mode & 0o700)  // Its group isn't its model's.
+  }
+}
+
+// This user may not give a folder that owner, or the disk can't record it.
+fn fail_unless_refused(e: io.Error) {
+  if e.reason is not :denied | :invalid | :unsupported { fail e }
 }
 
 fn move(root: io.Folder, decision: Decision) -> Outcome {
@@ -260,6 +299,15 @@ fn folders_of(decisions: [Decision]) -> List<Text> {
 
   folders.add(names.aside_folder)
   folders.keys().sorted().reversed()
+}
+
+// Returns each path at which one of these folders may have been drafted.
+fn drafts_beside(folders: [Text]) -> List<Text> {
+  drafts = folders.map(folder => {
+    if folder.cut_last('/') is (parent, some(_)) { "{parent}/{draft_name}" } else { "{draft_name}" }
+  })
+
+  Set.of(drafts).keys()
 }
 
 // Turns a/b/c into a, a/b and a/b/c.
