@@ -341,6 +341,16 @@ test "putting a machine back restores its paths, so that it can be refiled afres
   })
 }
 
+test "a file that's already back isn't said to be left alone" with scenarios {
+  with_logs(["2026-07-01/12/a_120000_1.log", "2026-07-01/11/a_110000Z_2_was+0200.log"], () => {
+    stdout = lines([
+      "a: put back into local time",
+      "0 refiled, 0 already refiled, 0 ambiguous, 0 left alone, 1 put back, 1 already back",
+    ])
+    expect run_command("table logs --put-back a") == CommandResult { stdout }
+  })
+}
+
 test "whatever fails while files are put back, another run finishes that" with scenarios {
   with_logs(crossing_night, () => {
     before = logs()
