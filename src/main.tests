@@ -362,6 +362,20 @@ test "whatever fails while files are put back, another run finishes that" with s
   })
 }
 
+test "whatever came before, the summary and the exit code agree" with scenarios {
+  commands = ["", " --clock b=+01:00", " --put-back a", " --put-back a --put-back b"]
+  sequence = [each(commands), each(commands), each(commands)]
+  with_logs(crossing_night, () => {
+    for options in sequence {
+      for command in ["--dry-run table logs{options}", "table logs{options}"] {
+        result = run_command(command)
+        expect result.exit_code
+          == if result.stdout.contains(" 0 ambiguous, 0 left alone") { 0 } else { 1 }
+      }
+    }
+  })
+}
+
 // A tree that an earlier run has been through, by where each file is and where it should end.
 const second_night: [(Str, Str)] = [
   // Machine b's file comes back from the ambiguous folder, since a later one settles it.
