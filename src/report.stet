@@ -13,6 +13,7 @@ data Counts {
   ambiguous: Int = 0,
   left: Int = 0,
   put_back: Int = 0,
+  already_back: Int = 0,
 }
 
 // Nothing is ambiguous, was left alone or failed to move.
@@ -56,10 +57,11 @@ fn Report.add_results(edit self, planned: Plan, strays: [Text], outcomes: [Outco
     }
   }
 
+  is_putting_back = planned.machines.any(machine => machine.verdict is :put_back)
   var counts = Counts {}
   for i, decision in planned.decisions {
     match outcomes[i] {
-      :as_planned => @add_file(decision, edit counts)
+      :as_planned => @add_file(decision, is_putting_back, edit counts)
       :spare_name => {}
       :name_taken =>
         @add_left(decision.file.path(), "something else is at {decision.target()}", edit counts)
@@ -72,9 +74,10 @@ fn Report.add_results(edit self, planned: Plan, strays: [Text], outcomes: [Outco
   @say(counts.summary())
 }
 
-fn Report.add_file(edit self, decision: Decision, edit counts: Counts) {
+fn Report.add_file(edit self, decision: Decision, is_putting_back: Bool, edit counts: Counts) {
   match decision.to {
-    :local => if decision.is_move() { counts.put_back += 1 } else { counts.left += 1 }
+    :local if not is_putting_back => counts.left += 1
+    :local => if decision.is_move() { counts.put_back += 1 } else { counts.already_back += 1 }
     :refiled(_) => if decision.is_move() { counts.refiled += 1 } else { counts.earlier += 1 }
     :aside(possible) => {
       counts.ambiguous += 1
@@ -90,8 +93,11 @@ fn Report.add_left(edit self, path: Str, reason: Str, edit counts: Counts) {
 }
 
 fn Counts.summary(self) -> Text {
-  put_back = if @put_back > 0 { ", {@put_back} put back" } else { "" }
-  "{@refiled} refiled, {@earlier} already refiled, {@ambiguous} ambiguous, {@left} left alone{put_back}"
+  var text = "{@refiled} refiled, {@earlier} already refiled, {@ambiguous} ambiguous"
+  text.add(", {@left} left alone")
+  if @put_back > 0 { text.add(", {@put_back} put back") }
+  if @already_back > 0 { text.add(", {@already_back} already back") }
+  text
 }
 
 fn clock_text(clock: Clock) -> Text {
