@@ -118,6 +118,18 @@ fn run(options: Options) -> Report {
     }
   }
 
+  // What's reported is that plan, what became of it, and whatever else the scan found.
+  claim if succeeds and not options.dry_run {
+    any report.of_run(planned, strays, outcomes) returned made {
+      result == made
+        and (any tree.scan returned found { strays == found.strays })
+        and (any tree.carry_out(_, decisions, _) returned done {
+          decisions == planned.decisions and outcomes == done
+        })
+        and (not options.put_back.is_empty() or any plan.make returned given { planned == given })
+    }
+  }
+
   told = parse_clocks(options.clock)
   table = read_table(options.table)
   root = open_tree(options) catch e { fail not_started(e.unquoted()) }
