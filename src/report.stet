@@ -1,7 +1,7 @@
 // Tells the operator what was done, and what needs a person.
 import printf
 import ./clocks { Basis, Clock }
-import ./plan { Decision, Plan }
+import ./plan { Decision, Machine, Plan }
 import ./times
 import ./tree { Outcome }
 
@@ -19,11 +19,18 @@ data Counts {
 // Nothing is ambiguous, was left alone or failed to move.
 spec fn is_all_in_place(planned: Plan, strays: [Text], outcomes: [Outcome]) -> Bool {
   strays.is_empty()
-    and (every machine in planned.machines { machine.verdict is not :left_alone(_) })
-    and every i in 0..min(planned.decisions.size, outcomes.size) {
-      outcomes[i] is :spare_name
-        or (outcomes[i] is :as_planned and planned.decisions[i].to is not :aside(_))
-    }
+    and is_none_left_alone(planned.machines)
+    and are_placed(planned.decisions, outcomes)
+}
+
+spec fn is_none_left_alone(machines: [Machine]) -> Bool {
+  every machine in machines { machine.verdict is not :left_alone(_) }
+}
+
+spec fn are_placed(decisions: [Decision], outcomes: [Outcome]) -> Bool {
+  every i in 0..min(decisions.size, outcomes.size) {
+    outcomes[i] is :spare_name or (outcomes[i] is :as_planned and decisions[i].to is not :aside(_))
+  }
 }
 
 pub fn of_run(planned: Plan, strays: [Text], outcomes: [Outcome]) -> Report {
@@ -48,7 +55,18 @@ pub fn of_dry_run(planned: Plan, strays: [Text]) -> Report {
 }
 
 fn Report.add_results(edit self, planned: Plan, strays: [Text], outcomes: [Outcome]) {
-  for machine in planned.machines {
+  @add_machines(planned.machines)
+
+  var counts = Counts {}
+  @add_outcomes(planned, outcomes, edit counts)
+  for path in strays { @add_left(path, "it isn't a log file", edit counts) }
+  @say(counts.summary())
+}
+
+fn Report.add_machines(edit self, machines: [Machine]) {
+  claim @needs_attention == (old @needs_attention or not is_none_left_alone(machines))
+
+  for machine in machines {
     match machine.verdict {
       :settled(found) =>
         @say("{machine.name}: {clock_text(found.clock)} ({basis_text(found.basis)})")
@@ -56,9 +74,12 @@ fn Report.add_results(edit self, planned: Plan, strays: [Text], outcomes: [Outco
       :left_alone(trouble) => @warn("{machine.name}: left alone, since {trouble.explanation()}")
     }
   }
+}
+
+fn Report.add_outcomes(edit self, planned: Plan, outcomes: [Outcome], edit counts: Counts) {
+  claim @needs_attention == (old @needs_attention or not are_placed(planned.decisions, outcomes))
 
   is_putting_back = planned.machines.any(machine => machine.verdict is :put_back)
-  var counts = Counts {}
   for i, decision in planned.decisions {
     match outcomes[i] {
       :as_planned => @add_file(decision, is_putting_back, edit counts)
@@ -69,9 +90,6 @@ fn Report.add_results(edit self, planned: Plan, strays: [Text], outcomes: [Outco
       :refused(e) => @add_left(decision.file.path(), e.unquoted(), edit counts)
     }
   }
-
-  for path in strays { @add_left(path, "it isn't a log file", edit counts) }
-  @say(counts.summary())
 }
 
 fn Report.add_file(edit self, decision: Decision, is_putting_back: Bool, edit counts: Counts) {
