@@ -6,6 +6,7 @@ import server/scenarios {
 }
 import sim
 import ./samples
+import ./times
 
 // Starts with the Dutch table and these files below logs/. Each holds the path that it began at.
 fn with_logs(paths: [Str], scene: fn()) {
@@ -621,5 +622,31 @@ test "a disk fault just after a folder is made doesn't leave it to the runner" w
     expect run_command("table logs").exit_code == 3
     expect run_command("table logs").exit_code == 0
     expect access_of("2026-07-01/10") == hour
+  })
+}
+
+// Returns the paths of belt1's logs, which its clock shows to be so many minutes apart.
+fn belt_logs(first: Str, minutes: Int, count: Size, first_counter: Int) -> List<Text> {
+  List.filled_by(count, i => {
+    shown = samples.utc(first) + i * minutes * 60
+    name = "belt1_{times.time_of_day_text(shown)}_{first_counter + i}.log"
+    "{times.day_text(shown)}/{times.hour_text(shown)}/{name}"
+  })
+}
+
+fn write_logs(paths: [Text]) {
+  for path in paths { write_file("logs/{path}", path) }
+}
+
+const missed_or_stopped = "belt1: left alone, since it either missed the change of "
+  + "2026-10-25T01:00:00Z or was stopped for it: say which with --clock"
+
+test "a machine that's stopped for the autumn change isn't filed an hour off" with scenarios {
+  with_logs([], () => {
+    write_logs(belt_logs("2026-10-24 23:00", 10, 42, 1))  // It's off for the second 02:00 to 03:00.
+    before = logs()
+    stdout = lines([missed_or_stopped, "0 refiled, 0 already refiled, 0 ambiguous, 42 left alone"])
+    expect run_command("table logs") == CommandResult { exit_code: 1, stdout }
+    expect logs() == before
   })
 }
