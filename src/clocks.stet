@@ -19,6 +19,13 @@ pub type Basis =
 
 pub data Finding { clock: Clock, basis: Basis }
 
+// An earlier run refiled one of the files by an offset that wasn't in force at the time.
+spec fn was_refiled_as_fixed(files: [LogFile], table: Table) -> Bool {
+  any file in files {
+    file.place is :refiled(offset) and offset != table.offset_at(file.log.reading.at_offset(offset))
+  }
+}
+
 // Returns each time at which this clock shows the reading, earliest first.
 pub fn Clock.times_of(self, reading: Reading, table: Table) -> List<Instant> {
   match self {
@@ -45,6 +52,13 @@ pub fn find(files: [LogFile], table: Table) -> Finding {
   // A machine that's seen to have missed a change is never taken to change its clock.
   claim if succeeds and result.clock is :changing {
     every change in table.changes { not crossings.of(files, change).signs(files, table).missed }
+  }
+
+  // No clock is taken to be fixed on the evidence of autumn changes alone.
+  claim if succeeds and result.clock is :fixed(_) {
+    was_refiled_as_fixed(files, table) or any change in table.changes {
+      change.after > change.before and crossings.of(files, change).signs(files, table).missed
+    }
   }
 
   signs = table.changes.map(change => (change.at, crossings.of(files, change).signs(files, table)))

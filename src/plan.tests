@@ -148,6 +148,45 @@ test "a busy, steady machine always shows what its clock did, and has no ambiguo
   expect planned.decisions.all(decision => decision.to is :refiled(_))
 }
 
+// Returns what a machine whose clock is right would have written, had it been stopped for a while.
+fn with_stop(
+  history: [(LogFile, Instant)],
+  zone: Zone,
+  from: Int,
+  seconds: Int,
+) -> List<(LogFile, Instant)> {
+  var delayed = copy history
+  for edit item in delayed {
+    if item.1 >= from { item.1 += seconds }
+    item.0.log.reading = Reading { seconds: item.1 + zone.offset_at(item.1) }
+  }
+
+  delayed
+}
+
+test "a machine that's stopped at the changes gets its true times, or is left alone" (
+  seed: u32,
+  minutes: BusyMinutes,
+  drawn: zones.Drawn,
+) {
+  zone = each_zone(drawn)
+  made = Made { seed, habit: :keeps_pace, minutes, is_fixed: false, shares_counters: false }
+  var rng = random.new(seed), history = made.history("m", zone)
+  for change in zone.changes {
+    from = change - zone.shift() + rng.below(2 * zone.shift())
+    history = with_stop(history, zone, from, rng.below(2 * zone.shift()))
+  }
+
+  planned = plan_for(history, zone)
+  if planned.finding() is none {
+    expect not planned.decisions.any(decision => decision.is_move())
+  } else {
+    expect_true_times(planned, history)
+  }
+
+  expect_true_times(plan_for(history, zone, told: :changing), history)
+}
+
 type JobMinutes = Int where 75 <= it <= 1_440
 
 // Returns the files of a job that's due every so often by a clock that's kept right, and that runs
