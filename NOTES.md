@@ -14,16 +14,10 @@ SPEC.md is a short brief, so these were decided without the owner.
    shift, so a file can't be shifted twice, even in a copy of the tree.
 5. **Can a counter start again?** It's taken never to. If one does, that machine's files can't be put
    in the order of their counters, so they're left alone and reported.
-6. **May a steady pace decide what order alone doesn't?** It may, since the brief names a file's
-   neighbors. But a pace is evidence and not proof. A machine that writes every ten minutes, and
-   stops for 50 to 90 over the autumn change, is reported as never changing its clock, and **all of
-   its later files are refiled an hour off,** with exit code 0. So ask whether any machine is shut
-   down for the change. The alternative is to leave such machines alone until `--clock` is given,
-   which truly fixed clocks would then need too.
-7. **Do machines write to the tree while it's refiled?** A file that's open for writing is left, but
+6. **Do machines write to the tree while it's refiled?** A file that's open for writing is left, but
    a folder is removed once it's empty, even the current hour's. A machine that makes its folder
    only once an hour would then fail to write. The alternative is to leave the newest hour alone.
-8. **Should a new folder get the old one's default ACL,** which governs files that are made in it
+7. **Should a new folder get the old one's default ACL,** which governs files that are made in it
    later? It gets its parent's, as any new folder does. Its own ACL is copied from the old one.
 
 ## Rules that must always hold
@@ -36,6 +30,7 @@ SPEC.md is a short brief, so these were decided without the owner.
 6. A run that's interrupted and started again puts every file where an unbroken run would, and
    gives every new folder the same owner and permissions.
 7. A dry run changes nothing.
+8. No machine is refiled as a fixed clock on the evidence of autumn changes alone.
 
 ## Other rules that a user would notice
 - A pace is steady if the seconds per count, times the counts in a typical step, vary by less than

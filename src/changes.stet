@@ -35,6 +35,8 @@ pub data BadTable { line_number: Int, problem: Problem }
 
 pub fn Change.size(self) -> Size { (Int(@after) - @before).abs() }
 
+pub fn Change.is_forward(self) -> Bool { @after > @before }
+
 pub fn Change.window(self) -> Window {
   Window { from: @at + min(@before, @after), to: @at + max(@before, @after) }
 }

@@ -61,9 +61,30 @@ pub fn find(files: [LogFile], table: Table) -> Finding {
     }
   }
 
-  signs = table.changes.map(change => (change.at, crossings.of(files, change).signs(files, table)))
-  made = signs.first_where(((_, seen)) => seen.made)?.0
-  missed = signs.first_where(((_, seen)) => seen.missed)?.0
+  // It only refuses over those if nothing else shows a fixed clock, and then it names the first.
+  claim if fails Trouble.missed_or_stopped(at) {
+    not was_refiled_as_fixed(files, table)
+      and (any change in table.changes {
+        change.at == at and crossings.of(files, change).signs(files, table).missed
+      })
+      and every change in table.changes {
+        if crossings.of(files, change).signs(files, table).missed {
+          change.after <= change.before and at <= change.at
+        }
+      }
+  }
+
+  signs = table.changes.map(change => (change, crossings.of(files, change).signs(files, table)))
+  made = signs.first_where(((_, seen)) => seen.made)?.0.at
+  missed = signs.first_where(((_, seen)) => seen.missed)?.0.at
+
+  // A machine that's stopped while an hour is repeated leaves the same names as a fixed clock.
+  if missed is some(at)
+      and not signs.any(((change, seen)) => seen.missed and change.is_forward())
+      and first_misfit(files, :changing, table) is none {
+    fail Trouble.missed_or_stopped(at)
+  }
+
   finding = match (made, missed) {
     (some(made_at), some(missed_at)) => fail Trouble.erratic(made_at, missed_at)
     (some(at), none) => Finding { clock: :changing, basis: :made(at) }

@@ -53,9 +53,40 @@ test "new files that disprove an earlier run's assumption stop the machine's ref
   expect trouble(files) == :refiled_otherwise(files[1])
 }
 
-test "a steady machine that goes through the repeated hour only once missed the change" {
+test "a steady machine that goes through the repeated hour only once is left to a person" {
   files = steady_files("2026-10-24 12:10", each(5, 25, 60), 300, fixed: 7_200)
+  expect trouble(files) == :missed_or_stopped(autumn_change)
+}
+
+test "unless it missed a spring change too, before or after" {
+  expect found(steady_files("2026-03-28 12:10", 60, 5_100, fixed: 3_600))
+    == Finding { clock: :fixed([3_600]), basis: :missed(spring_change) }
+  expect found(steady_files("2026-10-24 12:10", 60, 3_800, fixed: 7_200))
+    == Finding { clock: :fixed([7_200]), basis: :missed(autumn_change) }
+}
+
+test "or one of its refiled files fits only a fixed clock" {
+  var files = steady_files("2026-10-24 12:10", 30, 100, fixed: 7_200)
+  files[0].place = :refiled(7_200)
+  expect trouble(files) == :missed_or_stopped(autumn_change)
+  files[99].place = :refiled(7_200)
   expect found(files) == Finding { clock: :fixed([7_200]), basis: :missed(autumn_change) }
+}
+
+test "two autumns show no more than one, and the first is named" {
+  table = changes.parse("""
+    from 2026-07-01 +02:00
+    2026-10-25T01:00:00Z +01:00
+    2027-03-28T01:00:00Z +02:00
+    2027-10-31T01:00:00Z +01:00
+    until 2027-12-31
+    """)
+  files = steady_files("2026-10-23 12:10", 30, 200, fixed: 7_200)
+    + steady_files("2027-10-29 12:10", 30, 200, fixed: 7_200)
+  expect find(
+    files_showing(files.map(file => file.log.reading)),
+    table,
+  ) fails Trouble.missed_or_stopped(autumn_change)
 }
 
 test "a steady machine whose readings jump made the change" {
@@ -104,9 +135,11 @@ test "uneven steps of many counts aren't taken for a fixed clock's steady pace" 
   expect found(uneven_files("01:10 03:10", 1)).basis == :assumed
 }
 
-test "where the change is half an hour, it takes a file every half hour to show a fixed clock" {
+test "where the change is half an hour, it takes a file every half hour to seem to miss it" {
   table = changes.parse("from 2026-01-01 +02:00\n2026-10-25T01:00:00Z +01:30\nuntil 2026-12-31")
-  expect find(steady_files("2026-10-24 12:10", 30, 100, fixed: 7_200), table).basis
-    == :missed(autumn_change)
+  expect find(
+    steady_files("2026-10-24 12:10", 30, 100, fixed: 7_200),
+    table,
+  ) fails Trouble.missed_or_stopped(autumn_change)
   expect find(steady_files("2026-10-24 12:10", 60, 100, fixed: 7_200), table).basis == :assumed
 }

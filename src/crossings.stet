@@ -24,7 +24,7 @@ pub fn Crossing.signs(self, files: [LogFile], table: Table) -> Signs {
   // A clock that's put forward never shows the hour that it skips, and only one that's put back
   // runs backward.
   readings = files[@start..@end].map(file => file.log.reading.seconds)
-  is_forward = @change.after > @change.before
+  is_forward = @change.is_forward()
   shows_skipped = is_forward and not readings.is_empty()
   runs_backward = not is_forward and not readings.is_sorted()
   steady = @pace else return Signs { made: runs_backward, missed: shows_skipped }

@@ -650,3 +650,72 @@ test "a machine that's stopped for the autumn change isn't filed an hour off" wi
     expect logs() == before
   })
 }
+
+test "it holds up no other machine, and is refiled once --clock says which" with scenarios {
+  with_logs(["2026-10-25/12/belt2_120000_7.log"], () => {
+    write_logs(belt_logs("2026-10-24 23:00", 30, 14, 10))
+    refusal = lines([
+      missed_or_stopped,
+      "belt2: {assumed}",
+      "1 refiled, 0 already refiled, 0 ambiguous, 14 left alone",
+    ])
+    expect run_command("table logs") == CommandResult { exit_code: 1, stdout: refusal }
+
+    aside = "set aside: ambiguous/2026-10-25/02/belt1"
+    stdout = lines([
+      "belt1: changes its clock (as --clock says)",
+      "belt2: {assumed}",
+      "{aside}_020000_16_20261025T000000Z-or-20261025T010000Z.log: "
+        + "2026-10-25T00:00:00Z or 2026-10-25T01:00:00Z",
+      "{aside}_023000_17_20261025T003000Z-or-20261025T013000Z.log: "
+        + "2026-10-25T00:30:00Z or 2026-10-25T01:30:00Z",
+      "12 refiled, 1 already refiled, 2 ambiguous, 0 left alone",
+    ])
+    expect run_command("--clock belt1=changing table logs")
+      == CommandResult { exit_code: 1, stdout }
+  })
+}
+
+test "it's left alone too if its refiled files fit a clock that changes" with scenarios {
+  refiled: List<Str> = [
+    "2026-10-24/21/belt1_210000Z_10_was+0200.log",
+    "2026-10-24/21/belt1_213000Z_11_was+0200.log",
+    "2026-10-24/22/belt1_220000Z_12_was+0200.log",
+    "2026-10-24/22/belt1_223000Z_13_was+0200.log",
+  ]
+  with_logs(refiled, () => {
+    write_logs(belt_logs("2026-10-25 01:00", 30, 10, 14))
+    stdout = lines([missed_or_stopped, "0 refiled, 4 already refiled, 0 ambiguous, 10 left alone"])
+    expect run_command("table logs") == CommandResult { exit_code: 1, stdout }
+  })
+}
+
+const fixed_on_winter = "belt1: never changes its clock, which is taken to be on +01:00"
+
+test "but not if they fit only a fixed one" with scenarios {
+  refiled: List<Str> = [
+    "2026-10-24/22/belt1_220000Z_10_was+0100.log",
+    "2026-10-24/22/belt1_223000Z_11_was+0100.log",
+    "2026-10-24/23/belt1_230000Z_12_was+0100.log",
+    "2026-10-24/23/belt1_233000Z_13_was+0100.log",
+  ]
+  with_logs(refiled, () => {
+    write_logs(belt_logs("2026-10-25 01:00", 30, 10, 14))
+    stdout = lines([
+      "{fixed_on_winter} (it missed the change of 2026-10-25T01:00:00Z)",
+      "10 refiled, 4 already refiled, 0 ambiguous, 0 left alone",
+    ])
+    expect run_command("table logs") == CommandResult { stdout }
+  })
+}
+
+test "nor if it missed the spring change as well" with scenarios {
+  with_logs(["2026-03-29/01/belt1_013000_1.log", "2026-03-29/02/belt1_020000_2.log"], () => {
+    write_logs(belt_logs("2026-10-23 23:00", 30, 62, 10_000))
+    stdout = lines([
+      "{fixed_on_winter} (it missed the change of 2026-03-29T01:00:00Z)",
+      "64 refiled, 0 already refiled, 0 ambiguous, 0 left alone",
+    ])
+    expect run_command("table logs") == CommandResult { stdout }
+  })
+}

@@ -108,13 +108,26 @@ fn expect_true_times(planned: Plan, history: [(LogFile, Instant)]) {
   }
 }
 
+// Expects that the machine is left alone over a change that puts the clocks back.
+fn expect_missed_or_stopped(planned: Plan, zone: Zone) {
+  :left_alone(:missed_or_stopped(at)) =
+    planned.machines[0].verdict else panic("it got another verdict")
+  expect zone.offset_at(at) < zone.offset_at(at - 1)
+  expect not planned.decisions.any(decision => decision.is_move())
+}
+
 test "each file gets its true time, or is set aside with it" (made: Made, drawn: zones.Drawn) {
   zone = each_zone(drawn)
   history = made.history("m", zone)
   planned = plan_for(history, zone)
+  if made.is_fixed and planned.finding() is none {
+    expect history.all(((file, _)) => not zone.skips(file.log.reading.seconds))
+    return expect_missed_or_stopped(planned, zone)
+  }
+
   finding = try planned.finding()
 
-  // An irregular machine may leave no sign that its clock is fixed. See NOTES.md, question 2.
+  // An irregular machine may leave no sign that its clock is fixed.
   if made.is_fixed and finding.basis is :assumed { return }
 
   expect finding.clock == made.true_clock(zone)
@@ -134,7 +147,7 @@ test "so does each file of any machine whose clock the operator knows" (
 
 type BusyMinutes = Int where 2 <= it <= 20
 
-test "a busy, steady machine always shows what its clock did, and has no ambiguous file" (
+test "a busy, steady machine is wholly refiled, unless only autumn shows its fixed clock" (
   seed: u32,
   minutes: BusyMinutes,
   is_fixed: Bool,
@@ -144,6 +157,8 @@ test "a busy, steady machine always shows what its clock did, and has no ambiguo
   zone = each_zone(drawn)
   made = Made { seed, habit: :keeps_pace, minutes, is_fixed, shares_counters }
   planned = plan_for(made.history("m", zone), zone)
+  if is_fixed and zone.has_only_autumn() { return expect_missed_or_stopped(planned, zone) }
+
   expect (try planned.finding()).basis is :made(_) | :missed(_)
   expect planned.decisions.all(decision => decision.to is :refiled(_))
 }
@@ -179,7 +194,7 @@ test "a machine that's stopped at the changes gets its true times, or is left al
 
   planned = plan_for(history, zone)
   if planned.finding() is none {
-    expect not planned.decisions.any(decision => decision.is_move())
+    expect_missed_or_stopped(planned, zone)
   } else {
     expect_true_times(planned, history)
   }
@@ -321,7 +336,9 @@ test "a fixed clock that's only seen in a later run gets one offset, or is left 
   var rng = random.new(seed)
   plans = plans_as_files_arrive(arrival.batches(history, zone, edit rng), zone, none, edit rng)
   last = plans[plans.size - 1]
-  if last.finding() is some(finding) {
+  if zone.has_only_autumn() {
+    expect_missed_or_stopped(last, zone)
+  } else if last.finding() is some(finding) {
     :fixed([offset]) = finding.clock else panic("it was taken to change, or to be on two offsets")
     expect last.places().all(place => place == :refiled(offset))
     if arrival is not :in_any_order { expect offset == zone.offsets[0] }
@@ -332,7 +349,8 @@ test "a fixed clock that's only seen in a later run gets one offset, or is left 
 
   // Putting its files back undoes whatever the earlier runs assumed.
   restored = put_back(last.after_some_moves(100, edit rng), ["m"]).after_some_moves(100, edit rng)
-  expect_true_times(make(restored, zone.table()), history)
+  told = if zone.has_only_autumn() { made.true_clock(zone) } else { none }
+  expect_true_times(make(restored, zone.table(), told_of(told)), history)
 }
 
 test "an empty tree has an empty plan" { expect make([], dutch()) == Plan {} }

@@ -8,6 +8,7 @@ pub type Trouble =
   | skipped_hour(LogFile)
   | out_of_order(earlier: LogFile, later: LogFile)
   | erratic(made: Instant, missed: Instant)
+  | missed_or_stopped(Instant)
   | refiled_otherwise(LogFile)
 
 pub fn Trouble.explanation(self) -> Text {
@@ -21,6 +22,9 @@ pub fn Trouble.explanation(self) -> Text {
     :erratic(made, missed) =>
       "it seems to have made the change of {times.instant_text(made)}, but missed that of "
         + times.instant_text(missed)
+    :missed_or_stopped(at) =>
+      "it either missed the change of {times.instant_text(at)} or was stopped for it: "
+        + "say which with --clock"
     :refiled_otherwise(file) => "{file.path()} was refiled by a clock that no longer fits"
   }
 }

@@ -61,7 +61,13 @@ pub fn Drawn.zone(self) -> Zone {
 
 pub fn Zone.shift(self) -> Int { (@offsets[0] - @offsets[1]).abs() }
 
+pub fn Zone.has_only_autumn(self) -> Bool { @changes.size == 1 and @offsets[0] > @offsets[1] }
+
 pub fn Zone.offset_at(self, time: Int) -> Int { @offsets[@changes.count(at => at <= time) % 2] }
+
+pub fn Zone.skips(self, shown: Int) -> Bool {
+  not @offsets.any(offset => @offset_at(shown - offset) == offset)
+}
 
 pub fn Zone.table(self) -> Table {
   if @is_dutch { return samples.dutch() }
