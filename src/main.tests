@@ -2,7 +2,8 @@
 import file_details
 import io
 import server/scenarios {
-  CommandResult, check_concurrent, main_host, power_loss, read_file, run_command, write_file,
+  CommandResult, check_concurrent, checkpoint, main_host, move_clock, power_loss, read_file,
+  run_command, write_file,
 }
 import sim
 import ./samples
@@ -717,5 +718,23 @@ test "nor if it missed the spring change as well" with scenarios {
       "64 refiled, 0 already refiled, 0 ambiguous, 0 left alone",
     ])
     expect run_command("table logs") == CommandResult { stdout }
+  })
+}
+
+// Sets the computer's clock to a universal time such as "2026-10-25 01:30".
+fn set_clock(time: Str) {
+  move_clock(Moment.from_seconds(samples.utc(time)) - Moment.from_ms(checkpoint().at))
+}
+
+test "the folder that the machines are writing in stays, until it's older" with scenarios {
+  with_logs(["2026-07-01/12/a_120000_1.log"], () => {
+    set_clock("2026-07-01 10:05")
+    expect run_command("table logs").exit_code == 0
+    expect logs() == [("2026-07-01/10/a_100000Z_1_was+0200.log", "2026-07-01/12/a_120000_1.log")]
+    expect has_folder("2026-07-01/12")
+
+    set_clock("2026-07-03 00:00")
+    expect run_command("table logs").exit_code == 0
+    expect not has_folder("2026-07-01/12")
   })
 }
