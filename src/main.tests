@@ -31,6 +31,13 @@ fn logs() -> List<(Text, Text)> {
 
 fn has_folder(path: Str) -> Bool { main_host().edit_disk(disk => disk.is_folder("logs/{path}")) }
 
+fn folders() -> List<Text> {
+  main_host().run_function(() => {
+    entries = io.Folder.open_to_read("logs").walk("", _ => true)
+    entries.filter(entry => entry.stat.kind is :folder).map(entry => entry.name)
+  })
+}
+
 fn lines(texts: [Text]) -> Text { texts.join("\n") + "\n" }
 
 const assumed = "changes its clock (assumed, since its files don't show)"
@@ -542,11 +549,6 @@ fn with_three_owners(scene: fn()) {
 
 // Expects just these folders, so that none that was half made is left behind.
 fn expect_three_owners() {
-  folders = main_host().run_function(() => {
-    entries = io.Folder.open_to_read("logs").walk("", _ => true)
-    entries.filter(entry => entry.stat.kind is :folder).map(entry => entry.name)
-  })
-
   expected: List<(Text, Access?)> = [
     ("2026-10-24", day_access),
     ("2026-10-24/22", midnight_access),
@@ -558,7 +560,7 @@ fn expect_three_owners() {
     ("ambiguous/2026-10-25", day_access),
     ("ambiguous/2026-10-25/02", repeated_access),
   ]
-  expect folders.map(folder => (folder, access_of(folder))) == expected
+  expect folders().map(folder => (folder, access_of(folder))) == expected
 }
 
 test "root gives a new folder the owner of the one that its first file leaves" with scenarios {
@@ -736,5 +738,56 @@ test "the folder that the machines are writing in stays, until it's older" with 
     set_clock("2026-07-03 00:00")
     expect run_command("table logs").exit_code == 0
     expect not has_folder("2026-07-01/12")
+  })
+}
+
+test "just the folders of yesterday, today and tomorrow stay once they're empty" with scenarios {
+  // The file leaves the 15th, either way.
+  (options, from, to) = each(
+    ("", "2026-07-15/00/a_003000_1.log", "2026-07-14/22/a_223000Z_1_was+0200.log"),
+    ("--put-back a", "2026-07-15/22/a_223000Z_1_was+0200.log", "2026-07-16/00/a_003000_1.log"),
+  )
+  today = each(12..=18)
+  time = each("00:00", "23:59")
+  with_logs([from], () => {
+    set_clock("2026-07-{today} {time}")
+    expect run_command("table logs {options}").exit_code == 0
+    expect logs() == [(to, from)]
+    expect has_folder("2026-07-15") == (14 <= today <= 16)
+    expect has_folder(from.cut_last('/').0) == (14 <= today <= 16)
+  })
+}
+
+test "whenever midnight passes during a run, it then spares the new tomorrow" with scenarios {
+  operation = each(1..=120)
+  with_logs(["2026-07-15/12/a_120000_1.log"], () => {
+    set_clock("2026-07-13 23:59")
+    (_, had_log) = sim.pause_at_file_operation(
+      operation,
+      1m,
+      () => run_command("table logs"),
+      _ => {
+        set_clock("2026-07-14 00:00")
+        read_file("logs/2026-07-15/12/a_120000_1.log") is not none
+      },
+    )
+
+    if operation == 120 { expect had_log is none }  // So no operation was left out.
+    if had_log == true { expect has_folder("2026-07-15/12") }
+  })
+}
+
+fn make_folders(paths: [Str]) {
+  main_host().run_function(() => {
+    for path in paths { io.Folder.open_to_edit("logs").make_folders(path) }
+  })
+}
+
+test "today's drafts and ambiguous folders are cleared all the same" with scenarios {
+  with_logs([b_aside, "2026-10-25/02/b_021500_2.log"], () => {
+    make_folders(["2026-10-25/00", "2026-10-25/01", "2026-10-25/.refile-draft", ".refile-draft"])
+    set_clock("2026-10-25 01:20")
+    expect run_command("table logs").exit_code == 0
+    expect folders() == ["2026-10-25", "2026-10-25/00", "2026-10-25/01", "2026-10-25/02"]
   })
 }

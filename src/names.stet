@@ -89,6 +89,14 @@ pub fn is_log_folder(path: Str) -> Bool {
   times.parse_day(date) is not none and times.parse_time_of_day("{hour else "00"}0000") is not none
 }
 
+// Whether this is a day's folder or one of its hours', for yesterday, today or tomorrow.
+pub spec fn is_near_today(path: Str, now: Int) -> Bool {
+  any seconds: Instant {
+    -1 <= seconds.floor_div(times.day) - now.floor_div(times.day) <= 1
+      and (path == times.spelled_day(seconds) or path == spelled_hour_folder(seconds))
+  }
+}
+
 // Returns none unless `path` is spelled exactly as a log file's is. That also refuses a name whose
 // hour isn't its folder's, and a file that was dragged into or out of the ambiguous folder.
 pub fn parse(path: Str) -> LogFile? {

@@ -110,6 +110,12 @@ pub fn carry_out(root: io.Folder, decisions: [Decision], scanned: [Text]) -> Lis
     }
   }
 
+  // No folder is removed that the machines may be writing in.
+  claim before io.Folder.remove_folder_if_empty(_, path, _) {
+    path == draft_name
+      or (last Clock.now returned now and not names.is_near_today(path, now.seconds()))
+  }
+
   // A move is only said to have gone as planned if its rename succeeded.
   claim if succeeds { are_true_outcomes(result, decisions) }
 
