@@ -14,10 +14,7 @@ SPEC.md is a short brief, so these were decided without the owner.
    shift, so a file can't be shifted twice, even in a copy of the tree.
 5. **Can a counter start again?** It's taken never to. If one does, that machine's files can't be put
    in the order of their counters, so they're left alone and reported.
-6. **Do machines write to the tree while it's refiled?** A file that's open for writing is left, but
-   a folder is removed once it's empty, even the current hour's. A machine that makes its folder
-   only once an hour would then fail to write. The alternative is to leave the newest hour alone.
-7. **Should a new folder get the old one's default ACL,** which governs files that are made in it
+6. **Should a new folder get the old one's default ACL,** which governs files that are made in it
    later? It gets its parent's, as any new folder does. Its own ACL is copied from the old one.
 
 ## Rules that must always hold
@@ -31,6 +28,7 @@ SPEC.md is a short brief, so these were decided without the owner.
    gives every new folder the same owner and permissions.
 7. A dry run changes nothing.
 8. No machine is refiled as a fixed clock on the evidence of autumn changes alone.
+9. No run removes a folder that machines write in for yesterday, today or tomorrow.
 
 ## Other rules that a user would notice
 - A pace is steady if the seconds per count, times the counts in a typical step, vary by less than
@@ -61,6 +59,7 @@ SPEC.md is a short brief, so these were decided without the owner.
   different rights from everyone else, then only the runner gets any.
 - Until it has those, a new folder is named `.refile-draft`. An interrupted run may leave one, which
   isn't listed, and the next removes it. So no folder can be made in one that's append-only.
-- Folders that the files came from are removed once they're empty. An interrupted `--put-back` may
-  leave some.
+- A run removes an empty folder only if a log that's still in the tree is known to have come from it,
+  or was to go to it. Drafts and those in `ambiguous` go even if they're today's. `--put-back` may
+  leave some for good, if it's interrupted or they're too recent.
 - A run refuses to start while another is using the tree. Dry runs may share it.

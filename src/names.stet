@@ -92,9 +92,30 @@ pub fn is_log_folder(path: Str) -> Bool {
 // Whether this is a day's folder or one of its hours', for yesterday, today or tomorrow.
 pub spec fn is_near_today(path: Str, now: Int) -> Bool {
   any seconds: Instant {
-    -1 <= seconds.floor_div(times.day) - now.floor_div(times.day) <= 1
-      and (path == times.spelled_day(seconds) or path == spelled_hour_folder(seconds))
+    is_folder_of(path, seconds) and is_within_a_day(seconds, now)
   }
+}
+
+spec fn is_folder_of(path: Str, seconds: Int) -> Bool {
+  path == times.spelled_day(seconds) or path == spelled_hour_folder(seconds)
+}
+
+spec fn is_within_a_day(seconds: Int, now: Int) -> Bool {
+  -1 <= seconds.floor_div(times.day) - now.floor_div(times.day) <= 1
+}
+
+// Whether machines may be writing in this folder. No clock is a whole day from universal time.
+pub fn is_current_folder(path: Str, now: Int) -> Bool {
+  claim every seconds: Instant {
+    if is_folder_of(path, seconds) { result == is_within_a_day(seconds, now) }
+  } by {
+    folder_splits(seconds)
+  }
+
+  claim if is_near_today(path, now) { result }
+
+  midnight = times.parse_day(path.cut('/').0) else return false
+  is_log_folder(path) and (midnight / times.day - now.floor_div(times.day)).abs() <= 1
 }
 
 // Returns none unless `path` is spelled exactly as a log file's is. That also refuses a name whose

@@ -338,6 +338,8 @@ fn sync_folders(root: io.Folder, folders: [Text]) {
 
 fn remove_empty_folders(root: io.Folder, folders: [Text]) {
   for folder in folders {
+    // The clock is read each time, since a long run may pass midnight.
+    if names.is_current_folder(folder, Clock.now().seconds()) { continue }
     _ = root.remove_folder_if_empty(folder, durable: false) catch e {
       if not is_about_one_path(e) { fail e }  // Otherwise the folder stays, which does no harm.
     }

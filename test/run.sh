@@ -3,7 +3,7 @@
 # an empty folder.
 set -eu
 
-printf 'from 2026-01-01 +01:00\nuntil 2026-03-01\n' > table
+printf 'from 2026-01-01 +01:00\nuntil 2999-12-31\n' > table
 
 # Starts a new tree, with one hour folder in it.
 begin() {
@@ -73,6 +73,14 @@ refile 1
 expect_text '1 refiled, 0 already refiled, 0 ambiguous, 1 left alone'
 test -f "$new/${odd}_233000Z_1_was+0100.log"
 test -f "$old/${long}_003000_1.log"
+
+begin "a machine can go on writing in today's folder"
+today=$(date -u +%F)
+mkdir -p logs/$today/12
+touch logs/$today/12/a_120000_1.log
+refile 0
+test -f logs/$today/11/a_110000Z_1_was+0100.log
+touch logs/$today/12/a_121000_2.log
 
 begin "a deep tree of other folders holds up nothing"
 touch $old/a_003000_1.log

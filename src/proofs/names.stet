@@ -162,6 +162,20 @@ proof fn path_splits(file: LogFile) {
   parts_join(times.spelled_day(seconds), '/', times.spelled_hour(seconds))
 }
 
+proof fn folder_splits(seconds: Instant) {
+  spec date = times.spelled_day(seconds)
+  spec hour = times.spelled_hour(seconds)
+  claim date.size > 0 and date[0] != 'a'
+  claim date.cut('/').0 == date and date.cut('/').1 is none
+  claim spelled_hour_folder(seconds).cut('/').0 == date
+    and spelled_hour_folder(seconds).cut('/').1 == some(hour)
+  claim hour + "0000" == times.spelled_time(seconds - seconds.floor_mod(times.hour))
+  claim "000000" == times.spelled_time(0)
+
+  times.day_reads_back(seconds)
+  cut_join(date, '/', hour)
+}
+
 // A counter needs no more digits than it was written with.
 proof fn fits_its_width(digits: [u8]) {
   require digits.size > 0, every c in digits { digit_of(c) < 10 }
