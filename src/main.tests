@@ -791,3 +791,10 @@ test "today's drafts and ambiguous folders are cleared all the same" with scenar
     expect folders() == ["2026-10-25", "2026-10-25/00", "2026-10-25/01", "2026-10-25/02"]
   })
 }
+
+test "the folder above the tree doesn't pass for a finished job" with scenarios {
+  with_logs([], () => {
+    write_file("archive/logs/2026-10-25/12/belt2_120000_7.log", "belt2 7\n")
+    expect run_command("table archive") == refused("the tree has no log files")
+  })
+}
