@@ -77,6 +77,10 @@ fn open_tree(options: Options) -> io.Folder {
   if options.dry_run { io.Folder.open_to_read(path) } else { io.Folder.open_to_edit(path) }
 }
 
+spec fn has_found_something() -> Bool {
+  any tree.scan returned found { not found.files.is_empty() or not found.strays.is_empty() }
+}
+
 fn run(options: Options) -> Report {
   // A dry run changes nothing.
   claim if options.dry_run { tree.carry_out never called }
@@ -129,6 +133,10 @@ fn run(options: Options) -> Report {
         and (not options.put_back.is_empty() or any plan.make returned given { planned == given })
     }
   }
+
+  // A run that finds nothing gives no report, and changes nothing.
+  claim if succeeds { has_found_something() }
+  claim before tree.carry_out(_, _, _) { has_found_something() }
 
   told = parse_clocks(options.clock)
   table = read_table(options.table)

@@ -798,3 +798,25 @@ test "the folder above the tree doesn't pass for a finished job" with scenarios 
     expect run_command("table archive") == refused("the tree has no log files")
   })
 }
+
+test "a tree is refused just if it has no log and nothing to list" with scenarios {
+  command = each("table logs", "--dry-run table logs")
+  (content, exit_code) = each(
+    ("README", 2),
+    ("old/2026-07-01/12/a_120000_1.log", 2),
+    ("2026-07-01/12/a_120000_1.log", 0),
+    ("2026-07-01/10/a_100000Z_1_was+0200.log", 0),
+    (b_aside, 1),
+    ("2026-07-01/notes.txt", 1),
+  )
+  empty: List<Str> = each([], ["2026-07-02/12", "2026-07-02/.refile-draft", "ambiguous"])
+  with_logs([content], () => {
+    make_folders(empty)
+    before = folders()
+    result = run_command(command)
+    expect result.exit_code == exit_code
+    if exit_code == 2 {
+      expect result == refused("the tree has no log files") and folders() == before
+    }
+  })
+}
