@@ -147,6 +147,10 @@ fn run(options: Options) -> Report {
 
   contents = tree.scan(root) catch e { fail not_started(e.unquoted()) }
   check_machines(told.keys() + options.put_back, contents.files)
+  if contents.files.is_empty() and contents.strays.is_empty() {
+    fail not_started("the tree has no log files")
+  }
+
   planned = if options.put_back.is_empty() {
     plan.make(take contents.files, table, told)
   } else {

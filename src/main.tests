@@ -820,3 +820,23 @@ test "a tree is refused just if it has no log and nothing to list" with scenario
     }
   })
 }
+
+test "other errors come before that one" with scenarios {
+  with_logs(["README"], () => {
+    for option in ["--clock c=changing", "--put-back c"] {
+      expect run_command("table logs {option}") == refused("the tree has no files from c")
+    }
+
+    expect run_command("other logs") == refused("other: no such file or folder")
+  })
+}
+
+test "a tree whose only log is misnamed gets a report" with scenarios {
+  with_logs(["2026-10-25/12/belt2-120000-7.log"], () => {
+    stdout = lines([
+      "left alone: 2026-10-25/12/belt2-120000-7.log: it isn't a log file",
+      "0 refiled, 0 already refiled, 0 ambiguous, 1 left alone",
+    ])
+    expect run_command("table logs") == CommandResult { exit_code: 1, stdout }
+  })
+}
