@@ -134,6 +134,15 @@ fn run(options: Options) -> Report {
     }
   }
 
+  // A dry run reports on its plan and on the same strays.
+  claim if succeeds and options.dry_run {
+    any report.of_dry_run(planned, strays) returned made {
+      result == made
+        and (any tree.scan returned found { strays == found.strays })
+        and (not options.put_back.is_empty() or any plan.make returned given { planned == given })
+    }
+  }
+
   // A run that finds nothing gives no report, and changes nothing.
   claim if succeeds { has_found_something() }
   claim before tree.carry_out(_, _, _) { has_found_something() }

@@ -840,3 +840,29 @@ test "a tree whose only log is misnamed gets a report" with scenarios {
     expect run_command("table logs") == CommandResult { exit_code: 1, stdout }
   })
 }
+
+test "a dry run lists what isn't a log, and exits with 1 for it" with scenarios {
+  with_logs(["2026-10-25/12/belt2_120000_7.log", "2026-10-25/12/notes.txt"], () => {
+    stdout = lines([
+      "move: 2026-10-25/12/belt2_120000_7.log -> 2026-10-25/11/belt2_110000Z_7_was+0100.log",
+      "belt2: {assumed}",
+      "left alone: 2026-10-25/12/notes.txt: it isn't a log file",
+      "1 refiled, 0 already refiled, 0 ambiguous, 1 left alone",
+      "This was a dry run, so nothing has changed.",
+    ])
+    expect run_command("--dry-run table logs") == CommandResult { exit_code: 1, stdout }
+  })
+}
+
+test "after its moves, a dry run says just what the real run does" with scenarios {
+  options = each("", "--clock b=+01:00", "--put-back a")
+  other = each("README", "2026-10-25/02/notes.txt", "2025-old/1", "2025-01-01/00/c_000000_1.log")
+  with_logs(crossing_night, () => {
+    write_file("logs/{other}", "")
+    dry = run_command("--dry-run table logs {options}")
+    real = run_command("table logs {options}")
+    said = dry.stdout.lines().filter(line => not line.starts_with("move: "))
+    expect said.join("\n") == "{real.stdout}This was a dry run, so nothing has changed."
+    expect dry.exit_code == real.exit_code
+  })
+}

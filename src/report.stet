@@ -42,6 +42,11 @@ pub fn of_run(planned: Plan, strays: [Text], outcomes: [Outcome]) -> Report {
 }
 
 pub fn of_dry_run(planned: Plan, strays: [Text]) -> Report {
+  claim result.needs_attention
+    == not (strays.is_empty()
+      and is_none_left_alone(planned.machines)
+      and every decision in planned.decisions { decision.to is not :aside(_) })
+
   var report = Report {}
   for decision in planned.decisions {
     if decision.is_move() {
