@@ -866,3 +866,30 @@ test "after its moves, a dry run says just what the real run does" with scenario
     expect dry.exit_code == real.exit_code
   })
 }
+
+test "a log is refiled if a machine makes its target folder at any point in a run" with scenarios {
+  from = "2026-07-02/00/a_003000_1.log"
+  made = each("2026-07-01", "2026-07-01/22")
+  is_like_nfs = each(false, true)
+  operation = each(1..=160)
+  with_logs([from], () => {
+    main_host().edit_disk(disk => { disk.supports_new_renames = not is_like_nfs })
+    (result, was_first) = sim.pause_at_file_operation(
+      operation,
+      1m,
+      () => run_command("table logs"),
+      _ => {
+        if has_folder(made) { return false }
+        make_folders([made])
+        set_access(made, midnight_access)
+        true
+      },
+    )
+
+    if operation == 160 { expect was_first is none }  // So no operation was left out.
+    expect result.exit_code == 0
+    expect logs() == [("2026-07-01/22/a_223000Z_1_was+0200.log", from)]
+    expect folders() == ["2026-07-01", "2026-07-01/22"]
+    if was_first == true { expect access_of(made) == midnight_access }
+  })
+}
