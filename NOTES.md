@@ -1,21 +1,11 @@
 # Notes
 
 ## Open questions
-SPEC.md is a short brief, so these were decided without the owner.
-
-1. **Which offset is a machine on if it never changed its clock?** Names and counters can't tell,
-   since shifting all of a machine's files keeps their order. The clock is taken to have been right
-   at the machine's first file. The report says so, and the operator can overrule it.
-2. **What if nothing shows whether a machine changed its clock,** as when it's silent at night? It's
-   taken to have changed, and the report calls that an assumption. Setting its files aside would
-   empty half of the tree.
-3. **What do the names look like?** `MACHINE_HHMMSS_COUNTER.EXT`, in `YYYY-MM-DD/HH/`.
-4. **May a file be renamed?** It is, since its name holds a time. The new name also records the
-   shift, so a file can't be shifted twice, even in a copy of the tree.
-5. **Can a counter start again?** It's taken never to. If one does, that machine's files can't be put
-   in the order of their counters, so they're left alone and reported.
-6. **Should a new folder get the old one's default ACL,** which governs files that are made in it
-   later? It gets its parent's, as any new folder does. Its own ACL is copied from the old one.
+**Should a run remove old, empty folders that no log is known to have come from?** It doesn't. But a
+file that's put back no longer says where it was refiled. So a folder that `--put-back` empties, and
+spares for being recent, stays for good unless a log is refiled into it again. So does one whose
+logs are deleted before it's old enough. Removing those would also remove any that a machine made
+and never wrote in.
 
 ## Rules that must always hold
 1. No log is ever lost, overwritten or changed, whatever fails and whenever.
@@ -31,6 +21,15 @@ SPEC.md is a short brief, so these were decided without the owner.
 9. No run removes a folder that machines write in for yesterday, today or tomorrow.
 
 ## Other rules that a user would notice
+- A log is at `YYYY-MM-DD/HH/MACHINE_HHMMSS_COUNTER.EXT`. It's renamed as it's refiled, and its new
+  name records the shift, so it can't be shifted twice, even in a copy of the tree.
+- A fixed clock is taken to have been right at the machine's first file, since names and counters
+  can't show its offset. The report says so, and the operator can overrule it.
+- If nothing shows whether a machine changed its clock, as when it's silent at night, it's taken to
+  have changed, and the report calls that an assumption.
+- A counter is taken never to start again. If one does, that machine's files are left alone and
+  reported.
+- A steady pace may settle files that their order alone doesn't.
 - A pace is steady if the seconds per count, times the counts in a typical step, vary by less than
   half of the change, over a day on each side of it (or as far as the files go) and at least five
   steps on each side. A gap across the change may stray from that pace by half of the change. If
@@ -57,9 +56,12 @@ SPEC.md is a short brief, so these were decided without the owner.
 - A new folder gets the owner and permissions of the one that its first file leaves. A runner that
   can't give it away keeps it. If that runner can't give it the old group either, and that group had
   different rights from everyone else, then only the runner gets any.
-- Until it has those, a new folder is named `.refile-draft`. An interrupted run may leave one, which
-  isn't listed, and the next removes it. So no folder can be made in one that's append-only.
+- A new folder's own ACL is copied from the old one. Its default ACL, which governs files that are
+  made in it later, is its parent's.
+- Until it has its owner and permissions, a new folder is named `.refile-draft`. An interrupted run
+  may leave one, which isn't listed, and the next removes it. So no folder can be made in one that's
+  append-only.
 - A run removes an empty folder only if a log that's still in the tree is known to have come from it,
-  or was to go to it. Drafts and those in `ambiguous` go even if they're today's. `--put-back` may
-  leave some for good, if it's interrupted or they're too recent.
+  or was to go to it. Drafts and those in `ambiguous` go even if they're today's. An interrupted
+  `--put-back` may leave some.
 - A run refuses to start while another is using the tree. Dry runs may share it.
