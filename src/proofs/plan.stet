@@ -20,12 +20,5 @@ proof fn one_more_machine(
 
   prove every listed in machines {
     decisions_for(listed.name, decisions + own) == decisions_for(listed.name, decisions)
-  } by {
-    splits(listed.name, decisions, own)
   }
-}
-
-proof fn splits(name: Text, first: [Decision], second: [Decision]) {
-  claim decisions_for(name, first + second)
-    == decisions_for(name, first) + decisions_for(name, second)
 }

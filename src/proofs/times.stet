@@ -97,7 +97,6 @@ pub proof fn instant_reads_back(instant: Instant) {
   nothing_to_remove(digits, '-')
   nothing_to_remove(spelled_time(instant), ':')
   cut_join(digits, 'T', spelled_time(instant) + "Z")
-  prove spelled_instant(instant) == digits + ['T'] + (spelled_time(instant) + "Z")
 }
 
 pub proof fn offset_reads_back(offset: Offset) {
@@ -105,6 +104,5 @@ pub proof fn offset_reads_back(offset: Offset) {
   claim text.size == 5 and text[0] == if offset < 0 { '-' } else { '+' }
   claim is_digits(text[1..]) and text[1..].replace(":", "") + "00" == spelled_time(offset.abs())
 
-  two_digits(0)
   nothing_to_remove(text[1..], ':')
 }
