@@ -61,7 +61,6 @@ and never wrote in.
 - Until it has its owner and permissions, a new folder is named `.refile-draft`. An interrupted run
   may leave one, which isn't listed, and the next removes it. So no folder can be made in one that's
   append-only.
-- A run removes an empty folder only if a log that's still in the tree is known to have come from it,
-  or was to go to it. Drafts and those in `ambiguous` go even if they're today's. An interrupted
-  `--put-back` may leave some.
+- Folders that the files came from are removed once they're empty and rule 9 allows it. Drafts and
+  those in `ambiguous` go even if they're today's. An interrupted `--put-back` may leave some.
 - A run refuses to start while another is using the tree. Dry runs may share it.
