@@ -1,16 +1,17 @@
 # Notes
 
 ## Open questions
-**Should a run remove old, empty folders that no log is known to have come from?** It doesn't. But a
-file that's put back no longer says where it was refiled. So a folder that `--put-back` empties, and
-spares for being recent, stays for good unless a log is refiled into it again. So does one whose
-logs are deleted before it's old enough. Removing those would also remove any that a machine made
-and never wrote in.
+**Should a history distrust a file that an earlier run refiled in the repeated hour?** It doesn't.
+Such a file fits a changing stretch in either pass, so it's believed and may settle its neighbors, as
+one that's settled by hand does. If a wrong clock put it in the wrong pass, and no other file shows
+that, a neighbor can follow it there. So rule 11 supposes that refiled files which fit are right.
+`--put-back` before the first run with a history avoids this.
 
 ## Rules that must always hold
 1. No log is ever lost, overwritten or changed, whatever fails and whenever.
 2. No file is shifted twice, however often the program is run or interrupted.
-3. Each machine's refiled files are in the order of their counters.
+3. Each machine's refiled files are in the order of their counters. With a history, that's by series
+   and then by counter, across all of its stretches.
 4. A file is refiled only if just one time fits it. If two do, it's set aside with both.
 5. A machine that's seen to have missed a clock change isn't treated as if it had changed, unless
    the operator says so.
@@ -19,6 +20,10 @@ and never wrote in.
 7. A dry run changes nothing.
 8. No machine is refiled as a fixed clock on the evidence of autumn changes alone.
 9. No run removes a folder that machines write in for yesterday, today or tomorrow.
+10. A machine with a history has a file refiled at, or set aside with, only times at which the clock
+    of that file's stretch shows its reading.
+11. If a machine's history and any measured pace are true, each file that's moved gets its true time,
+    or is set aside with it.
 
 ## Other rules that a user would notice
 - A log is at `YYYY-MM-DD/HH/MACHINE_HHMMSS_COUNTER.EXT`. It's renamed as it's refiled, and its new
@@ -27,8 +32,17 @@ and never wrote in.
   can't show its offset. The report says so, and the operator can overrule it.
 - If nothing shows whether a machine changed its clock, as when it's silent at night, it's taken to
   have changed, and the report calls that an assumption.
-- A counter is taken never to start again. If one does, that machine's files are left alone and
-  reported.
+- A counter is taken never to start again, unless a history says so. If one does, that machine's
+  files are left alone and reported.
+- Each line of a history begins a stretch, and each restart a series of counters. A file is in the
+  series of the last restart at or before its reading, and is read by its stretch's clock. No clock
+  is guessed for that machine, and a pace is measured and used only within one stretch.
+- A machine with a history is left alone for the first of these that applies: a file that the table
+  doesn't cover, a refiled file that its stretch's clock doesn't fit, and the first file that has a
+  skipped time or is out of order.
+- A restart's time only divides the series, and settles no file. It may be one that the table skips
+  or doesn't cover. `from 0` is allowed, and leaves the stretch before it empty.
+- A history can't name a machine whose name has a space or a `#` in it, or isn't UTF-8.
 - A steady pace may settle files that their order alone doesn't.
 - A pace is steady if the seconds per count, times the counts in a typical step, vary by less than
   half of the change, over a day on each side of it (or as far as the files go) and at least five
@@ -37,7 +51,8 @@ and never wrote in.
   as those of a job that runs by the machine's own clock do.
 - A machine writes at least hourly if, of those steps that have the fewest counts, more than a
   quarter take at most an hour and a minute.
-- Files of one machine with the same counter must have the same time, and stay together.
+- Files of one machine with the same counter, in one series, must have the same time, and stay
+  together.
 - Two files in the same second are in order, though a listing sorts unpadded counters as text.
 - A machine is left alone if one of its files is outside the table's days, if it made one change and
   missed another, or if its refiled files don't fit the clock that's now found.
@@ -63,4 +78,7 @@ and never wrote in.
   append-only.
 - Folders that the files came from are removed once they're empty and rule 9 allows it. Drafts and
   those in `ambiguous` go even if they're today's. An interrupted `--put-back` may leave some.
+- An empty folder that no log is known to have come from is never removed. So one that `--put-back`
+  empties while it's recent stays for good, unless a log is refiled into it again. So does one whose
+  logs are deleted before it's old enough.
 - A run refuses to start while another is using the tree. Dry runs may share it.
