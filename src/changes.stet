@@ -82,12 +82,12 @@ pub fn Table.offsets_at(self, reading: Reading) -> List<Offset> {
   [max(change.before, change.after), min(change.before, change.after)]
 }
 
-data Line { number: Int, words: List<Str> }
+pub data Line { number: Int, words: List<Str> }
 
 fn Line.bad(self, problem: Problem) -> BadTable { BadTable { line_number: @number, problem } }
 
 // Leaves out comments and blank lines.
-fn lines_of(text: Str) -> List<Line> {
+pub fn lines_of(text: Str) -> List<Line> {
   var lines = List<Line>()
   for index, line in text.trim_prefix("\u{feff}").lines() {
     words = line.cut('#').0.words().list()

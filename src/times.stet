@@ -86,6 +86,9 @@ pub fn parse_instant(text: Str) -> Instant? {
   if text == instant_text(instant) or text == compact_instant(instant) { instant } else { none }
 }
 
+// Reads what a clock shows, which is written in the same way but has no Z.
+pub fn parse_reading(text: Str) -> Reading? { Reading.of(try parse_instant("{text}Z")) }
+
 // Reads +02:00, or the same without its colon.
 pub fn parse_offset(text: Str) -> Offset? {
   claim every offset: Offset {
