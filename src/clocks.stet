@@ -34,6 +34,11 @@ pub fn Clock.times_of(self, reading: Reading, table: Table) -> List<Instant> {
   }
 }
 
+// Whether the file was refiled at a time that this clock can't have given it.
+pub fn Clock.is_misfit(self, file: LogFile, table: Table) -> Bool {
+  file.refiled_time() is some(time) and not @times_of(file.log.reading, table).has(time)
+}
+
 // Reads "changing", or an offset such as +01:00.
 pub fn parse(text: Str) -> Clock? {
   if text == "changing" { :changing } else { :fixed([try times.parse_offset(text)]) }
@@ -118,9 +123,6 @@ fn fixed_clock(files: [LogFile], table: Table) -> Clock {
   :fixed(table.offsets_at(files[0].log.reading))
 }
 
-// Returns a refiled file whose time this clock can't have given it.
 fn first_misfit(files: [LogFile], clock: Clock, table: Table) -> read LogFile? {
-  files.first_where(file => {
-    file.refiled_time() is some(time) and not clock.times_of(file.log.reading, table).has(time)
-  })
+  files.first_where(file => clock.is_misfit(file, table))
 }

@@ -1,7 +1,9 @@
-// Decides where each of one machine's files belongs. The files are in the order of their counters.
+// Decides where each of one machine's files belongs. The files are in the order of their counters,
+// or with a history, of their series and then their counters.
 import ./changes { Table }
 import ./clocks { Clock, Finding }
 import ./crossings
+import ./history { History }
 import ./names { Log, LogFile, Place }
 import ./pace
 import ./timeline { Gap }
@@ -118,10 +120,7 @@ pub fn settle(files: [LogFile], table: Table, told: Clock? = none) -> Settled {
     }
   }
 
-  if files.first_where(file => not table.covers(file.log.reading)) is some(file) {
-    fail Trouble.not_covered(file)
-  }
-
+  check_covered(files, table)
   finding = if told is some(clock) {
     clocks.as_told(clock, files, table)
   } else {
@@ -129,12 +128,60 @@ pub fn settle(files: [LogFile], table: Table, told: Clock? = none) -> Settled {
   }
 
   possible = files.map(file => possible_times(file, finding.clock, table))
-  gaps = match finding.clock {
+  gaps = clock_gaps(files, possible, finding.clock, table)
+  Settled { finding, places: places(files, possible, gaps) }
+}
+
+// Reads each file by the clock of its stretch.
+pub fn follow(files: [LogFile], table: Table, history: History) -> List<Place> {
+  require not files.is_empty()
+
+  check_covered(files, table)
+  if files.first_where(file => history.clock_of(file.log).is_misfit(file, table)) is some(file) {
+    fail Trouble.refiled_otherwise(file)
+  }
+
+  possible = files.map(file => possible_times(file, history.clock_of(file.log), table))
+  places(files, possible, history_gaps(files, possible, history, table))
+}
+
+fn check_covered(files: [LogFile], table: Table) {
+  if files.first_where(file => not table.covers(file.log.reading)) is some(file) {
+    fail Trouble.not_covered(file)
+  }
+}
+
+// From one stretch to the next, all that's known is that time doesn't run backward.
+fn history_gaps(
+  files: [LogFile],
+  possible: [List<Instant>],
+  history: History,
+  table: Table,
+) -> List<Gap> {
+  var gaps = List<Gap>(), start: Size = 0
+  while start < files.size {
+    stretch = history.stretch_of(files[start].log)
+    count = files[start..].find_where(file => history.stretch_of(file.log) != stretch)
+    end = start + (count else files.size - start)
+    clock = history.stretches[stretch].clock
+    gaps.append(clock_gaps(files[start..end], possible[start..end], clock, table))
+    if end < files.size { gaps.push(Gap {}) }
+    start = end
+  }
+
+  gaps
+}
+
+fn clock_gaps(
+  files: [LogFile],
+  possible: [List<Instant>],
+  clock: Clock,
+  table: Table,
+) -> List<Gap> {
+  match clock {
     :changing => changing_gaps(files, possible, table)
     :fixed(_) => fixed_gaps(files)
   }
-
-  Settled { finding, places: places(files, possible, gaps) }
 }
 
 fn changing_gaps(files: [LogFile], possible: [List<Instant>], table: Table) -> List<Gap> {

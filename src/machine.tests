@@ -1,11 +1,11 @@
-import ./samples { autumn, dutch, files_on, spring, steady_files, uneven_files }
+import ./samples { autumn, dutch, files_on, history_of, spring, steady_files, uneven_files }
 
 fn minute_text(time: Instant) -> Text { times.time_of_day_text(time, ":")[..5] }
 
 // Shows each file's true time, or the times that it's set aside with.
-fn outcome(files: [LogFile]) -> Text {
+fn places_text(files: [LogFile], found: [Place]) -> Text {
   var shown = List<Text>()
-  for i, place in settle(files, dutch()).places {
+  for i, place in found {
     shown.push(match place {
       :local => "local"
       :refiled(offset) => minute_text(files[i].log.reading.at_offset(offset))
@@ -15,6 +15,8 @@ fn outcome(files: [LogFile]) -> Text {
 
   shown.join(" ")
 }
+
+fn outcome(files: [LogFile]) -> Text { places_text(files, settle(files, dutch()).places) }
 
 fn trouble(files: [LogFile]) -> Trouble? {
   _ = outcome(files) catch Trouble(e) { return e }
@@ -114,4 +116,75 @@ test "nor does the pace of a nightly job that runs by the machine's own clock" {
   }))
 
   expect outcome(files).contains("00:31 00:15|01:15 01:20")
+}
+
+fn followed(files: [LogFile], lines: [Str]) -> Text {
+  places_text(files, follow(files, dutch(), history_of(lines)))
+}
+
+fn trouble_following(files: [LogFile], lines: [Str]) -> Trouble? {
+  _ = followed(files, lines) catch Trouble(e) { return e }
+  none
+}
+
+test "each file is read by its stretch's clock" {
+  files = files_on(spring, "01:30 02:30 07:30 09:30")
+  expect followed(files, ["+01:00", "changing from 4"]) == "00:30 01:30 06:30 07:30"
+}
+
+test "order across stretches settles a file, from either side" {
+  files = files_on(autumn, "02:20 02:30")
+  expect followed(files, ["changing"]) == "00:20|01:20 00:30|01:30"
+  expect followed(files, ["+01:00", "changing from 2"]) == "01:20 01:30"
+  expect followed(files, ["changing", "+02:00 from 2"]) == "00:20 00:30"
+  expect followed(files, ["+02:00", "changing from 2"]) == "00:20 00:30|01:30"
+}
+
+test "equal counters mean equal times only within a series" {
+  var files = files_on("2026-06-01", "11:00 13:00")
+  files[1].log.counter = 1
+  expect followed(files, ["changing", "restart 2026-06-01T13:00:00"]) == "09:00 11:00"
+  expect trouble_following(files, ["changing", "restart 2026-06-01T13:00:01"])
+    == :out_of_order(files[0], files[1])
+}
+
+test "a pace is measured and used only within one stretch" {
+  // The seventh file is in the repeated hour. It takes six files on each side to show a pace.
+  files = steady_files("2026-10-24 12:30", 120, 14)
+  expect followed(files, ["changing", "changing from 14"]).contains("22:30 00:30 02:30")
+  expect followed(files, ["changing", "changing from {each(2, 7, 8, 13)}"])
+    .contains("22:30 00:30|01:30 02:30")
+}
+
+test "no clock is guessed for a machine with a history" {
+  stopped = steady_files("2026-10-24 18:30", 60, 14, fixed: 7_200)
+  expect trouble(stopped) is some(:missed_or_stopped(_))
+  expect followed(stopped, ["changing"]).contains("23:30 00:30|01:30 02:30")
+
+  files = files_on(spring, "01:30 02:30")
+  expect trouble_following(files, ["+01:00", "changing from 2"]) == :skipped_hour(files[1])
+}
+
+test "a machine with a history is refused if time would run backward across stretches" {
+  files = files_on("2026-06-01", "12:00 12:30")
+  expect trouble_following(files, ["+01:00", "+02:00 from 2"]) == :out_of_order(files[0], files[1])
+}
+
+test "or if the table doesn't cover a file, even in a fixed stretch" {
+  files = files_on("2025-12-31", "12:00")
+  expect trouble_following(files, ["+01:00"]) == :not_covered(files[0])
+}
+
+test "the first refiled file that its stretch doesn't fit is named, ahead of any disorder" {
+  var files = files_on("2026-06-01", "09:00 11:00 11:01 11:02")
+  for edit file in files[..3] { file.place = :refiled(3_600) }
+  expect trouble_following(files, ["+01:00", "changing from 2"]) == :refiled_otherwise(files[1])
+  expect trouble_following(files, ["+02:00"]) == :refiled_otherwise(files[0])
+}
+
+test "a refiled file that fits settles its neighbors, and one that was set aside comes back" {
+  var files = files_on(autumn, "02:10 02:20 02:30")
+  files[1].place = :refiled(3_600)
+  files[2].place = settle(files[2..], dutch()).places[0]
+  expect followed(files, ["changing", "changing from 3"]) == "00:10|01:10 01:20 01:30"
 }

@@ -1,5 +1,6 @@
 // What the tests of several modules share.
 import ./changes { Table }
+import ./history { History }
 import ./names { Log, LogFile }
 import ./times { Instant, Reading }
 
@@ -12,6 +13,11 @@ pub const dutch_text = """
   """
 
 pub fn dutch() -> Table { changes.parse(dutch_text) }
+
+// Reads machine m's history from its lines, which leave out its name.
+pub fn history_of(lines: [Str]) -> History {
+  history.parse(lines.map(line => "m {line}").join("\n"), dutch())["m"]
+}
 
 // Reads a true time such as "2026-10-25 01:30".
 pub fn utc(text: Str) -> Instant {
