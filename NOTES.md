@@ -42,6 +42,7 @@ that, a neighbor can follow it there. So rule 11 supposes that refiled files whi
   skipped time or is out of order.
 - A restart's time only divides the series, and settles no file. It may be one that the table skips
   or doesn't cover. `from 0` is allowed, and leaves the stretch before it empty.
+- `--history` is refused if it's given twice, since the first file's machines would be guessed at.
 - A history can't name a machine whose name has a space or a `#` in it, or isn't UTF-8.
 - A steady pace may settle files that their order alone doesn't.
 - A pace is steady if the seconds per count, times the counts in a typical step, vary by less than

@@ -4,6 +4,7 @@ import io
 import system
 import ./changes { Table }
 import ./clocks { Clock }
+import ./history { History }
 import ./names { LogFile }
 import ./plan
 import ./report { Report }
@@ -15,14 +16,18 @@ data Options {
   tree: cli.File,        // the folder that holds the day folders
   dry_run: Bool,         // list the moves, and change nothing
   clock: List<Text>,     // say what a machine's clock does, as in belt7=changing or belt7=+01:00
+  history: cli.File?,    // the file that says when machines' clocks were set or counters restarted
   put_back: List<Text>,  // only return this machine's files to local time, to undo a wrong clock
-} where clock.is_empty() or put_back.is_empty(), "--clock and --put-back take a run each"
+}
+  where clock.is_empty() or put_back.is_empty(), "--clock and --put-back take a run each",
+    history is none or put_back.is_empty(), "--history and --put-back take a run each"
 
 Options is cli.Cli {
   table as "TABLE",
   tree as "TREE",
   dry_run as "-n --dry-run",
   clock as "--clock MACHINE=CLOCK",
+  history as "--history FILE",
   put_back as "--put-back MACHINE"
 }
 
@@ -47,6 +52,14 @@ fn read_table(file: cli.File) -> Table {
   }
 }
 
+fn read_histories(given: cli.File?, table: Table) -> Map<Text, History> {
+  file = given else return Map()
+  text = io.read_text(file.path()) catch e { fail not_started(e.unquoted()) }
+  history.parse(text, table) catch e {
+    fail not_started("{file.text()}:{e.line_number}: {e.problem.message}")
+  }
+}
+
 fn parse_clocks(settings: [Text]) -> Map<Text, Clock> {
   var told = Map<Text, Clock>()
   for setting in settings {
@@ -63,10 +76,10 @@ fn parse_clocks(settings: [Text]) -> Map<Text, Clock> {
 
 // If a mistyped name were ignored, the machine that was meant would be refiled by the wrong clock.
 fn check_machines(named: [Text], files: [LogFile]) {
+  var present = Set<Str>()
+  for file in files { present.add(file.log.machine) }
   for machine in named {
-    if not files.any(file => file.log.machine == machine) {
-      fail not_started("the tree has no files from {machine}")
-    }
+    if not present.has(machine) { fail not_started("the tree has no files from {machine}") }
   }
 }
 
@@ -86,15 +99,16 @@ fn run(options: Options) -> Report {
   claim if options.dry_run { tree.carry_out never called }
   claim never uses files except [files.read, open_tree, io.Folder.lock, tree.carry_out]
 
-  // What's carried out is the plan for the files that were found, by this table and these clocks.
+  // What's carried out is the plan for the files that were found, by what the operator gave.
   claim before tree.carry_out(_, decisions, _) {
     any tree.scan returned found {
       if options.put_back.is_empty() {
-        any plan.make(files, table, told) returned planned {
+        any plan.make(files, table, told, histories) returned planned {
           decisions == planned.decisions
             and files == found.files
             and (any read_table returned given { table == given })
             and (any parse_clocks returned given { identical(told, given) })
+            and (any read_histories returned given { identical(histories, given) })
         }
       } else {
         any plan.put_back(files, machines) returned planned {
@@ -149,19 +163,24 @@ fn run(options: Options) -> Report {
 
   told = parse_clocks(options.clock)
   table = read_table(options.table)
+  histories = read_histories(options.history, table)
+  if told.keys().first_where(machine => histories.has(machine)) is some(machine) {
+    fail not_started("--clock and --history both name {machine}")
+  }
+
   root = open_tree(options) catch e { fail not_started(e.unquoted()) }
   _lock = root.lock(wait: 0s, shared: options.dry_run) catch e {
     fail not_started(if e.reason is :busy { "another run is using the tree" } else { e.unquoted() })
   }
 
   contents = tree.scan(root) catch e { fail not_started(e.unquoted()) }
-  check_machines(told.keys() + options.put_back, contents.files)
+  check_machines(told.keys() + histories.keys() + options.put_back, contents.files)
   if contents.files.is_empty() and contents.strays.is_empty() {
     fail not_started("the tree has no log files")
   }
 
   planned = if options.put_back.is_empty() {
-    plan.make(take contents.files, table, told)
+    plan.make(take contents.files, table, told, histories)
   } else {
     plan.put_back(contents.files, options.put_back)
   }
@@ -176,7 +195,7 @@ fn run(options: Options) -> Report {
 }
 
 fn main() -> u8 {
-  options = cli.read<Options>("refile") catch e { return cli.report(e) }
+  options = cli.read<Options>("refile", reject_repeats: true) catch e { return cli.report(e) }
   result = run(options) catch stop {
     return io.report(stop.exit.code, "refile: {system.unquoted_line(stop.message)}")
   }

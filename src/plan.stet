@@ -1,8 +1,9 @@
 // Decides where every file in the tree belongs, before anything is moved.
 import ./changes { Table }
 import ./clocks { Clock, Finding }
+import ./history { History }
 import ./machine
-import ./names { LogFile, Place }
+import ./names { Log, LogFile, Place }
 import ./times { Instant }
 import ./trouble { Trouble }
 
@@ -10,7 +11,10 @@ part proofs/plan
 
 pub data Decision { file: LogFile, to: Place }
 
-pub type Verdict = settled(Finding) | left_alone(Trouble) | put_back
+// One stretch of a machine's history, and how many files are in it.
+pub data Tally { clock: Clock, files: Size }
+
+pub type Verdict = settled(Finding) | followed(List<Tally>) | left_alone(Trouble) | put_back
 
 pub data Machine { name: Text, verdict: Verdict }
 
@@ -65,7 +69,7 @@ spec fn follows_verdict(own: [Decision], verdict: Verdict, table: Table, told: C
         machine.fits_clock(finding.clock, table, decision.file, decision.to)
       }
     :left_alone(_) => every decision in own { decision.to == decision.file.place }
-    :put_back => false
+    :followed(_) | :put_back => false
   }
 }
 
@@ -125,8 +129,13 @@ spec fn lists_every_machine(machines: [Machine], decisions: [Decision]) -> Bool 
   }
 }
 
-// `told` has the clocks that the operator knows, by machine.
-pub fn make(take files: List<LogFile>, table: Table, told: Map<Text, Clock> = Map()) -> Plan {
+// `told` and `histories` have what the operator knows, by machine.
+pub fn make(
+  take files: List<LogFile>,
+  table: Table,
+  told: Map<Text, Clock> = Map(),
+  histories: Map<Text, History> = Map(),
+) -> Plan {
   // Every file gets a decision, and no refiled file is moved again.
   claim is_permutation(result.decisions.map(decision => decision.file), old files)
   claim shifts_none_twice(result.decisions)
@@ -140,7 +149,14 @@ pub fn make(take files: List<LogFile>, table: Table, told: Map<Text, Clock> = Ma
 
   claim if every file in old files { file.is_nameable() } { all_nameable(result.decisions) }
 
-  files.sort_by(file => (file.log.machine[..], file.log.counter, file.log.reading.seconds))
+  files.sort_by(file => {
+    (
+      file.log.machine[..],
+      series_of(file.log, histories),
+      file.log.counter,
+      file.log.reading.seconds,
+    )
+  })
 
   var machines = List<Machine>(), decisions = List<Decision>(), start: Size = 0
   while start < files.size {
@@ -159,7 +175,12 @@ pub fn make(take files: List<LogFile>, table: Table, told: Map<Text, Clock> = Ma
 
     name = files[start].log.machine
     count = files[start..].find_where(file => file.log.machine != name) else files.size - start
-    (verdict, own) = decide(files[start..start + count], table, told.get(name))
+    (verdict, own) = if histories.get(name) is some(history) {
+      decide_by_history(files[start..start + count], table, history)
+    } else {
+      decide(files[start..start + count], table, told.get(name))
+    }
+
     prove every decision in own { decision.file.log.machine == name }
     prove every decision in decisions { decision.file.log.machine != name }
     proof one_more_machine(machines, decisions, Machine { name, verdict }, own, table, told)
@@ -169,6 +190,11 @@ pub fn make(take files: List<LogFile>, table: Table, told: Map<Text, Clock> = Ma
   }
 
   Plan { machines, decisions }
+}
+
+// A machine that has no history has one series.
+fn series_of(log: Log, histories: Map<Text, History>) -> Size {
+  if histories.get(log.machine) is some(history) { history.series_of(log) } else { 0 }
 }
 
 // Takes one machine's files.
@@ -189,6 +215,27 @@ fn decide(files: [LogFile], table: Table, told: Clock?) -> (Verdict, List<Decisi
 
   decisions = List.filled_by(files.size, i => Decision { file: files[i], to: settled.places[i] })
   (:settled(settled.finding), decisions)
+}
+
+fn decide_by_history(
+  files: [LogFile],
+  table: Table,
+  history: History,
+) -> (Verdict, List<Decision>) {
+  require not files.is_empty()
+
+  places = machine.follow(files, table, history) catch e {
+    return (:left_alone(e), files.map(file => Decision { file, to: file.place }))
+  }
+
+  decisions = List.filled_by(files.size, i => Decision { file: files[i], to: places[i] })
+  (:followed(tally(files, history)), decisions)
+}
+
+fn tally(files: [LogFile], history: History) -> List<Tally> {
+  var tallies = history.stretches.map(stretch => Tally { clock: stretch.clock, files: 0 })
+  for file in files { tallies[history.stretch_of(file.log)].files += 1 }
+  tallies
 }
 
 // Plans to return these machines' files to where they were first filed, and to move no others.

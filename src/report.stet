@@ -1,8 +1,8 @@
 // Tells the operator what was done, and what needs a person.
 import printf
 import ./clocks { Basis, Clock }
-import ./plan { Decision, Machine, Plan }
-import ./times
+import ./plan { Decision, Machine, Plan, Tally }
+import ./times { Offset }
 import ./tree { Outcome }
 
 pub type Report { pub readonly text: Text = "", pub readonly needs_attention: Bool = false }
@@ -75,6 +75,8 @@ fn Report.add_machines(edit self, machines: [Machine]) {
     match machine.verdict {
       :settled(found) =>
         @say("{machine.name}: {clock_text(found.clock)} ({basis_text(found.basis)})")
+      :followed(tallies) =>
+        @say("{machine.name}: follows its history: {tallies.map(tally_text).join(", ")}")
       :put_back => @say("{machine.name}: put back into local time")
       :left_alone(trouble) => @warn("{machine.name}: left alone, since {trouble.explanation()}")
     }
@@ -126,9 +128,21 @@ fn Counts.summary(self) -> Text {
 fn clock_text(clock: Clock) -> Text {
   match clock {
     :changing => "changes its clock"
-    :fixed(offsets) => "never changes its clock, which is taken to be on "
-      + offsets.map(offset => times.offset_text(offset)).join(" or ")
+    :fixed(offsets) => "never changes its clock, which is taken to be on {offsets_text(offsets)}"
   }
+}
+
+fn offsets_text(offsets: [Offset]) -> Text {
+  offsets.map(offset => times.offset_text(offset)).join(" or ")
+}
+
+fn tally_text(tally: Tally) -> Text {
+  clock = match tally.clock {
+    :changing => "changing"
+    :fixed(offsets) => offsets_text(offsets)
+  }
+
+  "{clock} ({tally.files} {if tally.files == 1 { "file" } else { "files" }})"
 }
 
 fn basis_text(basis: Basis) -> Text {
