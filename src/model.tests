@@ -2,17 +2,21 @@
 // written from README.md and NOTES.md, and shares no code with what it checks.
 import ./clocks { Clock }
 import ./names { LogFile, Place }
+import ./times
 import ./zones { Zone }
 
 // Returns a place for each file, or none if the machine is to be left alone. The files are in the
 // order of their counters.
 pub fn places(files: [LogFile], zone: Zone, told: Clock?) -> List<Place>? {
-  fitting = timelines(files, zone, try (told else clock_of(files, zone)))
+  places_in(timelines(files, zone, try (told else clock_of(files, zone))), files)
+}
+
+fn places_in(fitting: [List<Int>], files: [LogFile]) -> List<Place>? {
   if fitting.is_empty() { return none }
 
   List.filled_by(files.size, i => {
-    times = Set.of(fitting.map(timeline => timeline[i])).keys().sorted()
-    if times is [time] { :refiled(reading(files[i]) - time) } else { :aside(times.map(t => t)) }
+    left = Set.of(fitting.map(timeline => timeline[i])).keys().sorted()
+    if left is [time] { :refiled(reading(files[i]) - time) } else { :aside(left.map(t => t)) }
   })
 }
 
@@ -63,18 +67,84 @@ fn in_order(files: [LogFile], offsets_for: fn(Int) -> List<Int>) -> List<List<In
       offsets_for(reading(file))
     }
 
-    var longer = List<List<Int>>()
-    for timeline in found {
-      for offset in offsets {
-        time = reading(file) - offset
-        is_together = i > 0 and files[i - 1].log.counter == file.log.counter
-        fits = i == 0 or if is_together { timeline[i - 1] == time } else { timeline[i - 1] <= time }
-        if fits { longer.push(timeline + [time]) }
-      }
-    }
-
-    found = longer
+    is_together = i > 0 and files[i - 1].log.counter == file.log.counter
+    found = extended(found, offsets.map(offset => reading(file) - offset), is_together)
   }
 
   found
+}
+
+// Lists every way to add one of these times to one of the timelines.
+fn extended(found: [List<Int>], next: [Int], is_together: Bool) -> List<List<Int>> {
+  var longer = List<List<Int>>()
+  for timeline in found {
+    for time in next {
+      fits = timeline.last() is not some(last)
+        or if is_together { last == time } else { last <= time }
+      if fits { longer.push(timeline + [time]) }
+    }
+  }
+
+  longer
+}
+
+// One line of a machine's history. A clock is its offset, or none if it changes.
+pub type Event = at_first(Int?) | set(offset: Int?, from: Int) | restart(Int)
+
+fn clock_text(offset: Int?) -> Text {
+  if offset is some(fixed) { times.offset_text(fixed) } else { "changing" }
+}
+
+// Writes the history of machine m.
+pub fn history_text(events: [Event]) -> Text {
+  events
+    .map(event => match event {
+      :at_first(offset) => "m {clock_text(offset)}\n"
+      :set(offset, from) => "m {clock_text(offset)} from {from}\n"
+      :restart(at) => "m restart {times.instant_text(at).trim_suffix("Z")}\n"
+    })
+    .join("")
+}
+
+// Where a history puts a file.
+pub data Spot { series: Int = 0, line: Int = 0, offset: Int? = none }
+
+pub fn spot(file: LogFile, events: [Event]) -> Spot {
+  series = events.count(event => event is :restart(at) and at <= reading(file))
+  var current = Spot {}, found = Spot {}
+  for line, event in events {
+    current.line = line
+    match event {
+      :at_first(offset) | :set(offset, _) => current.offset = offset
+      :restart(_) => current.series += 1
+    }
+
+    is_too_low = event is :set(_, from) and file.log.counter < from
+    if current.series == series and not is_too_low { found = current }
+  }
+
+  found
+}
+
+// The same as `places`, for a machine with a history. The files are in the order of their series,
+// and then of their counters.
+pub fn places_by_history(files: [LogFile], zone: Zone, events: [Event]) -> List<Place>? {
+  var found: List<List<Int>> = [[]]
+  for i, file in files {
+    here = spot(file, events)
+    var offsets: List<Int> = if here.offset is some(fixed) {
+      [fixed]
+    } else {
+      right_offsets(zone, reading(file))
+    }
+
+    if earlier_offset(file) is some(earlier) { offsets.retain(offset => offset == earlier) }
+
+    is_together = i > 0
+      and files[i - 1].log.counter == file.log.counter
+      and spot(files[i - 1], events).series == here.series
+    found = extended(found, offsets.map(offset => reading(file) - offset), is_together)
+  }
+
+  places_in(found, files)
 }

@@ -1,7 +1,6 @@
 // These tests make up machines whose true times are known, and compare the plan with the truth.
 import random
-import ./model
-import ./names { Log }
+import ./model { Event }
 import ./samples { dutch }
 import ./times { Instant, Reading }
 import ./zones { Zone }
@@ -423,5 +422,131 @@ test "an untidy machine gets the model's plan, even after an interruption" (
       expect make(first.after_some_moves(50, edit rng), table, told_of(clock)).targets()
         == first.targets()
     }
+  }
+}
+
+fn plan_by(events: [Event], files: [LogFile], zone: Zone) -> Plan {
+  table = zone.table()
+  make(files, table, told_of(none), history.parse(model.history_text(events), table))
+}
+
+// Returns a fixed clock's offset, or none for one that changes.
+fn any_clock(zone: Zone, edit rng: random.Rng) -> Int? { zone.offsets.get(rng.below(4)) }
+
+// Makes a history that's allowed, but that needn't suit the files. A restart is at one of their
+// readings, or just after it.
+fn untidy_events(files: [LogFile], zone: Zone, edit rng: random.Rng) -> List<Event> {
+  var events: List<Event> = [:at_first(any_clock(zone, edit rng))], from = -1
+  for seconds in Set.of(files.map(file => file.log.reading.seconds)).keys().sorted() {
+    at = seconds + rng.below(2)
+    if rng.below(3) == 0 and not zone.repeats(at) {
+      events.push(:restart(at))
+      from = -1
+    }
+
+    if rng.below(2) == 0 {
+      from += 1 + rng.below(3)
+      events.push(:set(any_clock(zone, edit rng), from))
+    }
+  }
+
+  events
+}
+
+test "an untidy machine with a history gets the model's plan, even after an interruption" (
+  drawn: zones.Drawn,
+  seed: u32,
+) {
+  zone = drawn.zone()
+  var rng = random.new(seed)
+  for _ in 0..100 {
+    var files = untidy_files(zone, edit rng)
+    events = untidy_events(files, zone, edit rng)
+    first = plan_by(events, files, zone)
+
+    files.sort_by(file => model.spot(file, events).series)
+    expected = model.places_by_history(files, zone, events)
+    expect first.decisions.map(decision => decision.file) == files
+    expect first.places() == (expected else files.map(file => file.place))
+    if first.machines[0].verdict is :followed(tallies) {
+      expect expected is not none and tallies.size == events.size
+      for line, counted in tallies {
+        expect counted.files == files.count(file => model.spot(file, events).line == line)
+      }
+    } else {
+      expect expected is none
+    }
+
+    expect plan_by(events, first.after_some_moves(50, edit rng), zone).targets() == first.targets()
+  }
+}
+
+test "a history of one line places new files as --clock does" (made: Made, drawn: zones.Drawn) {
+  zone = each_zone(drawn)
+  written = made.history("m", zone)
+  events: List<Event> = [:at_first(if made.is_fixed { zone.offsets[0] } else { none })]
+  expect plan_by(events, written.map(item => item.0), zone).decisions
+    == plan_for(written, zone, told: made.true_clock(zone)).decisions
+}
+
+// Sets a machine's clock and restarts its counter now and then, most often close to a change.
+// Returns its true history, which has no restart that README.md says can't be described.
+fn repair(edit written: [(LogFile, Instant)], zone: Zone, edit rng: random.Rng) -> List<Event> {
+  var is_restart = List.filled(written.size, false), is_set = List.filled(written.size, false)
+  for _ in 0..rng.below(8) {
+    change = zone.changes[rng.below(zone.changes.size)]
+    near = written.count(item => item.1 < change) - 10 + rng.below(20)
+    at = if rng.below(4) == 0 { rng.below(written.size) } else { near }
+    if 0 < at < written.size and written[at - 1].0.log.counter < written[at].0.log.counter {
+      if rng.below(2) == 0 { is_restart[at] = true } else { is_set[at] = true }
+    }
+  }
+
+  var clocks = List<Int?>(), clock = any_clock(zone, edit rng)
+  for i in 0..written.size {
+    if is_set[i] { clock = any_clock(zone, edit rng) }
+    time = written[i].1
+    written[i].0.log.reading = Reading { seconds: time + (clock else zone.offset_at(time)) }
+    clocks.push(clock)
+  }
+
+  shown = written.map(item => item.0.log.reading.seconds)
+  var events: List<Event> = [:at_first(clocks[0])], lost = 0
+  for i, at in shown {
+    if is_restart[i]
+        and not zone.repeats(at)
+        and shown[..i].all(earlier => earlier < at)
+        and shown[i..].all(later => later >= at) {
+      events.push(:restart(at))
+      lost = written[i].0.log.counter
+    }
+
+    written[i].0.log.counter -= lost
+    if is_set[i] { events.push(:set(clocks[i], written[i].0.log.counter)) }
+  }
+
+  events
+}
+
+test "a machine that's repaired and rebooted gets its true times, however its files arrive" (
+  made: Made,
+  drawn: zones.Drawn,
+  arrival: Arrival,
+) {
+  zone = each_zone(drawn)
+  var rng = random.new(made.seed)
+
+  // True times are only promised if any pace that's measured is true.
+  var written = Made { ..made, habit: :keeps_pace }.history("m", zone)
+  events = repair(edit written, zone, edit rng)
+  whole = plan_by(events, written.map(item => item.0), zone)
+  expect whole.decisions.map(decision => decision.file) == written.map(item => item.0)
+  expect_true_times(whole, written)
+
+  var files = List<LogFile>()
+  for batch in arrival.batches(written, zone, edit rng) {
+    planned = plan_by(events, files + batch, zone)
+    expect_true_times(planned, written)
+    files = planned.after_some_moves(if rng.below(3) == 0 { 50 } else { 100 }, edit rng)
   }
 }

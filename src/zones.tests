@@ -69,6 +69,10 @@ pub fn Zone.skips(self, shown: Int) -> Bool {
   not @offsets.any(offset => @offset_at(shown - offset) == offset)
 }
 
+pub fn Zone.repeats(self, shown: Int) -> Bool {
+  @offsets.all(offset => @offset_at(shown - offset) == offset)
+}
+
 pub fn Zone.table(self) -> Table {
   if @is_dutch { return samples.dutch() }
 
