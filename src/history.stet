@@ -1,7 +1,7 @@
 // What the operator has written down about machines whose clocks were set or counters restarted.
 import ./changes { Table }
 import ./clocks { Clock }
-import ./names { Counter, Log }
+import ./names { Counter, Log, LogFile }
 import ./times { Reading }
 
 // What one line of a history begins.
@@ -13,6 +13,32 @@ pub data Stretch {
 
 // One machine's history, in the order of events.
 pub type History { pub readonly restarts: List<Reading>, pub readonly stretches: List<Stretch> }
+  claim are_rising(@restarts)
+  claim are_consecutive(@stretches) and @stretches[@stretches.size - 1].series == @restarts.size
+
+spec fn are_rising(restarts: [Reading]) -> Bool {
+  every j in 0..restarts.size {
+    every i in 0..j { restarts[i].seconds < restarts[j].seconds }
+  }
+}
+
+// Each series has a first stretch, and then any others in the order of their counters.
+spec fn are_consecutive(stretches: [Stretch]) -> Bool {
+  stretches.size > 0
+    and stretches[0].series == 0
+    and stretches[0].from is none
+    and (every i in 1..stretches.size {
+      stretches[i].series == stretches[i - 1].series + if stretches[i].from is none { 1 } else { 0 }
+    })
+    and every j in 0..stretches.size {
+      every i in 0..j { begins_before(stretches[i], stretches[j]) }
+    }
+}
+
+spec fn begins_before(first: Stretch, second: Stretch) -> Bool {
+  first.series < second.series
+    or (first.series == second.series and (first.from else -1) < (second.from else -1))
+}
 
 pub table Problem | message: Str {
   no_first_line   | "expected a machine's first line, such as: belt3 +01:00"
@@ -25,16 +51,38 @@ pub table Problem | message: Str {
 pub data BadHistory { line_number: Int, problem: Problem }
 
 pub fn History.series_of(self, log: Log) -> Size {
+  // It's that of the last restart at or before the reading, or else the first.
+  claim result <= @restarts.size
+  claim every i, restart in @restarts { (i < result) == (restart.seconds <= log.reading.seconds) }
+
   @restarts.partition_point(restart => restart.seconds <= log.reading.seconds)
 }
 
 // Returns the stretch's index.
 pub fn History.stretch_of(self, log: Log) -> Size {
+  // Of the stretches in the file's series, it's the last whose counter the file has reached.
+  claim result < @stretches.size and @stretches[result].series == @series_of(log)
+  claim every i, stretch in @stretches {
+    if stretch.series == @series_of(log) { (i <= result) == ((stretch.from else 0) <= log.counter) }
+  }
+
   series = @series_of(log)
   @stretches.partition_point(stretch => stretch.has_begun_by(series, log.counter)) - 1
 }
 
 pub fn History.clock_of(self, log: Log) -> Clock { @stretches[@stretch_of(log)].clock }
+
+// Whether the first file is in an earlier series, or has a lower counter in the same one.
+pub spec fn History.puts_before(self, first: Log, second: Log) -> Bool {
+  @series_of(first) < @series_of(second)
+    or (@series_of(first) == @series_of(second) and first.counter < second.counter)
+}
+
+pub spec fn History.orders(self, files: [LogFile]) -> Bool {
+  every i in 0..files.size {
+    every j in i..files.size { not @puts_before(files[j].log, files[i].log) }
+  }
+}
 
 fn Stretch.has_begun_by(self, series: Size, counter: Counter) -> Bool {
   @series < series or (@series == series and (@from else 0) <= counter)

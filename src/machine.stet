@@ -86,6 +86,50 @@ pub spec fn fits_clock(clock: Clock, table: Table, file: LogFile, place: Place) 
   }
 }
 
+// The place gives the file only times at which its stretch's clock shows its reading. Here a file
+// that has been refiled isn't just believed.
+pub spec fn fits_history(history: History, table: Table, log: Log, place: Place) -> Bool {
+  fits_clock(history.clock_of(log), table, LogFile { log, place: :local }, place)
+}
+
+// The table covers the files, and those that have been refiled fit their stretches' clocks.
+pub spec fn can_follow(files: [LogFile], history: History, table: Table) -> Bool {
+  every file in files {
+    table.covers(file.log.reading)
+      and if file.place is :refiled(_) { fits_history(history, table, file.log, file.place) }
+  }
+}
+
+// Whether the files from `start` up to `end` are one stretch's, and all of them.
+spec fn is_stretch(files: [LogFile], history: History, start: Int, end: Int) -> Bool {
+  0 <= start < end <= files.size and every i in 0..files.size {
+    (history.stretch_of(files[i].log) == history.stretch_of(files[start].log)) == (start <= i < end)
+  }
+}
+
+// Whether these could be the true times of a machine's files, if it has this history.
+pub spec fn could_be_history(
+  times: [Instant],
+  files: [LogFile],
+  history: History,
+  table: Table,
+) -> Bool {
+  times.size == files.size
+    and (every i in 1..times.size { times[i - 1] <= times[i] })
+    and every start in 0..files.size {
+      every end in start + 1..=files.size {
+        if is_stretch(files, history, start, end) {
+          could_be_true(
+            times[start..end],
+            files[start..end],
+            history.clock_of(files[start].log),
+            table,
+          )
+        }
+      }
+    }
+}
+
 // `told` is the clock that the operator says the machine has.
 pub fn settle(files: [LogFile], table: Table, told: Clock? = none) -> Settled {
   require not files.is_empty()
@@ -135,6 +179,31 @@ pub fn settle(files: [LogFile], table: Table, told: Clock? = none) -> Settled {
 // Reads each file by the clock of its stretch.
 pub fn follow(files: [LogFile], table: Table, history: History) -> List<Place> {
   require not files.is_empty()
+  proved require history.orders(files)
+
+  claim if succeeds {
+    result.size == files.size and every i in 0..files.size {
+      is_left_if_refiled(files[i], result[i])
+        and fits_history(history, table, files[i].log, result[i])
+    }
+  }
+
+  claim if succeeds {
+    every i in 0..files.size {
+      every j in i..files.size {
+        is_in_order(files[i].log, result[i], files[j].log, result[j])
+      }
+    }
+  }
+
+  claim if succeeds { can_follow(files, history, table) }
+
+  // Whatever the true times are, each file is refiled at its own, or else set aside with it.
+  claim every truth: List<Instant> {
+    if can_follow(files, history, table) and could_be_history(truth, files, history, table) {
+      succeeds and every i in 0..files.size { admits(files[i].log, result[i], truth[i]) }
+    }
+  }
 
   check_covered(files, table)
   if files.first_where(file => history.clock_of(file.log).is_misfit(file, table)) is some(file) {
@@ -158,11 +227,39 @@ fn history_gaps(
   history: History,
   table: Table,
 ) -> List<Gap> {
+  proved require history.orders(files)
+
+  claim if not files.is_empty() { result.size == files.size - 1 }
+  claim every truth: List<Instant> {
+    if not files.is_empty() and could_be_history(truth, files, history, table) {
+      timeline.keeps_to(truth, result) and every i, file in files {
+        could_write(history.clock_of(file.log), table, file, truth[i])
+      }
+    }
+  }
+
   var gaps = List<Gap>(), start: Size = 0
   while start < files.size {
+    invariant start <= files.size and gaps.size == min(start, max(files.size - 1, 0))
+    invariant every i in 0..start {
+      every j in start..files.size {
+        history.stretch_of(files[i].log) < history.stretch_of(files[j].log)
+      }
+    }
+
+    invariant every truth: List<Instant> {
+      if could_be_history(truth, files, history, table) {
+        (every i in 0..gaps.size { timeline.is_within(gaps[i], truth[i + 1] - truth[i]) })
+          and every i in 0..start {
+            could_write(history.clock_of(files[i].log), table, files[i], truth[i])
+          }
+      }
+    }
+
     stretch = history.stretch_of(files[start].log)
     count = files[start..].find_where(file => history.stretch_of(file.log) != stretch)
     end = start + (count else files.size - start)
+    prove is_stretch(files, history, start, end)
     clock = history.stretches[stretch].clock
     gaps.append(clock_gaps(files[start..end], possible[start..end], clock, table))
     if end < files.size { gaps.push(Gap {}) }
@@ -178,6 +275,11 @@ fn clock_gaps(
   clock: Clock,
   table: Table,
 ) -> List<Gap> {
+  claim result.size == files.size - 1
+  claim every truth: List<Instant> {
+    if could_be_true(truth, files, clock, table) { timeline.keeps_to(truth, result) }
+  }
+
   match clock {
     :changing => changing_gaps(files, possible, table)
     :fixed(_) => fixed_gaps(files)

@@ -29,19 +29,34 @@ pub fn Decision.folder(self) -> Text { @file.log.folder(@to) }
 
 pub fn Decision.target(self) -> Text { @file.log.path(@to) }
 
+// Whether both files are one machine's, and it wrote the first before the second.
+spec fn comes_before(first: Log, second: Log, histories: Map<Text, History>) -> Bool {
+  first.machine == second.machine
+    and if histories.get(first.machine) is some(history) {
+      history.puts_before(first, second)
+    } else {
+      first.counter < second.counter
+    }
+}
+
 // Two files that both stay put may be out of order, if someone has renamed them by hand.
 spec fn keeps_order(first: Decision, second: Decision) -> Bool {
-  a = first.file.log
-  b = second.file.log
-  is_either_moved = first.to != first.file.place or second.to != second.file.place
-  if a.machine == b.machine and a.counter < b.counter and is_either_moved {
-    machine.is_in_order(a, first.to, b, second.to)
+  if first.to != first.file.place or second.to != second.file.place {
+    machine.is_in_order(first.file.log, first.to, second.file.log, second.to)
   }
 }
 
-spec fn all_keep_order(decisions: [Decision]) -> Bool {
+spec fn all_keep_order(decisions: [Decision], histories: Map<Text, History>) -> Bool {
   every first in decisions {
-    every second in decisions { keeps_order(first, second) }
+    every second in decisions {
+      if comes_before(first.file.log, second.file.log, histories) { keeps_order(first, second) }
+    }
+  }
+}
+
+spec fn keeps_listed_order(own: [Decision]) -> Bool {
+  every i in 0..own.size {
+    every j in i..own.size { keeps_order(own[i], own[j]) }
   }
 }
 
@@ -102,6 +117,55 @@ spec fn is_decided_rightly(own: [Decision], verdict: Verdict, table: Table, told
     and finds_true_times(own, verdict, table, told)
 }
 
+spec fn is_tallied(tallies: [Tally], files: [LogFile], history: History) -> Bool {
+  tallies.size == history.stretches.size and every i, counted in tallies {
+    counted.clock == history.stretches[i].clock
+      and counted.files == files.count(file => history.stretch_of(file.log) == i)
+  }
+}
+
+// The same, for a machine that has a history.
+spec fn is_followed_rightly(
+  own: [Decision],
+  verdict: Verdict,
+  table: Table,
+  history: History,
+) -> Bool {
+  opaque
+  files = own.map(decision => decision.file)
+  history.orders(files)
+    and match verdict {
+      :followed(tallies) => is_tallied(tallies, files, history)
+        and machine.can_follow(files, history, table)
+        and every decision in own {
+          machine.fits_history(history, table, decision.file.log, decision.to)
+        }
+      :left_alone(_) => every decision in own { decision.to == decision.file.place }
+      :settled(_) | :put_back => false
+    }
+    and every truth: List<Instant> {
+      if machine.can_follow(files, history, table)
+          and machine.could_be_history(truth, files, history, table) {
+        verdict is :followed(_)
+          and every i in 0..own.size { machine.admits(own[i].file.log, own[i].to, truth[i]) }
+      }
+    }
+}
+
+spec fn is_right_for(
+  listed: Machine,
+  own: [Decision],
+  table: Table,
+  told: Map<Text, Clock>,
+  histories: Map<Text, History>,
+) -> Bool {
+  if histories.get(listed.name) is some(history) {
+    is_followed_rightly(own, listed.verdict, table, history)
+  } else {
+    is_decided_rightly(own, listed.verdict, table, told.get(listed.name))
+  }
+}
+
 spec fn decisions_for(name: Text, decisions: [Decision]) -> [Decision] {
   decisions.filter(decision => decision.file.log.machine == name)
 }
@@ -111,15 +175,11 @@ spec fn all_decided_rightly(
   decisions: [Decision],
   table: Table,
   told: Map<Text, Clock>,
+  histories: Map<Text, History>,
 ) -> Bool {
   opaque
   every listed in machines {
-    is_decided_rightly(
-      decisions_for(listed.name, decisions),
-      listed.verdict,
-      table,
-      told.get(listed.name),
-    )
+    is_right_for(listed, decisions_for(listed.name, decisions), table, told, histories)
   }
 }
 
@@ -140,12 +200,12 @@ pub fn make(
   claim is_permutation(result.decisions.map(decision => decision.file), old files)
   claim shifts_none_twice(result.decisions)
 
-  // No file is refiled out of the order of its machine's counters.
-  claim all_keep_order(result.decisions)
+  // No file is refiled out of the order of its machine's series and counters.
+  claim all_keep_order(result.decisions, histories)
 
   // Every machine gets a verdict, and its files get their true times.
   claim lists_every_machine(result.machines, result.decisions)
-  claim all_decided_rightly(result.machines, result.decisions, table, told)
+  claim all_decided_rightly(result.machines, result.decisions, table, told, histories)
 
   claim if every file in old files { file.is_nameable() } { all_nameable(result.decisions) }
 
@@ -161,14 +221,14 @@ pub fn make(
   var machines = List<Machine>(), decisions = List<Decision>(), start: Size = 0
   while start < files.size {
     invariant start <= files.size and decisions.map(decision => decision.file) == files[..start]
-    invariant shifts_none_twice(decisions) and all_keep_order(decisions)
+    invariant shifts_none_twice(decisions) and all_keep_order(decisions, histories)
     invariant every i in 0..start {
       every j in start..files.size { files[i].log.machine != files[j].log.machine }
     }
 
     invariant keeps_nameable(decisions)
     invariant lists_every_machine(machines, decisions)
-    invariant all_decided_rightly(machines, decisions, table, told)
+    invariant all_decided_rightly(machines, decisions, table, told, histories)
     invariant every listed in machines {
       every j in start..files.size { listed.name != files[j].log.machine }
     }
@@ -183,7 +243,15 @@ pub fn make(
 
     prove every decision in own { decision.file.log.machine == name }
     prove every decision in decisions { decision.file.log.machine != name }
-    proof one_more_machine(machines, decisions, Machine { name, verdict }, own, table, told)
+    proof one_more_machine(
+      machines,
+      decisions,
+      Machine { name, verdict },
+      own,
+      table,
+      told,
+      histories,
+    )
     machines.push(Machine { name, verdict })
     decisions.append(own)
     start += count
@@ -205,7 +273,7 @@ fn decide(files: [LogFile], table: Table, told: Clock?) -> (Verdict, List<Decisi
   }
 
   claim result.1.map(decision => decision.file) == files
-  claim shifts_none_twice(result.1) and all_keep_order(result.1)
+  claim shifts_none_twice(result.1) and keeps_listed_order(result.1)
   claim keeps_nameable(result.1)
   claim is_decided_rightly(result.1, result.0, table, told)
 
@@ -223,6 +291,12 @@ fn decide_by_history(
   history: History,
 ) -> (Verdict, List<Decision>) {
   require not files.is_empty()
+  proved require history.orders(files)
+
+  claim result.1.map(decision => decision.file) == files
+  claim shifts_none_twice(result.1) and keeps_listed_order(result.1)
+  claim keeps_nameable(result.1)
+  claim is_followed_rightly(result.1, result.0, table, history)
 
   places = machine.follow(files, table, history) catch e {
     return (:left_alone(e), files.map(file => Decision { file, to: file.place }))
@@ -233,8 +307,15 @@ fn decide_by_history(
 }
 
 fn tally(files: [LogFile], history: History) -> List<Tally> {
+  claim is_tallied(result, files, history)
+
   var tallies = history.stretches.map(stretch => Tally { clock: stretch.clock, files: 0 })
-  for file in files { tallies[history.stretch_of(file.log)].files += 1 }
+  for at, file in files {
+    invariant is_tallied(tallies, files[..at], history)
+
+    tallies[history.stretch_of(file.log)].files += 1
+  }
+
   tallies
 }
 

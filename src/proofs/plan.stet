@@ -8,15 +8,16 @@ proof fn one_more_machine(
   own: [Decision],
   table: Table,
   told: Map<Text, Clock>,
+  histories: Map<Text, History>,
 ) {
   require decisions.size + own.size <= Size.max_items()
-  require all_decided_rightly(machines, decisions, table, told)
-  require is_decided_rightly(own, added.verdict, table, told.get(added.name))
+  require all_decided_rightly(machines, decisions, table, told, histories)
+  require is_right_for(added, own, table, told, histories)
   require every listed in machines { listed.name != added.name }
   require every decision in decisions { decision.file.log.machine != added.name }
   require every decision in own { decision.file.log.machine == added.name }
 
-  claim all_decided_rightly(machines + [added], decisions + own, table, told)
+  claim all_decided_rightly(machines + [added], decisions + own, table, told, histories)
 
   prove every listed in machines {
     decisions_for(listed.name, decisions + own) == decisions_for(listed.name, decisions)
