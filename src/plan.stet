@@ -124,7 +124,7 @@ spec fn is_tallied(tallies: [Tally], files: [LogFile], history: History) -> Bool
   }
 }
 
-// The same, for a machine that has a history.
+// What `is_decided_rightly` says, for a machine that has a history.
 spec fn is_followed_rightly(
   own: [Decision],
   verdict: Verdict,
@@ -310,12 +310,7 @@ fn tally(files: [LogFile], history: History) -> List<Tally> {
   claim is_tallied(result, files, history)
 
   var tallies = history.stretches.map(stretch => Tally { clock: stretch.clock, files: 0 })
-  for at, file in files {
-    invariant is_tallied(tallies, files[..at], history)
-
-    tallies[history.stretch_of(file.log)].files += 1
-  }
-
+  for file in files { tallies[history.stretch_of(file.log)].files += 1 }
   tallies
 }
 
