@@ -1,6 +1,7 @@
 #!/usr/bin/env python3
 """Refiles a year of logs on a real disk, killing the program along the way, and compares the result
-with the true times. The number of machines may be given as an argument."""
+with the true times. The number of machines may be given as an argument, and one more has a
+history."""
 import os
 import random
 import subprocess
@@ -9,7 +10,7 @@ import time
 from datetime import datetime, timedelta, timezone
 
 MACHINES = int(sys.argv[1]) if len(sys.argv) > 1 else 6
-COMMAND = [os.environ["PROGRAM"], "table", "logs"]
+COMMAND = [os.environ["PROGRAM"], "--history", "history", "table", "logs"]
 START = datetime(2026, 7, 1, tzinfo=timezone.utc)
 AUTUMN = datetime(2026, 10, 25, 1, tzinfo=timezone.utc)
 SPRING = datetime(2027, 3, 28, 1, tzinfo=timezone.utc)
@@ -18,18 +19,29 @@ TABLE = """from 2026-07-01 +02:00
 2027-03-28T01:00:00Z +02:00
 until 2027-07-01
 """
+REPAIRED = AUTUMN + timedelta(days=1)
+WRAP = 1000
 
 
-def make_tree():
-    """Returns the path at which each file should end, by its inode."""
+def make_tree(history):
+    """Returns the path at which each file should end, by its inode. The last machine's clock is
+    fixed until it's repaired, and its counter wraps."""
     rng = random.Random(1)
     expected = {}
-    for machine in range(MACHINES):
-        is_fixed = machine % 3 == 0
+    history.write(f"belt{MACHINES} +02:00\n")
+    for machine in range(MACHINES + 1):
+        has_history = machine == MACHINES
+        is_fixed = machine % 3 == 0 or has_history
         now, counter = START, 0
         while now < START + timedelta(days=365):
+            if has_history and is_fixed and now >= REPAIRED:
+                is_fixed = False
+                history.write(f"belt{machine} changing from {counter}\n")
             hours = 1 if AUTUMN <= now < SPRING and not is_fixed else 2
             shown = now + timedelta(hours=hours)
+            if has_history and counter == WRAP:
+                counter = 0
+                history.write(f"belt{machine} restart {shown:%Y-%m-%dT%H:%M:%S}\n")
             folder = f"logs/{shown:%Y-%m-%d/%H}"
             os.makedirs(folder, exist_ok=True)
             with open(f"{folder}/belt{machine}_{shown:%H%M%S}_{counter}.log", "x") as log:
@@ -65,7 +77,8 @@ def refile():
 
 with open("table", "w") as table:
     table.write(TABLE)
-expected = make_tree()
+with open("history", "w") as history:
+    expected = make_tree(history)
 targets = list(expected.values())
 for share in (0.1, 0.4):
     kill_once_it_makes(targets[int(len(targets) * share)])
