@@ -1,18 +1,18 @@
 # Notes
 
 ## Open questions
-**Should a history distrust a file that an earlier run refiled in the repeated hour?** It doesn't.
-Such a file fits a changing stretch in either pass, so it's believed and may settle its neighbors, as
-one that's settled by hand does. If a wrong clock put it in the wrong pass, and no other file shows
-that, a neighbor can follow it there. So rule 11 supposes that refiled files which fit are right.
-`--put-back` before the first run with a history avoids this.
+**Should `--settle` refuse a time that only a measured pace, or a guess at a fixed clock's offset,
+speaks against?** It doesn't, since the operator has read the log and those are inferences. It takes
+files that arrive after the file was set aside. A wrong choice can then take its neighbors with it,
+or all of a fixed clock's files. A dry run shows that, and `--put-back` undoes it.
 
 ## Rules that must always hold
 1. No log is ever lost, overwritten or changed, whatever fails and whenever.
 2. No file is shifted twice, however often the program is run or interrupted.
 3. Each machine's refiled files are in the order of their counters. With a history, that's by series
    and then by counter, across all of its stretches.
-4. A file is refiled only if just one time fits it. If two do, it's set aside with both.
+4. A file is refiled only if just one time fits it, given any that `--settle` chooses. If two do,
+   it's set aside with both.
 5. A machine that's seen to have missed a clock change isn't treated as if it had changed, unless
    the operator says so.
 6. A run that's interrupted and started again puts every file where an unbroken run would, and
@@ -22,8 +22,10 @@ that, a neighbor can follow it there. So rule 11 supposes that refiled files whi
 9. No run removes a folder that machines write in for yesterday, today or tomorrow.
 10. A machine with a history has a file refiled at, or set aside with, only times at which the clock
     of that file's stretch shows its reading.
-11. If a machine's history and any measured pace are true, each file that's moved gets its true time,
-    or is set aside with it.
+11. If a machine's history, any measured pace, its refiled files that fit and the times that
+    `--settle` gives are true, each file that's moved gets its true time, or is set aside with it.
+12. A file that `--settle` names is never refiled by that run at any time but the one given.
+13. A run without `--settle` does just what it would if there were no such option.
 
 ## Other rules that a user would notice
 - A log is at `YYYY-MM-DD/HH/MACHINE_HHMMSS_COUNTER.EXT`. It's renamed as it's refiled, and its new
@@ -40,10 +42,22 @@ that, a neighbor can follow it there. So rule 11 supposes that refiled files whi
 - A machine with a history is left alone for the first of these that applies: a file that the table
   doesn't cover, a refiled file that its stretch's clock doesn't fit, and the first file that has a
   skipped time or is out of order.
+- A history believes a refiled file that fits its stretch, in either pass of a repeated hour, and
+  that file may settle its neighbors.
 - A restart's time only divides the series, and settles no file. It may be one that the table skips
   or doesn't cover. `from 0` is allowed, and leaves the stretch before it empty.
 - `--history` is refused if it's given twice, since the first file's machines would be guessed at.
 - A history can't name a machine whose name has a space or a `#` in it, or isn't UTF-8.
+- A file that `--settle` names is planned as if it were already refiled at that time. So the same run
+  refiles the neighbors that this settles, and a fixed clock takes that file's offset.
+- A choice is refused if its machine would be left alone, if it doesn't fit the clock that `--clock`
+  or a history gives, or if its target is taken. Unless one of a machine's choices doesn't fit its
+  clock, a refusal over that machine names them all.
+- A choice whose file is already refiled at that time is accepted, so that an interrupted command can
+  be run again. The same choice may be given twice, but not two different ones for one log.
+- If a log was sent again, the copy that `--settle` names gets the target.
+- A chosen file that turns out to be open for writing, or can't be renamed, is left alone and listed
+  like any other. Its neighbors still follow the choice.
 - A steady pace may settle files that their order alone doesn't.
 - A pace is steady if the seconds per count, times the counts in a typical step, vary by less than
   half of the change, over a day on each side of it (or as far as the files go) and at least five
@@ -68,7 +82,7 @@ that, a neighbor can follow it there. So rule 11 supposes that refiled files whi
   those, links, pipes, names that begin with a dot and misnamed files are left alone and listed.
   So is a folder that isn't a day's or an hour's, and it isn't looked into.
 - A file is left alone and listed if its target is taken, it can't be renamed, or it's open for
-  writing (where the kernel can tell). A dry run doesn't foresee those.
+  writing (where the kernel can tell). A dry run doesn't foresee those, except for a choice's target.
 - A new folder gets the owner and permissions of the one that its first file leaves. A runner that
   can't give it away keeps it. If that runner can't give it the old group either, and that group had
   different rights from everyone else, then only the runner gets any.
