@@ -1,0 +1,47 @@
+// The times that the operator has chosen for files that were set aside.
+import ./names { Log, LogFile }
+import ./times { Offset }
+
+// The file is where an earlier run put it, and is to be refiled by this offset.
+pub data Choice { file: LogFile, offset: Offset }
+
+pub type Choices { pub readonly by_log: Map<Log, Choice> = Map() }
+
+pub table Problem | message: Str {
+  no_time         | "expected PATH=TIME, with a time such as 2026-10-25T01:30:00Z"
+  not_aside       | "expected the path of a file that was set aside, from ambiguous/ on"
+  other_time      | "that isn't one of the file's times"
+  no_offset       | "no clock shows the file's reading at that time"
+  chosen_twice    | "there's already a different choice for this log"
+}
+
+pub data BadChoice { setting: Text, problem: Problem }
+
+// Returns the file as it will be once it's settled.
+pub fn Choice.settled(self) -> LogFile { LogFile { log: @file.log, place: :refiled(@offset) } }
+
+pub fn Choices.new() -> Choices { Choices {} }
+
+// Reads PATH=TIME. A machine's name may have an equals sign in it.
+fn parse_choice(setting: Str) -> Choice {
+  (path, some(text)) = setting.cut_last('=') else fail Problem.no_time
+  time = times.parse_instant(text) else fail Problem.no_time
+  file = names.parse(path) else fail Problem.not_aside
+  :aside(possible) = file.place else fail Problem.not_aside
+  if not possible.has(time) { fail Problem.other_time }
+  Choice { file, offset: Offset.of(file.log.reading.seconds - time) else fail Problem.no_offset }
+}
+
+pub fn parse(settings: [Text]) -> Choices {
+  var by_log = Map<Log, Choice>()
+  for setting in settings {
+    choice = parse_choice(setting) catch problem { fail BadChoice { setting, problem } }
+    if by_log.get(choice.file.log) is some(earlier) and earlier != choice {
+      fail BadChoice { setting, problem: :chosen_twice }
+    }
+
+    by_log[choice.file.log] = choice
+  }
+
+  Choices { by_log }
+}
