@@ -22,6 +22,23 @@ pub fn Choice.settled(self) -> LogFile { LogFile { log: @file.log, place: :refil
 
 pub fn Choices.new() -> Choices { Choices {} }
 
+pub fn Choices.is_empty(self) -> Bool { @by_log.is_empty() }
+
+pub fn Choices.for_file(self, file: LogFile) -> read Choice? {
+  choice = try @by_log.get(file.log)
+  if choice.file == file { choice } else { none }
+}
+
+// Whether the file has the same log as one that's chosen, as it does if the log was sent again.
+pub fn Choices.is_copy(self, file: LogFile) -> Bool {
+  @by_log.get(file.log) is some(choice) and choice.file != file
+}
+
+// A chosen file is planned as if it were already refiled, which is how any later run will find it.
+pub fn Choices.applied_to(self, file: LogFile) -> LogFile {
+  if @for_file(file) is some(choice) { choice.settled() } else { file }
+}
+
 // Reads PATH=TIME. A machine's name may have an equals sign in it.
 fn parse_choice(setting: Str) -> Choice {
   (path, some(text)) = setting.cut_last('=') else fail Problem.no_time

@@ -148,3 +148,18 @@ pub fn places_by_history(files: [LogFile], zone: Zone, events: [Event]) -> List<
 
   places_in(found, files)
 }
+
+// Returns the files as they'd be if the operator had moved each PATH=TIME's file by hand.
+pub fn moved_by_hand(files: [LogFile], settings: [Text]) -> List<LogFile> {
+  var moved = copy files
+  for edit file in moved {
+    :aside(possible) = copy file.place else continue
+    for time in possible {
+      if settings.has("{file.path()}={times.instant_text(time)}") {
+        file.place = :refiled(reading(file) - time)
+      }
+    }
+  }
+
+  moved
+}

@@ -1,5 +1,6 @@
 // Decides where every file in the tree belongs, before anything is moved.
 import ./changes { Table }
+import ./choices { Choices }
 import ./clocks { Clock, Finding }
 import ./history { History }
 import ./machine
@@ -189,12 +190,14 @@ spec fn lists_every_machine(machines: [Machine], decisions: [Decision]) -> Bool 
   }
 }
 
-// `told` and `histories` have what the operator knows, by machine.
+// `told` and `histories` have what the operator knows, by machine. A chosen file isn't moved if its
+// machine is left alone.
 pub fn make(
   take files: List<LogFile>,
   table: Table,
   told: Map<Text, Clock> = Map(),
   histories: Map<Text, History> = Map(),
+  chosen: Choices = Choices(),
 ) -> Plan {
   // Every file gets a decision, and no refiled file is moved again.
   claim is_permutation(result.decisions.map(decision => decision.file), old files)
@@ -215,6 +218,7 @@ pub fn make(
       series_of(file.log, histories),
       file.log.counter,
       file.log.reading.seconds,
+      chosen.is_copy(file),  // The first of them to be moved gets the target.
     )
   })
 
@@ -236,9 +240,9 @@ pub fn make(
     name = files[start].log.machine
     count = files[start..].find_where(file => file.log.machine != name) else files.size - start
     (verdict, own) = if histories.get(name) is some(history) {
-      decide_by_history(files[start..start + count], table, history)
+      decide_by_history(files[start..start + count], table, history, chosen)
     } else {
-      decide(files[start..start + count], table, told.get(name))
+      decide(files[start..start + count], table, told.get(name), chosen)
     }
 
     prove every decision in own { decision.file.log.machine == name }
@@ -266,7 +270,12 @@ fn series_of(log: Log, histories: Map<Text, History>) -> Size {
 }
 
 // Takes one machine's files.
-fn decide(files: [LogFile], table: Table, told: Clock?) -> (Verdict, List<Decision>) {
+fn decide(
+  files: [LogFile],
+  table: Table,
+  told: Clock?,
+  chosen: Choices,
+) -> (Verdict, List<Decision>) {
   require not files.is_empty()
   proved require every i in 0..files.size {
     every j in i..files.size { files[i].log.counter <= files[j].log.counter }
@@ -277,7 +286,13 @@ fn decide(files: [LogFile], table: Table, told: Clock?) -> (Verdict, List<Decisi
   claim keeps_nameable(result.1)
   claim is_decided_rightly(result.1, result.0, table, told)
 
-  settled = machine.settle(files, table, told) catch e {
+  believed: [LogFile] = if chosen.is_empty() {
+    files
+  } else {
+    files.map(file => chosen.applied_to(file))
+  }
+
+  settled = machine.settle(believed, table, told) catch e {
     return (:left_alone(e), files.map(file => Decision { file, to: file.place }))
   }
 
@@ -289,6 +304,7 @@ fn decide_by_history(
   files: [LogFile],
   table: Table,
   history: History,
+  chosen: Choices,
 ) -> (Verdict, List<Decision>) {
   require not files.is_empty()
   proved require history.orders(files)
@@ -298,7 +314,13 @@ fn decide_by_history(
   claim keeps_nameable(result.1)
   claim is_followed_rightly(result.1, result.0, table, history)
 
-  places = machine.follow(files, table, history) catch e {
+  believed: [LogFile] = if chosen.is_empty() {
+    files
+  } else {
+    files.map(file => chosen.applied_to(file))
+  }
+
+  places = machine.follow(believed, table, history) catch e {
     return (:left_alone(e), files.map(file => Decision { file, to: file.place }))
   }
 

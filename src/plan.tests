@@ -425,9 +425,9 @@ test "an untidy machine gets the model's plan, even after an interruption" (
   }
 }
 
-fn plan_by(events: [Event], files: [LogFile], zone: Zone) -> Plan {
+fn plan_by(events: [Event], files: [LogFile], zone: Zone, chosen: Choices = Choices()) -> Plan {
   table = zone.table()
-  make(files, table, told_of(none), history.parse(model.history_text(events), table))
+  make(files, table, told_of(none), history.parse(model.history_text(events), table), chosen)
 }
 
 // Returns a fixed clock's offset, or none for one that changes.
@@ -549,4 +549,95 @@ test "a machine that's repaired and rebooted gets its true times, however its fi
     expect_true_times(planned, written)
     files = planned.after_some_moves(if rng.below(3) == 0 { 50 } else { 100 }, edit rng)
   }
+}
+
+fn setting_for(file: LogFile, time: Instant) -> Text { "{file.path()}={times.instant_text(time)}" }
+
+// Sets some of the files aside, and chooses either time for most that are.
+fn untidy_settings(edit files: [LogFile], zone: Zone, edit rng: random.Rng) -> List<Text> {
+  var settings = List<Text>()
+  for edit file in files {
+    possible: List<Instant> = zone.offsets.map(offset => file.log.reading.seconds - offset)
+    if rng.below(3) == 0 {
+      file.place = :aside(possible)
+      if rng.below(4) > 0 { settings.push(setting_for(file, possible[rng.below(2)])) }
+    }
+  }
+
+  settings
+}
+
+test "an untidy machine with choices gets the model's plan, even after an interruption" (
+  drawn: zones.Drawn,
+  seed: u32,
+) {
+  zone = drawn.zone()
+  table = zone.table()
+  var rng = random.new(seed)
+  for _ in 0..50 {
+    var files = untidy_files(zone, edit rng)
+    settings = untidy_settings(edit files, zone, edit rng)
+    chosen = choices.parse(settings)
+    for told in Told.all {
+      clock = told.clock(zone)
+      expected = model.places(model.moved_by_hand(files, settings), zone, clock)
+      first = make(files, table, told_of(clock), chosen: chosen)
+      expect first.decisions.map(decision => decision.file) == files
+      expect first.places() == (expected else files.map(file => file.place))
+      expect make(first.after_some_moves(50, edit rng), table, told_of(clock), chosen: chosen)
+          .targets()
+        == first.targets()
+    }
+  }
+}
+
+test "so does one that has a history too" (drawn: zones.Drawn, seed: u32) {
+  zone = drawn.zone()
+  var rng = random.new(seed)
+  for _ in 0..100 {
+    var files = untidy_files(zone, edit rng)
+    settings = untidy_settings(edit files, zone, edit rng)
+    chosen = choices.parse(settings)
+    events = untidy_events(files, zone, edit rng)
+    first = plan_by(events, files, zone, chosen)
+
+    files.sort_by(file => model.spot(file, events).series)
+    expected = model.places_by_history(model.moved_by_hand(files, settings), zone, events)
+    expect first.places() == (expected else files.map(file => file.place))
+    expect plan_by(events, first.after_some_moves(50, edit rng), zone, chosen).targets()
+      == first.targets()
+  }
+}
+
+test "true choices give true times, and leave nothing for a later run to move" (
+  made: Made,
+  drawn: zones.Drawn,
+) {
+  zone = each_zone(drawn)
+  written = Made { ..made, is_fixed: false }.history("m", zone)
+  truths = Map.of(written, ((file, time)) => (file.log, time))
+  var rng = random.new(made.seed)
+  told = told_of(:changing)
+  files = plan_for(written, zone, told: :changing).after_some_moves(100, edit rng)
+  var picked = files.filter(file => file.place is :aside(_))
+  picked.truncate(1 + rng.below(3))
+  chosen = choices.parse(picked.map(file => setting_for(file, truths[file.log])))
+
+  planned = make(files, zone.table(), told, chosen: chosen)
+  expect_true_times(planned, written)
+  expect planned.decisions.all(
+    each_one => each_one.to is :refiled(_) or not picked.has(each_one.file)
+  )
+  expect not make(planned.after_some_moves(100, edit rng), zone.table(), told).decisions
+    .any(decision => decision.is_move())
+}
+
+test "a choice outranks a pace" {
+  var files = samples.steady_files("2026-10-24 12:30", 120, 14)
+  expect make(files, dutch()).decisions[6].to == :refiled(7_200)
+
+  later = samples.utc("2026-10-25 01:30")
+  files[6].place = :aside([later - times.hour, later])
+  chosen = choices.parse([setting_for(files[6], later)])
+  expect make(files, dutch(), chosen: chosen).decisions[6].to == :refiled(3_600)
 }
