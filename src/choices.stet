@@ -1,4 +1,7 @@
 // The times that the operator has chosen for files that were set aside.
+import ./changes { Table }
+import ./clocks { Clock }
+import ./history { History }
 import ./names { Log, LogFile }
 import ./times { Offset }
 
@@ -13,6 +16,8 @@ pub table Problem | message: Str {
   other_time      | "that isn't one of the file's times"
   no_offset       | "no clock shows the file's reading at that time"
   chosen_twice    | "there's already a different choice for this log"
+  missing         | "the tree has no such file"
+  wrong_clock     | "that time doesn't fit the clock that --clock or --history gives the file"
 }
 
 pub data BadChoice { setting: Text, problem: Problem }
@@ -62,3 +67,30 @@ pub fn parse(settings: [Text]) -> Choices {
 
   Choices { by_log }
 }
+
+// Fails unless each choice's file is in the tree, and fits any clock that the operator gives it.
+pub fn Choices.check(
+  self,
+  files: [LogFile],
+  table: Table,
+  told: Map<Text, Clock>,
+  histories: Map<Text, History>,
+) {
+  // The same command has to finish an interrupted run, which may have settled the file already.
+  var present = Set<Log>()
+  for file in files {
+    if @by_log.get(file.log) is some(choice) and (file == choice.file or file == choice.settled()) {
+      present.add(file.log)
+    }
+  }
+
+  for log, choice in @by_log {
+    if not present.has(log) { fail choice.bad(:missing) }
+    given = histories.get(log.machine)?.clock_of(log) else copy told.get(log.machine)
+    if given is some(clock) and clock.is_misfit(choice.settled(), table) {
+      fail choice.bad(:wrong_clock)
+    }
+  }
+}
+
+fn Choice.bad(self, problem: Problem) -> BadChoice { BadChoice { setting: @file.path(), problem } }

@@ -3,10 +3,11 @@ import cli
 import io
 import system
 import ./changes { Table }
+import ./choices { BadChoice, Choices }
 import ./clocks { Clock }
 import ./history { History }
 import ./names { LogFile }
-import ./plan
+import ./plan { Plan }
 import ./report { Report }
 import ./tree
 
@@ -17,10 +18,12 @@ data Options {
   dry_run: Bool,         // list the moves, and change nothing
   clock: List<Text>,     // say what a machine's clock does, as in belt7=changing or belt7=+01:00
   history: cli.File?,    // the file that says when machines' clocks were set or counters restarted
+  settle: List<Text>,    // refile a file that was set aside, at one of its two times
   put_back: List<Text>,  // only return this machine's files to local time, to undo a wrong clock
 }
   where clock.is_empty() or put_back.is_empty(), "--clock and --put-back take a run each",
-    history is none or put_back.is_empty(), "--history and --put-back take a run each"
+    history is none or put_back.is_empty(), "--history and --put-back take a run each",
+    settle.is_empty() or put_back.is_empty(), "--settle and --put-back take a run each"
 
 Options is cli.Cli {
   table as "TABLE",
@@ -28,6 +31,7 @@ Options is cli.Cli {
   dry_run as "-n --dry-run",
   clock as "--clock MACHINE=CLOCK",
   history as "--history FILE",
+  settle as "--settle PATH=TIME",
   put_back as "--put-back MACHINE"
 }
 
@@ -83,6 +87,24 @@ fn check_machines(named: [Text], files: [LogFile]) {
   }
 }
 
+fn refusal_of(bad: BadChoice) -> Stop {
+  not_started("--settle {bad.setting}: {bad.problem.message}")
+}
+
+// Nothing says which of a machine's choices is the wrong one, if any is, so they're all named.
+fn check_taken(chosen: Choices, planned: Plan) {
+  named = planned.decisions.filter(decision => chosen.for_file(decision.file) is not none)
+  for machine in planned.machines {
+    :left_alone(trouble) = machine.verdict else continue
+    own = named.filter(decision => decision.file.log.machine == machine.name)
+    if own.is_empty() { continue }
+
+    paths = own.map(decision => decision.file.path()).join(", ")
+    reason = "{machine.name} would be left alone, since {trouble.explanation()}"
+    fail not_started("--settle {paths}: {reason}")
+  }
+}
+
 fn open_tree(options: Options) -> io.Folder {
   claim never uses files except [files.read, io.Folder.open_to_edit]
 
@@ -103,12 +125,15 @@ fn run(options: Options) -> Report {
   claim before tree.carry_out(_, decisions, _) {
     any tree.scan returned found {
       if options.put_back.is_empty() {
-        any plan.make(files, table, told, histories) returned planned {
+        any plan.make(files, table, told, histories, chosen) returned planned {
           decisions == planned.decisions
             and files == found.files
             and (any read_table returned given { table == given })
             and (any parse_clocks returned given { identical(told, given) })
             and (any read_histories returned given { identical(histories, given) })
+            and (any choices.parse(settings) returned given {
+              settings == options.settle and identical(chosen, given)
+            })
         }
       } else {
         any plan.put_back(files, machines) returned planned {
@@ -162,6 +187,7 @@ fn run(options: Options) -> Report {
   claim before tree.carry_out(_, _, _) { has_found_something() }
 
   told = parse_clocks(options.clock)
+  chosen = choices.parse(options.settle) catch e { fail refusal_of(e) }
   table = read_table(options.table)
   histories = read_histories(options.history, table)
   if told.keys().first_where(machine => histories.has(machine)) is some(machine) {
@@ -175,16 +201,18 @@ fn run(options: Options) -> Report {
 
   contents = tree.scan(root) catch e { fail not_started(e.unquoted()) }
   check_machines(told.keys() + histories.keys() + options.put_back, contents.files)
+  chosen.check(contents.files, table, told, histories) catch e { fail refusal_of(e) }
   if contents.files.is_empty() and contents.strays.is_empty() {
     fail not_started("the tree has no log files")
   }
 
   planned = if options.put_back.is_empty() {
-    plan.make(take contents.files, table, told, histories)
+    plan.make(take contents.files, table, told, histories, chosen)
   } else {
     plan.put_back(contents.files, options.put_back)
   }
 
+  check_taken(chosen, planned)
   if options.dry_run { return report.of_dry_run(planned, contents.strays) }
 
   outcomes = tree.carry_out(root, planned.decisions, contents.folders) catch e {

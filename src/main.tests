@@ -1141,3 +1141,146 @@ test "whatever fails in a run with a history, another run ends the same" with sc
     expect_arrived(moves)
   })
 }
+
+const earlier_time = "2026-10-25T00:30:00Z"
+const later_time = "2026-10-25T01:30:00Z"
+const either_time = "20261025T003000Z-or-20261025T013000Z"
+const belt2_aside = "ambiguous/2026-10-25/02/belt2_023000_7_{either_time}.log"
+const belt2_settled = "2026-10-25/01/belt2_013000Z_7_was+0100.log"
+const settle_belt2 = "--settle {belt2_aside}={later_time}"
+
+test "--settle refiles a file at the time given, and later runs need no --settle" with scenarios {
+  with_logs([belt2_aside], () => {
+    report = lines(["belt2: {assumed}", "1 refiled, 0 already refiled, 0 ambiguous, 0 left alone"])
+    expect run_command("--dry-run {settle_belt2} table logs")
+      == CommandResult { stdout: "move: {belt2_aside} -> {belt2_settled}\n{report}{was_dry}\n" }
+    expect logs() == [(belt2_aside, belt2_aside)]
+
+    expect run_command("{settle_belt2} table logs") == CommandResult { stdout: report }
+    expect logs() == [(belt2_settled, belt2_aside)] and not has_folder("ambiguous")
+
+    back = lines([
+      "move: {belt2_settled} -> 2026-10-25/02/belt2_023000_7.log",
+      "belt2: put back into local time",
+      "0 refiled, 0 already refiled, 0 ambiguous, 0 left alone, 1 put back",
+      was_dry,
+    ])
+    expect run_command("--dry-run --put-back belt2 table logs") == CommandResult { stdout: back }
+
+    stdout = lines(["belt2: {assumed}", "0 refiled, 1 already refiled, 0 ambiguous, 0 left alone"])
+    for options in ["", settle_belt2] {
+      expect run_command("table logs {options}") == CommandResult { stdout }
+    }
+
+    expect run_command("--settle {belt2_aside}={earlier_time} table logs")
+      == refused("--settle {belt2_aside}: the tree has no such file")
+  })
+}
+
+test "it may be repeated, beside --clock, --history and the run's usual work" with scenarios {
+  local = "2026-10-26/12/belt1_120000_9.log"
+  belt4 = "ambiguous/2026-10-25/02/belt4_025959_120_20261025T005959Z-or-20261025T015959Z.log"
+  gate = "ambiguous/2026-10-25/02/gate=5_020000_003_20261025T000000Z-or-20261025T010000Z.log"
+  with_history(["belt4 changing"], [local, belt2_aside, belt4, gate], () => {
+    stdout = lines([
+      "move: {local} -> 2026-10-26/11/belt1_110000Z_9_was+0100.log",
+      "move: {belt4} -> 2026-10-25/00/belt4_005959Z_120_was+0200.log",
+      "move: {gate} -> 2026-10-25/01/gate=5_010000Z_003_was+0100.log",
+      "belt1: {assumed}",
+      "belt2: {assumed}",
+      "belt4: follows its history: changing (1 file)",
+      "gate=5: changes its clock (as --clock says)",
+      "set aside: {belt2_aside}: {earlier_time} or {later_time}",
+      "3 refiled, 0 already refiled, 1 ambiguous, 0 left alone",
+      was_dry,
+    ])
+    settle = "--settle {gate}=2026-10-25T01:00:00Z --settle {belt4}=2026-10-25T00:59:59Z"
+    expect run_command("--dry-run --clock gate=5=changing {settle} {by_history}")
+      == CommandResult { exit_code: 1, stdout }
+  })
+}
+
+test "a choice that can't be taken stops it before it starts" with scenarios {
+  mistyped = belt2_aside.replace("_7_", "_8_")
+  wrong_clock = "--settle {belt2_aside}: that time doesn't fit the clock that --clock or --history gives the file"
+  (options, message) = each(
+    (
+      "--settle {belt2_aside}=2026-10-25T02:30:00Z",
+      "--settle {belt2_aside}=2026-10-25T02:30:00Z: that isn't one of the file's times",
+    ),
+    ("--settle {mistyped}={later_time}", "--settle {mistyped}: the tree has no such file"),
+    (
+      "{settle_belt2} --settle {mistyped}={later_time}",
+      "--settle {mistyped}: the tree has no such file",
+    ),
+    (
+      "--settle {belt2_aside}={earlier_time} {settle_belt2}",
+      "{settle_belt2}: there's already a different choice for this log",
+    ),
+    ("{settle_belt2} --clock belt2=+02:00", wrong_clock),
+    ("{settle_belt2} --history history", wrong_clock),
+    ("{settle_belt2} --put-back belt1", "--settle and --put-back take a run each (see --help)"),
+  )
+  command = each("table logs", "--dry-run table logs")
+  with_history(["belt2 +02:00"], ["2026-10-26/12/belt1_120000_9.log", belt2_aside], () => {
+    before = (logs(), folders())
+    expect run_command("{options} {command}") == refused(message)
+    expect (logs(), folders()) == before
+
+    stdout = lines([
+      "belt1: {assumed}",
+      "belt2: {assumed}",
+      "set aside: {belt2_aside}: {earlier_time} or {later_time}",
+      "1 refiled, 0 already refiled, 1 ambiguous, 0 left alone",
+    ])
+    expect run_command("table logs") == CommandResult { exit_code: 1, stdout }
+  })
+}
+
+test "a file has to be set aside before it can be settled" with scenarios {
+  with_logs([each("README", "2026-10-25/02/belt2_023000_7.log")], () => {
+    expect run_command("{settle_belt2} table logs")
+      == refused("--settle {belt2_aside}: the tree has no such file")
+  })
+}
+
+const belt2_next = "ambiguous/2026-10-25/02/belt2_024000_8_20261025T004000Z-or-20261025T014000Z.log"
+
+test "choices that would put a machine's files out of order are refused" with scenarios {
+  with_logs([b_aside, belt2_aside, belt2_next], () => {
+    before = logs()
+    others = "--settle {b_aside}={earlier_time} --settle {belt2_next}=2026-10-25T00:40:00Z"
+    expect run_command("{others} {settle_belt2} table logs") == refused(
+      "--settle {belt2_aside}, {belt2_next}: belt2 would be left alone, since the times and "
+        + "counters of {belt2_settled} and 2026-10-25/00/belt2_004000Z_8_was+0200.log disagree"
+    )
+    expect logs() == before
+  })
+}
+
+test "so is one that a file which has arrived since rules out" with scenarios {
+  later = each("2026-10-25/02/belt2_021000_8.log", "2026-10-25/00/belt2_004000Z_8_was+0200.log")
+  with_logs([belt2_aside, later], () => {
+    before = logs()
+    expect run_command("{settle_belt2} table logs") == refused(
+      "--settle {belt2_aside}: belt2 would be left alone, since the times and counters of "
+        + "{belt2_settled} and {later} disagree"
+    )
+    expect logs() == before
+    expect run_command("--settle {belt2_aside}={earlier_time} table logs").exit_code == 0
+  })
+}
+
+test "and one whose machine is left alone for another reason" with scenarios {
+  aside = "ambiguous/2026-10-25/02/belt1_023000_17_{either_time}.log"
+  with_logs([], () => {
+    write_logs(belt_logs("2026-10-24 23:00", 30, 14, 10))
+    expect run_command("--clock belt1=changing table logs").exit_code == 1
+    before = logs()
+    command = "--settle {aside}={earlier_time} table logs"
+    expect run_command(command)
+      == refused("--settle {aside}: {missed_or_stopped.replace(": left", " would be left")}")
+    expect logs() == before
+    expect run_command("--clock belt1=changing {command}").exit_code == 0
+  })
+}
