@@ -7,7 +7,7 @@ import ./choices { BadChoice, Choices }
 import ./clocks { Clock }
 import ./history { History }
 import ./names { LogFile }
-import ./plan { Plan }
+import ./plan { Decision, Machine }
 import ./report { Report }
 import ./tree
 
@@ -91,10 +91,10 @@ fn refusal_of(bad: BadChoice) -> Stop {
   not_started("--settle {bad.setting}: {bad.problem.message}")
 }
 
-// Nothing says which of a machine's choices is the wrong one, if any is, so they're all named.
-fn check_taken(chosen: Choices, planned: Plan) {
-  named = planned.decisions.filter(decision => chosen.for_file(decision.file) is not none)
-  for machine in planned.machines {
+// Takes the decisions for the files that --settle names. Nothing says which of a machine's choices
+// is the wrong one, if any is, so a refusal gives them all.
+fn check_verdicts(named: [Decision], machines: [Machine]) {
+  for machine in machines {
     :left_alone(trouble) = machine.verdict else continue
     own = named.filter(decision => decision.file.log.machine == machine.name)
     if own.is_empty() { continue }
@@ -102,6 +102,19 @@ fn check_taken(chosen: Choices, planned: Plan) {
     paths = own.map(decision => decision.file.path()).join(", ")
     reason = "{machine.name} would be left alone, since {trouble.explanation()}"
     fail not_started("--settle {paths}: {reason}")
+  }
+}
+
+fn check_targets(named: [Decision], root: io.Folder) {
+  for decision in named {
+    option = "--settle {decision.file.path()}"
+    is_taken = tree.is_taken(root, decision) catch e {
+      fail not_started("{option}: {e.unquoted()}")
+    }
+
+    if is_taken {
+      fail not_started("{option}: something else is at {decision.target()}")
+    }
   }
 }
 
@@ -212,7 +225,10 @@ fn run(options: Options) -> Report {
     plan.put_back(contents.files, options.put_back)
   }
 
-  check_taken(chosen, planned)
+  named = planned.decisions.filter(decision => chosen.for_file(decision.file) is not none)
+  check_verdicts(named, planned.machines)
+  check_targets(named, root)
+
   if options.dry_run { return report.of_dry_run(planned, contents.strays) }
 
   outcomes = tree.carry_out(root, planned.decisions, contents.folders) catch e {

@@ -1284,3 +1284,27 @@ test "and one whose machine is left alone for another reason" with scenarios {
     expect run_command("--clock belt1=changing {command}").exit_code == 0
   })
 }
+
+test "and one whose target is taken" with scenarios {
+  command = each("table logs", "--dry-run table logs")
+  other = each(belt2_settled, "{belt2_settled}/notes.txt")
+  with_logs([belt2_aside, other, "2026-10-26/12/belt1_120000_9.log"], () => {
+    before = logs()
+    expect run_command("{settle_belt2} {command}")
+      == refused("--settle {belt2_aside}: something else is at {belt2_settled}")
+    expect logs() == before
+  })
+}
+
+test "but not if a crash has left the file itself there, under both names" with scenarios {
+  with_logs([belt2_aside], () => {
+    main_host().run_function(() => {
+      root = io.Folder.open_to_edit("logs")
+      root.make_folders("2026-10-25/01")
+      file_details.make_hard_link_in(root, belt2_aside, belt2_settled)
+    })
+
+    expect run_command("{settle_belt2} table logs").exit_code == 0
+    expect_arrived([(belt2_aside, belt2_settled)])
+  })
+}

@@ -264,6 +264,12 @@ fn move(root: io.Folder, decision: Decision) -> Outcome {
   :as_planned
 }
 
+// Whether something other than the file itself is at the target of this move.
+pub fn is_taken(root: io.Folder, decision: Decision) -> Bool {
+  to = decision.target()
+  root.exists(to) and not is_same_file(root, decision.file.path(), to)
+}
+
 fn is_same_file(root: io.Folder, one: Str, other: Str) -> Bool {
   require one != other  // Otherwise a file's only name would pass for a spare one.
 
