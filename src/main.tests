@@ -1308,3 +1308,80 @@ test "but not if a crash has left the file itself there, under both names" with 
     expect_arrived([(belt2_aside, belt2_settled)])
   })
 }
+
+// Where each file is, and where it should end if belt2's seventh is settled in the second pass.
+const settled_night: [(Str, Str)] = [
+  // Its index and the next file follow it, and the one before could still be in either pass.
+  (belt2_aside, belt2_settled),
+  ("2026-10-25/02/belt2_023000_7.idx", "2026-10-25/01/belt2_013000Z_7_was+0100.idx"),
+  (belt2_next, "2026-10-25/01/belt2_014000Z_8_was+0100.log"),
+  ("2026-10-25/02/belt2_022000_6.log", belt2_previous),
+
+  // This is the same log, sent again.
+  ("2026-10-25/02/belt2_023000_7.log", "2026-10-25/02/belt2_023000_7.log"),
+]
+
+const belt2_previous =
+  "ambiguous/2026-10-25/02/belt2_022000_6_20261025T002000Z-or-20261025T012000Z.log"
+
+test "a choice settles its neighbors in the same run, and its file gets the target" with scenarios {
+  with_logs(settled_night.map(move => move.0), () => {
+    stdout = lines([
+      "belt2: {assumed}",
+      "set aside: {belt2_previous}: 2026-10-25T00:20:00Z or 2026-10-25T01:20:00Z",
+      "left alone: 2026-10-25/02/belt2_023000_7.log: something else is at {belt2_settled}",
+      "3 refiled, 0 already refiled, 1 ambiguous, 1 left alone",
+    ])
+    expect run_command("{settle_belt2} table logs") == CommandResult { exit_code: 1, stdout }
+    expect_arrived(settled_night)
+  })
+}
+
+test "whatever fails in a run with --settle, the same command ends the same" with scenarios {
+  is_like_nfs = each(false, true)
+  with_logs(settled_night.map(move => move.0), () => {
+    main_host().edit_disk(disk => { disk.supports_new_renames = not is_like_nfs })
+    simulate(() => { _ = run_command("{settle_belt2} table logs") })
+    expect_on_their_way(settled_night)
+    expect run_command("{settle_belt2} table logs").exit_code == 1
+    power_loss()
+    expect_arrived(settled_night)
+  })
+}
+
+test "of two runs at once that choose different times, only one is obeyed" with scenarios {
+  with_logs([belt2_aside, belt2_next], () => {
+    check_concurrent(
+      "{settle_belt2} table logs",
+      "--settle {belt2_aside}={earlier_time} table logs",
+      busy: ["another run"],
+    )
+  })
+}
+
+test "one choice settles every file of a fixed clock whose offset was in doubt" with scenarios {
+  summer = "2026-07-01/12/g_120000_2.log"
+  (time, offset, targets) = each(
+    (
+      "00:30",
+      "+02:00",
+      ["2026-03-29/00/g_003000Z_1_was+0200.log", "2026-07-01/10/g_100000Z_2_was+0200.log"],
+    ),
+    (
+      "01:30",
+      "+01:00",
+      ["2026-03-29/01/g_013000Z_1_was+0100.log", "2026-07-01/11/g_110000Z_2_was+0100.log"],
+    ),
+  )
+  with_logs([g_aside, summer], () => {
+    expect run_command("table logs").stdout.ends_with(" 2 ambiguous, 0 left alone\n")
+    stdout = lines([
+      "g: never changes its clock, which is taken to be on {offset} "
+        + "(it missed the change of 2026-03-29T01:00:00Z)",
+      "2 refiled, 0 already refiled, 0 ambiguous, 0 left alone",
+    ])
+    expect run_command("--settle {g_aside}=2026-03-29T{time}:00Z table logs")
+      == CommandResult { stdout }
+    expect_arrived([(g_aside, targets[0]), (summer, targets[1])])
+  })
+}

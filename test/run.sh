@@ -14,11 +14,14 @@ begin() {
 old=logs/2026-01-02/00
 new=logs/2026-01-01/23
 
-# Runs the program, saves what it prints in the file out, and checks its exit code.
+# Runs the program, saves what it prints in the file out, and checks its exit code. Any options
+# follow the code.
 refile() {
+  wanted=$1
+  shift
   code=0
-  "$PROGRAM" table logs > out 2>&1 || code=$?
-  [ "$code" = "$1" ] || { echo "expected exit code $1, but got $code: $(cat out)"; exit 1; }
+  "$PROGRAM" "$@" table logs > out 2>&1 || code=$?
+  [ "$code" = "$wanted" ] || { echo "expected exit code $wanted, got $code: $(cat out)"; exit 1; }
 }
 
 expect_text() {
@@ -90,3 +93,23 @@ timeout 20 "$PROGRAM" table logs > out || code=$?
 test $code = 1
 expect_text '1 refiled, 0 already refiled, 0 ambiguous, 1 left alone'
 rm -rf logs
+
+begin "a file is settled by what its line in the report says, whatever its machine's name"
+printf 'from 2026-01-01 +02:00\n2026-10-25T01:00:00Z +01:00\nuntil 2026-12-31\n' > table
+mkdir -p logs/2026-10-25/02
+touch "logs/2026-10-25/02/gate 5=é_023000_7.log"
+refile 1
+choice=$(sed -n 's/^set aside: \(.*\): .* or /\1=/p' out)
+
+echo "but not through a link, or while it's open for writing"
+mkdir -p logs/2026-10-25
+ln -s ../../outside/00 logs/2026-10-25/01
+refile 2 --settle "$choice"
+expect_text "${choice%=*}"
+rm logs/2026-10-25/01
+exec 3> "logs/${choice%=*}"
+refile 1 --settle "$choice"
+expect_text "it's still being written"
+exec 3>&-
+refile 0 --settle "$choice"
+test -f "logs/2026-10-25/01/gate 5=é_013000Z_7_was+0100.log"
