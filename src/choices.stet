@@ -2,6 +2,7 @@
 import ./changes { Table }
 import ./clocks { Clock }
 import ./history { History }
+import ./machine
 import ./names { Log, LogFile }
 import ./times { Offset }
 
@@ -9,6 +10,7 @@ import ./times { Offset }
 pub data Choice { file: LogFile, offset: Offset }
 
 pub type Choices { pub readonly by_log: Map<Log, Choice> = Map() }
+  claim every log, choice in @by_log { choice.file.log == log and choice.file.place is :aside(_) }
 
 pub table Problem | message: Str {
   no_time         | "expected PATH=TIME, with a time such as 2026-10-25T01:30:00Z"
@@ -41,11 +43,32 @@ pub fn Choices.is_copy(self, file: LogFile) -> Bool {
 
 // A chosen file is planned as if it were already refiled, which is how any later run will find it.
 pub fn Choices.applied_to(self, file: LogFile) -> LogFile {
+  claim result.log == file.log
+  claim every _, choice in @by_log {
+    if choice.file == file { result.place == :refiled(choice.offset) }
+  }
+
+  claim result == file or any _, choice in @by_log { choice.file == file }
+
   if @for_file(file) is some(choice) { choice.settled() } else { file }
+}
+
+// Whether the setting is PATH=TIME, with the choice's file and the time that it refiles that at.
+pub spec fn Choice.is_written_as(self, setting: Str) -> Bool {
+  setting.cut_last('=') is (path, some(text))
+    and names.parse(path) == @file
+    and times.parse_instant(text) is some(time)
+    and @file.log.reading.seconds - @offset == time
 }
 
 // Reads PATH=TIME. A machine's name may have an equals sign in it.
 fn parse_choice(setting: Str) -> Choice {
+  claim if succeeds { result.is_written_as(setting) }
+  claim if succeeds {
+    result.file.place is :aside(possible)
+      and possible.has(result.file.log.reading.at_offset(result.offset))
+  }
+
   (path, some(text)) = setting.cut_last('=') else fail Problem.no_time
   time = times.parse_instant(text) else fail Problem.no_time
   file = names.parse(path) else fail Problem.not_aside
@@ -55,6 +78,19 @@ fn parse_choice(setting: Str) -> Choice {
 }
 
 pub fn parse(settings: [Text]) -> Choices {
+  // No choice is lost, and none is made up.
+  claim if succeeds {
+    every setting in settings {
+      any _, choice in result.by_log { choice.is_written_as(setting) }
+    }
+  }
+
+  claim if succeeds {
+    every _, choice in result.by_log {
+      any setting in settings { choice.is_written_as(setting) }
+    }
+  }
+
   var by_log = Map<Log, Choice>()
   for setting in settings {
     choice = parse_choice(setting) catch problem { fail BadChoice { setting, problem } }
@@ -68,6 +104,20 @@ pub fn parse(settings: [Text]) -> Choices {
   Choices { by_log }
 }
 
+// Whether any clock that the operator gives the file shows its reading at the chosen time.
+spec fn Choice.fits(
+  self,
+  table: Table,
+  told: Map<Text, Clock>,
+  histories: Map<Text, History>,
+) -> Bool {
+  if histories.get(@file.log.machine) is some(history) {
+    machine.fits_history(history, table, @file.log, :refiled(@offset))
+  } else if told.get(@file.log.machine) is some(clock) {
+    machine.fits_clock(clock, table, @file, :refiled(@offset))
+  }
+}
+
 // Fails unless each choice's file is in the tree, and fits any clock that the operator gives it.
 pub fn Choices.check(
   self,
@@ -76,9 +126,21 @@ pub fn Choices.check(
   told: Map<Text, Clock>,
   histories: Map<Text, History>,
 ) {
+  claim if succeeds {
+    every _, choice in @by_log { files.has(choice.file) or files.has(choice.settled()) }
+  }
+
+  claim if succeeds {
+    every _, choice in @by_log { choice.fits(table, told, histories) }
+  }
+
   // The same command has to finish an interrupted run, which may have settled the file already.
   var present = Set<Log>()
   for file in files {
+    invariant every log, choice in @by_log {
+      if present.has(log) { files.has(choice.file) or files.has(choice.settled()) }
+    }
+
     if @by_log.get(file.log) is some(choice) and (file == choice.file or file == choice.settled()) {
       present.add(file.log)
     }
@@ -90,6 +152,8 @@ pub fn Choices.check(
     if given is some(clock) and clock.is_misfit(choice.settled(), table) {
       fail choice.bad(:wrong_clock)
     }
+
+    prove choice.fits(table, told, histories)
   }
 }
 

@@ -9,6 +9,7 @@ import ./history { History }
 import ./names { LogFile }
 import ./plan { Decision, Machine }
 import ./report { Report }
+import ./times
 import ./tree
 
 // Refiles a tree of day and hour folders from local time into universal time.
@@ -94,6 +95,9 @@ fn refusal_of(bad: BadChoice) -> Stop {
 // Takes the decisions for the files that --settle names. Nothing says which of a machine's choices
 // is the wrong one, if any is, so a refusal gives them all.
 fn check_verdicts(named: [Decision], machines: [Machine]) {
+  claim succeeds
+    == every decision in named { not plan.is_left_alone(decision.file.log.machine, machines) }
+
   for machine in machines {
     :left_alone(trouble) = machine.verdict else continue
     own = named.filter(decision => decision.file.log.machine == machine.name)
@@ -174,6 +178,37 @@ fn run(options: Options) -> Report {
     }
   }
 
+  // A file that --settle names is never renamed, except to be refiled at the time that's given.
+  claim before io.Folder.rename_new(_, from, to, _, _) {
+    every setting in options.settle {
+      if setting.cut_last('=') is (path, some(text))
+          and from == path
+          and from != tree.draft_name
+          and names.parse(from) returns _
+          and names.parse(to) returns new_path {
+        new_path is some(now)
+          and now.place is :refiled(offset)
+          and times.parse_instant(text) == now.log.reading.at_offset(offset)
+      }
+    }
+  }
+
+  // Nothing is changed unless every choice has been checked, and is in the plan.
+  claim before tree.carry_out(_, decisions, _) {
+    any Choices.check(chosen, files, table, told, histories) returned _ {
+      (any tree.scan returned found { files == found.files })
+        and (any read_table returned given { table == given })
+        and (any parse_clocks returned given { identical(told, given) })
+        and (any read_histories returned given { identical(histories, given) })
+        and (any choices.parse returned given { identical(chosen, given) })
+        and every decision in decisions {
+          if chosen.for_file(decision.file) is some(choice) {
+            decision.to == :refiled(choice.offset)
+          }
+        }
+    }
+  }
+
   // What's reported is that plan, what became of it, and whatever else the scan found.
   claim if succeeds and not options.dry_run {
     any report.of_run(planned, strays, outcomes) returned made {
@@ -227,6 +262,10 @@ fn run(options: Options) -> Report {
 
   named = planned.decisions.filter(decision => chosen.for_file(decision.file) is not none)
   check_verdicts(named, planned.machines)
+  prove every decision in planned.decisions {
+    if chosen.for_file(decision.file) is some(choice) { decision.to == :refiled(choice.offset) }
+  }
+
   check_targets(named, root)
 
   if options.dry_run { return report.of_dry_run(planned, contents.strays) }

@@ -76,13 +76,40 @@ spec fn keeps_nameable(decisions: [Decision]) -> Bool {
   }
 }
 
+// The files as they're planned: one that's chosen counts as already refiled at its time.
+spec fn believed_files(own: [Decision], chosen: Choices) -> [LogFile] {
+  own.map(decision => chosen.applied_to(decision.file))
+}
+
+pub spec fn is_left_alone(name: Text, machines: [Machine]) -> Bool {
+  any listed in machines { listed.name == name and listed.verdict is :left_alone(_) }
+}
+
+// A chosen file is refiled at the chosen time, unless it stays put with the rest of its machine's.
+spec fn takes_choice(decision: Decision, chosen: Choices, may_stay: Bool) -> Bool {
+  if chosen.for_file(decision.file) is some(choice) {
+    decision.to == :refiled(choice.offset) or (may_stay and decision.to == decision.file.place)
+  }
+}
+
+pub spec fn takes_choices(machines: [Machine], decisions: [Decision], chosen: Choices) -> Bool {
+  every decision in decisions {
+    takes_choice(decision, chosen, is_left_alone(decision.file.log.machine, machines))
+  }
+}
+
 // Whether one machine's decisions are what its verdict says, and go by the right clock.
-spec fn follows_verdict(own: [Decision], verdict: Verdict, table: Table, told: Clock?) -> Bool {
+spec fn follows_verdict(
+  own: [Decision],
+  verdict: Verdict,
+  table: Table,
+  told: Clock?,
+  chosen: Choices,
+) -> Bool {
   match verdict {
-    :settled(finding) => machine.clock_of(own.map(decision => decision.file), table, told)
-        == finding.clock
+    :settled(finding) => machine.clock_of(believed_files(own, chosen), table, told) == finding.clock
       and every decision in own {
-        machine.fits_clock(finding.clock, table, decision.file, decision.to)
+        machine.fits_clock(finding.clock, table, chosen.applied_to(decision.file), decision.to)
       }
     :left_alone(_) => every decision in own { decision.to == decision.file.place }
     :followed(_) | :put_back => false
@@ -91,8 +118,14 @@ spec fn follows_verdict(own: [Decision], verdict: Verdict, table: Table, told: C
 
 // Whatever true times one machine's files could have, each is refiled at its own, or else set aside
 // with it. So a machine that the table covers is only left alone if no clock or no times fit it.
-spec fn finds_true_times(own: [Decision], verdict: Verdict, table: Table, told: Clock?) -> Bool {
-  files = own.map(decision => decision.file)
+spec fn finds_true_times(
+  own: [Decision],
+  verdict: Verdict,
+  table: Table,
+  told: Clock?,
+  chosen: Choices,
+) -> Bool {
+  files = believed_files(own, chosen)
   is_covered = every file in files { table.covers(file.log.reading) }
   if is_covered and machine.clock_of(files, table, told) is some(clock) {
     every truth: List<Instant> {
@@ -110,12 +143,18 @@ spec fn is_in_counter_order(own: [Decision]) -> Bool {
   }
 }
 
-spec fn is_decided_rightly(own: [Decision], verdict: Verdict, table: Table, told: Clock?) -> Bool {
+spec fn is_decided_rightly(
+  own: [Decision],
+  verdict: Verdict,
+  table: Table,
+  told: Clock?,
+  chosen: Choices,
+) -> Bool {
   opaque
   not own.is_empty()
     and is_in_counter_order(own)
-    and follows_verdict(own, verdict, table, told)
-    and finds_true_times(own, verdict, table, told)
+    and follows_verdict(own, verdict, table, told, chosen)
+    and finds_true_times(own, verdict, table, told, chosen)
 }
 
 spec fn is_tallied(tallies: [Tally], files: [LogFile], history: History) -> Bool {
@@ -131,12 +170,13 @@ spec fn is_followed_rightly(
   verdict: Verdict,
   table: Table,
   history: History,
+  chosen: Choices,
 ) -> Bool {
   opaque
-  files = own.map(decision => decision.file)
+  files = believed_files(own, chosen)
   history.orders(files)
     and match verdict {
-      :followed(tallies) => is_tallied(tallies, files, history)
+      :followed(tallies) => is_tallied(tallies, own.map(decision => decision.file), history)
         and machine.can_follow(files, history, table)
         and every decision in own {
           machine.fits_history(history, table, decision.file.log, decision.to)
@@ -159,11 +199,12 @@ spec fn is_right_for(
   table: Table,
   told: Map<Text, Clock>,
   histories: Map<Text, History>,
+  chosen: Choices,
 ) -> Bool {
   if histories.get(listed.name) is some(history) {
-    is_followed_rightly(own, listed.verdict, table, history)
+    is_followed_rightly(own, listed.verdict, table, history, chosen)
   } else {
-    is_decided_rightly(own, listed.verdict, table, told.get(listed.name))
+    is_decided_rightly(own, listed.verdict, table, told.get(listed.name), chosen)
   }
 }
 
@@ -177,10 +218,11 @@ spec fn all_decided_rightly(
   table: Table,
   told: Map<Text, Clock>,
   histories: Map<Text, History>,
+  chosen: Choices,
 ) -> Bool {
   opaque
   every listed in machines {
-    is_right_for(listed, decisions_for(listed.name, decisions), table, told, histories)
+    is_right_for(listed, decisions_for(listed.name, decisions), table, told, histories, chosen)
   }
 }
 
@@ -208,7 +250,8 @@ pub fn make(
 
   // Every machine gets a verdict, and its files get their true times.
   claim lists_every_machine(result.machines, result.decisions)
-  claim all_decided_rightly(result.machines, result.decisions, table, told, histories)
+  claim all_decided_rightly(result.machines, result.decisions, table, told, histories, chosen)
+  claim takes_choices(result.machines, result.decisions, chosen)
 
   claim if every file in old files { file.is_nameable() } { all_nameable(result.decisions) }
 
@@ -232,7 +275,8 @@ pub fn make(
 
     invariant keeps_nameable(decisions)
     invariant lists_every_machine(machines, decisions)
-    invariant all_decided_rightly(machines, decisions, table, told, histories)
+    invariant all_decided_rightly(machines, decisions, table, told, histories, chosen)
+    invariant takes_choices(machines, decisions, chosen)
     invariant every listed in machines {
       every j in start..files.size { listed.name != files[j].log.machine }
     }
@@ -255,6 +299,7 @@ pub fn make(
       table,
       told,
       histories,
+      chosen,
     )
     machines.push(Machine { name, verdict })
     decisions.append(own)
@@ -284,7 +329,8 @@ fn decide(
   claim result.1.map(decision => decision.file) == files
   claim shifts_none_twice(result.1) and keeps_listed_order(result.1)
   claim keeps_nameable(result.1)
-  claim is_decided_rightly(result.1, result.0, table, told)
+  claim is_decided_rightly(result.1, result.0, table, told, chosen)
+  claim every decision in result.1 { takes_choice(decision, chosen, result.0 is :left_alone(_)) }
 
   believed: [LogFile] = if chosen.is_empty() {
     files
@@ -312,7 +358,8 @@ fn decide_by_history(
   claim result.1.map(decision => decision.file) == files
   claim shifts_none_twice(result.1) and keeps_listed_order(result.1)
   claim keeps_nameable(result.1)
-  claim is_followed_rightly(result.1, result.0, table, history)
+  claim is_followed_rightly(result.1, result.0, table, history, chosen)
+  claim every decision in result.1 { takes_choice(decision, chosen, result.0 is :left_alone(_)) }
 
   believed: [LogFile] = if chosen.is_empty() {
     files

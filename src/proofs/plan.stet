@@ -9,15 +9,16 @@ proof fn one_more_machine(
   table: Table,
   told: Map<Text, Clock>,
   histories: Map<Text, History>,
+  chosen: Choices,
 ) {
   require decisions.size + own.size <= Size.max_items()
-  require all_decided_rightly(machines, decisions, table, told, histories)
-  require is_right_for(added, own, table, told, histories)
+  require all_decided_rightly(machines, decisions, table, told, histories, chosen)
+  require is_right_for(added, own, table, told, histories, chosen)
   require every listed in machines { listed.name != added.name }
   require every decision in decisions { decision.file.log.machine != added.name }
   require every decision in own { decision.file.log.machine == added.name }
 
-  claim all_decided_rightly(machines + [added], decisions + own, table, told, histories)
+  claim all_decided_rightly(machines + [added], decisions + own, table, told, histories, chosen)
 
   prove every listed in machines {
     decisions_for(listed.name, decisions + own) == decisions_for(listed.name, decisions)
