@@ -53,21 +53,19 @@ pub fn Choices.applied_to(self, file: LogFile) -> LogFile {
   if @for_file(file) is some(choice) { choice.settled() } else { file }
 }
 
-// Whether the setting is PATH=TIME, with the choice's file and the time that it refiles that at.
+// Whether the setting is PATH=TIME, where the choice refiles that file at that one of its times.
 pub spec fn Choice.is_written_as(self, setting: Str) -> Bool {
   setting.cut_last('=') is (path, some(text))
     and names.parse(path) == @file
     and times.parse_instant(text) is some(time)
+    and @file.place is :aside(possible)
+    and possible.has(time)
     and @file.log.reading.seconds - @offset == time
 }
 
 // Reads PATH=TIME. A machine's name may have an equals sign in it.
 fn parse_choice(setting: Str) -> Choice {
   claim if succeeds { result.is_written_as(setting) }
-  claim if succeeds {
-    result.file.place is :aside(possible)
-      and possible.has(result.file.log.reading.at_offset(result.offset))
-  }
 
   (path, some(text)) = setting.cut_last('=') else fail Problem.no_time
   time = times.parse_instant(text) else fail Problem.no_time
