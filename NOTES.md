@@ -53,11 +53,13 @@ or all of a fixed clock's files. A dry run shows that, and `--put-back` undoes i
 - A choice is refused if its machine would be left alone, if it doesn't fit the clock that `--clock`
   or a history gives, or if its target is taken. Unless one of a machine's choices doesn't fit its
   clock, a refusal over that machine names them all.
-- A choice whose file is already refiled at that time is accepted, so that an interrupted command can
-  be run again. The same choice may be given twice, but not two different ones for one log.
+- A choice whose file is already refiled at that time is accepted, so that an interrupted command
+  can be run again. The same choice may be given twice, but not two different ones for one log.
+- `--settle` needs a path's real bytes. The report replaces control characters and bytes that aren't
+  UTF-8, so such a path can't be copied from it.
 - If a log was sent again, the copy that `--settle` names gets the target.
-- A chosen file that turns out to be open for writing, or can't be renamed, is left alone and listed
-  like any other. Its neighbors still follow the choice.
+- A chosen file that turns out to be open for writing, or can't be renamed, is left alone and
+  listed like any other. Its neighbors still follow the choice.
 - A steady pace may settle files that their order alone doesn't.
 - A pace is steady if the seconds per count, times the counts in a typical step, vary by less than
   half of the change, over a day on each side of it (or as far as the files go) and at least five
@@ -82,7 +84,8 @@ or all of a fixed clock's files. A dry run shows that, and `--put-back` undoes i
   those, links, pipes, names that begin with a dot and misnamed files are left alone and listed.
   So is a folder that isn't a day's or an hour's, and it isn't looked into.
 - A file is left alone and listed if its target is taken, it can't be renamed, or it's open for
-  writing (where the kernel can tell). A dry run doesn't foresee those, except for a choice's target.
+  writing (where the kernel can tell). A dry run doesn't foresee those, except that a choice's
+  target is taken.
 - A new folder gets the owner and permissions of the one that its first file leaves. A runner that
   can't give it away keeps it. If that runner can't give it the old group either, and that group had
   different rights from everyone else, then only the runner gets any.
