@@ -92,3 +92,113 @@ exit with 0.
 - Ten years of hourly folders with 50,000 more machines and a table of 240 changes, in 7 s.
 
 Not tried: a runner other than root, NFS, and real power cuts.
+
+## 2027-01-09, a second review, at b638ddf
+
+The code hasn't changed since the review above, so its findings still stand. This one looked mostly
+at folders, rights and runs that follow each other. The examples use README.md's table, and were
+seen on the built program. I couldn't change user, so an ordinary one is played by root without its
+capabilities:
+
+    bare() { setpriv --bounding-set=-all --inh-caps=-all "$@"; }
+
+### Bugs
+
+**1. Anyone who can write in the tree can have root's run give them someone else's private folder.**
+
+The input is a private folder that an ordinary user has renamed to `.refile-draft`, which takes no
+rights to that folder, and a log of theirs that needs a new folder beside it. No race is involved.
+
+    mkdir -p logs/private && echo secret > logs/private/notes
+    chown -R 1001:1001 logs/private && chmod 700 logs/private
+    bare mv logs/private logs/.refile-draft
+    bare cat logs/.refile-draft/notes                 # Permission denied
+    bare mkdir -p logs/2026-07-01/00
+    bare touch logs/2026-07-01/00/b_000000_1.log
+    refile table logs
+    bare cat logs/2026-06-30/notes                    # secret
+
+That folder should keep its owner, mode and contents. NOTES.md gives the name only to a new folder,
+and one that holds files can't be a run's draft. The program gave it the owner and mode of the
+user's own day folder, renamed it `2026-06-30`, listed nothing and exited with 0.
+
+Such a folder hides logs too. `2026-07-02/.refile-draft/c_100000_1.log` was neither refiled nor
+listed, with exit 0, though that means "Every file is in its place".
+
+**2. In a setgid tree, a runner who owns the tree but isn't in its group shuts that group out.**
+
+The input is a tree that a service account owns, and shares with a group of readers.
+
+    mkdir logs && chgrp 2001 logs && chmod 2770 logs
+    (umask 007; bare mkdir -p logs/2026-10-25/00)     # both folders are 2770, in group 2001
+    touch logs/2026-10-25/00/b_003000_1.log
+    bare refile table logs
+
+Both new folders should be 2770, in group 2001. By NOTES.md, they get the old ones' permissions
+unless the runner can't give them the group, and the second line shows that this runner can.
+
+The program made `2026-10-24` 0770, with no setgid bit, and `2026-10-24/22` 0700, in the runner's own
+group. So the readers can no longer reach that log. It said nothing, and exited with 0. With a file
+of 02:30 as well, `ambiguous/2026-10-25` was 0700, so they can't read a log that they have to settle.
+
+**3. Rounding also hides a fixed clock whose pace is seen to be steady.** This is close to the first
+review's bug 1, but a cure for that one may miss it.
+
+Run that bug's loop with `for i in 0 1 2 3 4 5 8 9 10 11 12 13` and `$((i * 1000))`, so that two
+files are lost and not one. The pace is exactly 3.6 s a count, and by NOTES.md a gap may stray from
+it by half an hour, which only a fixed clock fits. The program says so with steps of 1. With steps
+of 1,000 it assumed that the clock changes, refiled six files an hour early and exited with 0.
+
+**4. An empty `ambiguous` folder is removed, though no log was ever in it.** This is minor.
+
+The input is `2026-07-01/12/b_120000_1.log`, and `mkdir -m 2770 logs/ambiguous`, as an owner might
+prepare it for the operators. It should stay, since "An empty folder that no log is known to have
+come from is never removed". The program removed it. Unlike the first review's bug 2, no move failed.
+
+**5. `--put-back` doesn't take several machines, as README.md shows it.** This is minor.
+
+The usage line is `--put-back MACHINE... TABLE TREE`. `refile --put-back a b table logs` printed "too
+many arguments", and exited with 2. Repeating the option works.
+
+### For the owner to decide
+
+These follow the rules as written, but could hurt.
+
+1. **Should a machine's newest log wait?** One that's written with `>>` is closed between lines, so
+   a run moves it while it's in use. Its next line began a second file under the old name, which is
+   then left alone by every run, since its target is taken. And a runner who doesn't own a log can't
+   tell that it's open: it moved one that was, and didn't say that it couldn't check.
+2. **Should a run soon after a change wait for the evidence?** An hourly clock that's fixed on +02:00
+   was refiled after its file of 05:30 on 2026-10-25, and three files went an hour late. The next
+   day's run said "say which with --clock". With `--clock b=+02:00`, as README.md advises there, it
+   exited with 0 and those three stayed wrong, with only a clause in the report to show it. In a
+   single run none moved. Of 101 made-up fixed clocks, 8 had files at a wrong time after a single
+   run, and 26 after runs that included one four hours after each change.
+3. **Should a log move into a folder that more people can read?** A log in `12` (0700) went into an
+   existing `10` (0755), without a word. `12` was removed, and `--put-back` made it again as 0755,
+   with the other folder's owner.
+4. **Should an empty history be refused?** With a history that was cut to nothing, a fixed clock was
+   assumed to change, with exit 0. So it was with a history that begins with a comment and ends its
+   lines with CR alone. Both were dry runs, which planned a July file an hour early.
+5. **Should a file that can't move hold up others?** With `12` read-only, the new `10` was made
+   read-only too, so another machine's file from a writable folder couldn't enter it, on any run.
+   And a runner that may give folders away but not then set their mode (CAP_CHOWN without
+   CAP_FOWNER) could make no folder for another owner. Both are listed as "access is denied".
+
+### What else was tried, and held
+
+- 480 made-up machines in 12 real zones over two years each, with changes of half an hour, two hours
+  and a whole day, and changes at midnight. They were refiled in one run, and in four runs around
+  each change. No changing clock had a file at a wrong time, or was left alone. A fixed one only had
+  wrong times where the last report called its clock an assumption, or left it alone.
+- 1,248 kills and disk errors, one at each call that changes or syncs the tree, in plain runs and
+  with `--settle` and `--put-back`. About half had the rename refused as NFS refuses it. A second run
+  gave the same files, owners and modes, except for the empty folder that `--put-back` may leave.
+- Without capabilities: unreadable logs and folders, read-only and sticky folders, another group, a
+  strict umask and someone else's empty draft. As root: immutable logs and an append-only day.
+- A system without `openat2`, ACLs, locks or folder syncs, and a full quota, all by injected errors.
+- Empty paths and `-`, and histories in Latin-1 and UTF-16, which are refused.
+- A million files from 2,000 machines, with 24 descriptors, in 21 s. Putting them all back took 17 s.
+  Deleting days during a run only had their files listed.
+
+Not tried: a real second user, real NFS, mount points in the tree, and real power cuts.
