@@ -1385,3 +1385,54 @@ test "one choice settles every file of a fixed clock whose offset was in doubt" 
     expect_arrived([(g_aside, targets[0]), (summer, targets[1])])
   })
 }
+
+const private_access = Access { user: 1_001, group: 1_001, mode: 0o700 }
+
+test "a folder that only has a draft's name isn't given away" with scenarios {
+  path = "2026-07-01/00/b_000000_1.log"
+  with_logs([".refile-draft/notes", path], () => {
+    set_access(".refile-draft", private_access)
+    before = logs()
+    stdout = lines([
+      "b: {assumed}",
+      "left alone: {path}: something else is at .refile-draft",
+      "0 refiled, 0 already refiled, 0 ambiguous, 1 left alone",
+    ])
+    expect run_command("table logs") == CommandResult { exit_code: 1, stdout }
+    expect logs() == before and access_of(".refile-draft") == private_access
+  })
+}
+
+test "below the top it's listed, and holds up only logs that need a folder there" with scenarios {
+  paths: List<Str> = [
+    "2026-07-01/.refile-draft/keep.txt",
+    "2026-07-01/12/b_120000_1.log",
+    "2026-07-02/12/b_120000_2.log",
+    "2026-07-03/.refile-draft/c_100000_1.log",
+  ]
+  listed: List<Text> = [
+    "left alone: 2026-07-01/.refile-draft: it isn't a log file",
+    "left alone: 2026-07-03/.refile-draft: it isn't a log file",
+  ]
+  with_logs(paths, () => {
+    foreseen = lines([
+      "move: {paths[1]} -> 2026-07-01/10/b_100000Z_1_was+0200.log",
+      "move: {paths[2]} -> 2026-07-02/10/b_100000Z_2_was+0200.log",
+      "b: {assumed}",
+      listed[0],
+      listed[1],
+      "2 refiled, 0 already refiled, 0 ambiguous, 2 left alone",
+      was_dry,
+    ])
+    expect run_command("--dry-run table logs") == CommandResult { exit_code: 1, stdout: foreseen }
+
+    stdout = lines([
+      "b: {assumed}",
+      "left alone: {paths[1]}: something else is at 2026-07-01/.refile-draft",
+      listed[0],
+      listed[1],
+      "1 refiled, 0 already refiled, 0 ambiguous, 3 left alone",
+    ])
+    expect run_command("table logs") == CommandResult { exit_code: 1, stdout }
+  })
+}
