@@ -1436,3 +1436,96 @@ test "below the top it's listed, and holds up only logs that need a folder there
     expect run_command("table logs") == CommandResult { exit_code: 1, stdout }
   })
 }
+
+// Returns the owner and mode of each folder, by its inode, so that a rename hides no change.
+fn access_by_inode() -> Map<Int, Access> {
+  paths = folders()
+  main_host().run_function(() => {
+    var found = Map<Int, Access>()
+    for path in paths {
+      about =
+        file_details.metadata_in(io.Folder.open_to_read("logs"), path) else panic("it's there")
+      found[about.inode] = Access { user: about.user, group: about.group, mode: about.mode }
+    }
+
+    found
+  })
+}
+
+fn expect_access_kept(before: Map<Int, Access>) {
+  for inode, access in access_by_inode() {
+    if before.get(inode) is some(earlier) { expect access == earlier }
+  }
+}
+
+// Each folder that a run of crossing_night makes another in, and some that it doesn't.
+const draft_parents: [Str] = [
+  "", "2026-10-24/", "2026-10-25/", "ambiguous/", "ambiguous/2026-10-25/", "2026-10-25/03/",
+  "2026-10-30/",
+]
+
+test "wherever someone's folder has a draft's name, it stays as it is, in sight" with scenarios {
+  parent = each(draft_parents)
+  inside = each("notes", ".hidden", "c_100000_1.log", "10/c_100000_1.log")
+  is_readable = each(true, false)
+  draft = "{parent}.refile-draft"
+  with_logs(crossing_night, () => {
+    write_file("logs/{draft}/{inside}", "private")
+    set_access(draft, private_access)
+    for options in ["--dry-run", "", "--put-back a --put-back b"] {
+      before = access_by_inode()
+      if not is_readable { set_access(draft, Access { user: 0, group: 0, mode: 0 }) }
+      result = run_command("table logs {options}")
+      if not is_readable {
+        expect access_of(draft) == Access { user: 0, group: 0, mode: 0 }
+        main_host().edit_disk(disk => { disk.ignores_modes = true })
+        set_access(draft, private_access)
+        main_host().edit_disk(disk => { disk.ignores_modes = false })
+      }
+
+      expect result.stderr == ""
+      expect result.stdout.contains("left alone: {draft}: it isn't a log file") == (parent != "")
+      expect logs().has(("{draft}/{inside}", "private"))
+      expect_access_kept(before)
+    }
+  })
+}
+
+test "nor is it given away if it takes a draft's place at any point in a run" with scenarios {
+  draft = each(".refile-draft", "2026-06-30/.refile-draft")
+  operation = each(1..=160)
+  with_logs(["private/notes", "2026-07-01/00/b_000000_1.log"], () => {
+    set_access("private", private_access)
+    before = access_by_inode()
+    (_, was_swapped) = sim.pause_at_file_operation(
+      operation,
+      1m,
+      () => run_command("table logs"),
+      _ => {
+        if draft != ".refile-draft" and not has_folder("2026-06-30") { return false }
+        main_host().run_function(() => io.Folder.open_to_edit("logs").rename("private", draft))
+        true
+      },
+    )
+
+    if operation == 160 { expect was_swapped is none }  // So no operation was left out.
+    expect_access_kept(before)
+  })
+}
+
+test "an empty draft is removed without a word, even with no folder made beside it" with scenarios {
+  draft = "{each(draft_parents)}.refile-draft"
+  mode = each(0o700, 0)  // Another user's run leaves one that this user can't read.
+  with_logs(["2026-10-25/03/a_030000Z_1_was+0100.log"], () => {
+    make_folders([draft])
+    set_access(draft, Access { user: 0, group: 0, mode })
+    stdout = lines(["a: {assumed}", "0 refiled, 1 already refiled, 0 ambiguous, 0 left alone"])
+    if mode != 0 {
+      expect run_command("--dry-run table logs") == CommandResult { stdout: "{stdout}{was_dry}\n" }
+    }
+
+    expect has_folder(draft)
+    expect run_command("table logs") == CommandResult { stdout }
+    expect not has_folder(draft)
+  })
+}
