@@ -26,6 +26,7 @@ or all of a fixed clock's files. A dry run shows that, and `--put-back` undoes i
     `--settle` gives are true, each file that's moved gets its true time, or is set aside with it.
 12. A file that `--settle` names is never refiled by that run at any time but the one given.
 13. A run without `--settle` does just what it would if there were no such option.
+14. A run never changes the owner or permissions of a folder that it didn't make.
 
 ## Other rules that a user would notice
 - A log is at `YYYY-MM-DD/HH/MACHINE_HHMMSS_COUNTER.EXT`. It's renamed as it's refiled, and its new
@@ -92,8 +93,13 @@ or all of a fixed clock's files. A dry run shows that, and `--put-back` undoes i
 - A new folder's own ACL is copied from the old one. Its default ACL, which governs files that are
   made in it later, is its parent's.
 - Until it has its owner and permissions, a new folder is named `.refile-draft`. An interrupted run
-  may leave one, which isn't listed, and the next removes it. So no folder can be made in one that's
-  append-only.
+  may leave an empty one, which isn't listed, and the next removes it. So no folder can be made in
+  one that's append-only.
+- A `.refile-draft` with anything in it keeps its name, owner, permissions and contents. Below the
+  top of the tree, it's listed like any stray folder. A log that needs a new folder beside it, or
+  beside a file or link of that name, is left alone, which a dry run doesn't foresee.
+- A `.refile-draft` that the runner can't read is listed too, unless the run finds it empty by
+  removing it. A dry run can't find that out, so it lists it.
 - Folders that the files came from are removed once they're empty and rule 9 allows it. Drafts and
   those in `ambiguous` go even if they're today's. An interrupted `--put-back` may leave some.
 - An empty folder that no log is known to have come from is never removed. So one that `--put-back`

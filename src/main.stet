@@ -50,6 +50,10 @@ data Stop { exit: Exit, message: Text }
 
 fn not_started(message: Str) -> Stop { Stop { exit: :not_started, message } }
 
+fn unfinished(e: io.Error) -> Stop {
+  Stop { exit: :unfinished, message: "{e.unquoted()}. Run it again to finish." }
+}
+
 fn read_table(file: cli.File) -> Table {
   text = io.read_text(file.path()) catch e { fail not_started(e.unquoted()) }
   changes.parse(text) catch e {
@@ -209,11 +213,14 @@ fn run(options: Options) -> Report {
     }
   }
 
-  // What's reported is that plan, what became of it, and whatever else the scan found.
+  // What's reported is that plan, what became of it, and whatever else the scan found, apart from
+  // drafts that have gone.
   claim if succeeds and not options.dry_run {
     any report.of_run(planned, strays, outcomes) returned made {
       result == made
-        and (any tree.scan returned found { strays == found.strays })
+        and (any tree.strays_left(_, listed) returned left {
+          strays == left and any tree.scan returned found { listed == found.strays }
+        })
         and (any tree.carry_out(_, decisions, _) returned done {
           decisions == planned.decisions and outcomes == done
         })
@@ -221,7 +228,7 @@ fn run(options: Options) -> Report {
     }
   }
 
-  // A dry run reports on its plan and on the same strays.
+  // A dry run reports on its plan and on all of the strays.
   claim if succeeds and options.dry_run {
     any report.of_dry_run(planned, strays) returned made {
       result == made
@@ -271,10 +278,11 @@ fn run(options: Options) -> Report {
   if options.dry_run { return report.of_dry_run(planned, contents.strays) }
 
   outcomes = tree.carry_out(root, planned.decisions, contents.folders) catch e {
-    fail Stop { exit: :unfinished, message: "{e.unquoted()}. Run it again to finish." }
+    fail unfinished(e)
   }
 
-  report.of_run(planned, contents.strays, outcomes)
+  strays = tree.strays_left(root, contents.strays) catch e { fail unfinished(e) }
+  report.of_run(planned, strays, outcomes)
 }
 
 fn main() -> u8 {

@@ -480,7 +480,7 @@ test "a file that appears at a target in the middle of a run is never replaced" 
   from = "2026-07-01/12/a_120000_1.log"
   to = "2026-07-01/10/a_100000Z_1_was+0200.log"
   is_like_nfs = each(false, true)
-  operation = each(1..=120)
+  operation = each(1..=160)
   with_logs([from], () => {
     main_host().edit_disk(disk => { disk.supports_new_renames = not is_like_nfs })
     (_, was_free) = sim.pause_at_file_operation(
@@ -494,7 +494,7 @@ test "a file that appears at a target in the middle of a run is never replaced" 
       },
     )
 
-    if operation == 120 { expect was_free is none }  // So no operation was left out.
+    if operation == 160 { expect was_free is none }  // So no operation was left out.
     expect logs() == if was_free == true { [(to, "newcomer"), (from, from)] } else { [(to, from)] }
   })
 }
@@ -759,7 +759,7 @@ test "just the folders of yesterday, today and tomorrow stay once they're empty"
 }
 
 test "whenever midnight passes during a run, it then spares the new tomorrow" with scenarios {
-  operation = each(1..=120)
+  operation = each(1..=160)
   with_logs(["2026-07-15/12/a_120000_1.log"], () => {
     set_clock("2026-07-13 23:59")
     (_, had_log) = sim.pause_at_file_operation(
@@ -772,7 +772,7 @@ test "whenever midnight passes during a run, it then spares the new tomorrow" wi
       },
     )
 
-    if operation == 120 { expect had_log is none }  // So no operation was left out.
+    if operation == 160 { expect had_log is none }  // So no operation was left out.
     if had_log == true { expect has_folder("2026-07-15/12") }
   })
 }
@@ -871,7 +871,7 @@ test "a log is refiled if a machine makes its target folder at any point in a ru
   from = "2026-07-02/00/a_003000_1.log"
   made = each("2026-07-01", "2026-07-01/22")
   is_like_nfs = each(false, true)
-  operation = each(1..=160)
+  operation = each(1..=220)
   with_logs([from], () => {
     main_host().edit_disk(disk => { disk.supports_new_renames = not is_like_nfs })
     (result, was_first) = sim.pause_at_file_operation(
@@ -886,7 +886,7 @@ test "a log is refiled if a machine makes its target folder at any point in a ru
       },
     )
 
-    if operation == 160 { expect was_first is none }  // So no operation was left out.
+    if operation == 220 { expect was_first is none }  // So no operation was left out.
     expect result.exit_code == 0
     expect logs() == [("2026-07-01/22/a_223000Z_1_was+0200.log", from)]
     expect folders() == ["2026-07-01", "2026-07-01/22"]
@@ -1493,7 +1493,7 @@ test "wherever someone's folder has a draft's name, it stays as it is, in sight"
 
 test "nor is it given away if it takes a draft's place at any point in a run" with scenarios {
   draft = each(".refile-draft", "2026-06-30/.refile-draft")
-  operation = each(1..=160)
+  operation = each(1..=220)
   with_logs(["private/notes", "2026-07-01/00/b_000000_1.log"], () => {
     set_access("private", private_access)
     before = access_by_inode()
@@ -1508,7 +1508,7 @@ test "nor is it given away if it takes a draft's place at any point in a run" wi
       },
     )
 
-    if operation == 160 { expect was_swapped is none }  // So no operation was left out.
+    if operation == 220 { expect was_swapped is none }  // So no operation was left out.
     expect_access_kept(before)
   })
 }

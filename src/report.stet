@@ -91,8 +91,8 @@ fn Report.add_outcomes(edit self, planned: Plan, outcomes: [Outcome], edit count
     match outcomes[i] {
       :as_planned => @add_file(decision, is_putting_back, edit counts)
       :spare_name => {}
-      :name_taken =>
-        @add_left(decision.file.path(), "something else is at {decision.target()}", edit counts)
+      :name_taken(path) =>
+        @add_left(decision.file.path(), "something else is at {path}", edit counts)
       :being_written => @add_left(decision.file.path(), "it's still being written", edit counts)
       :refused(e) => @add_left(decision.file.path(), e.unquoted(), edit counts)
     }

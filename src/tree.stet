@@ -21,7 +21,10 @@ pub fn scan(root: io.Folder) -> Contents {
 
   var contents = Contents {}
   for entry in root.walk("", path => names.is_log_folder(path)) {
-    if not is_in_archive(entry.name) or is_draft(entry) { continue }
+    if not is_in_archive(entry.name) { continue }
+
+    // An interrupted run may leave an empty draft, which the next removes.
+    if is_draft(entry.name) and is_seen_empty(root, entry.name) { continue }
     if entry.stat.kind is :folder and names.is_log_folder(entry.name) {
       contents.folders.push(entry.name)
     } else if entry.stat.kind is :file and names.parse(entry.name) is some(file) {
@@ -40,18 +43,42 @@ fn is_in_archive(path: Str) -> Bool {
   top == names.aside_folder or top.get(0) is some('0'..='9')
 }
 
-// An interrupted run may leave one, which the next removes.
-fn is_draft(entry: io.Entry) -> Bool {
-  entry.stat.kind is :folder and entry.name.ends_with("/{draft_name}")
+fn is_draft(path: Str) -> Bool { path.ends_with("/{draft_name}") }
+
+// It's false of a folder that this user can't read, and of anything that isn't a folder.
+fn is_seen_empty(root: io.Folder, path: Str) -> Bool {
+  inside = root.list_names(path) catch e {
+    if not is_about_one_path(e) { fail e }
+    return false
+  }
+
+  inside.is_empty()
+}
+
+// A draft that couldn't be read is among the strays, but is gone after a run if it was empty.
+pub fn strays_left(root: io.Folder, strays: [Text]) -> List<Text> {
+  claim if succeeds {
+    (every path in strays { result.has(path) or is_draft(path) })
+      and every path in result { strays.has(path) }
+  }
+
+  var left = List<Text>()
+  for path in strays {
+    if not is_draft(path) or root.exists(path) { left.push(path) }
+  }
+
+  left
 }
 
 // What became of one decision.
 pub type Outcome =
   | as_planned
-  | spare_name  // The file was already in place, and this was only its old name.
-  | name_taken
+  | spare_name        // The file was already in place, and this was only its old name.
+  | name_taken(Text)  // Something else is at this path, which the move needs.
   | being_written
   | refused(io.Error)
+
+data DraftTaken { path: Text }
 
 // Whether one of the decisions takes a file from this path to that one.
 spec fn plans_move(decisions: [Decision], from: Str, to: Str) -> Bool {
@@ -134,7 +161,7 @@ pub fn carry_out(root: io.Folder, decisions: [Decision], scanned: [Text]) -> Lis
   }
 
   sync_folders(root, folders)
-  remove_empty_folders(root, drafts_beside(folders) + involved)
+  remove_empty_folders(root, drafts_in(folders) + involved)
   sync_folders(root, folders)
   outcomes
 }
@@ -142,7 +169,7 @@ pub fn carry_out(root: io.Folder, decisions: [Decision], scanned: [Text]) -> Lis
 // Returns the outcome for the files of each folder that couldn't be made.
 fn make_folders(root: io.Folder, decisions: [Decision]) -> Map<Text, Outcome> {
   claim if succeeds {
-    every _, outcome in result { outcome is :refused(_) }
+    every _, outcome in result { outcome is :refused(_) | :name_taken(_) }
   }
 
   var tried = Set<Text>(), unmade = Map<Text, Outcome>()
@@ -152,7 +179,10 @@ fn make_folders(root: io.Folder, decisions: [Decision]) -> Map<Text, Outcome> {
     if tried.has(folder) { continue }
     tried.add(folder)
     make_hour_folder(root, folder, like: decision.file.folder()) catch e {
-      unmade[folder] = refused_or_fail(e)
+      unmade[folder] = match e {
+        DraftTaken(taken) => :name_taken(taken.path)
+        io.Error(failure) => refused_or_fail(failure)
+      }
     }
   }
 
@@ -164,7 +194,7 @@ fn make_folders(root: io.Folder, decisions: [Decision]) -> Map<Text, Outcome> {
 fn make_hour_folder(root: io.Folder, hour: Str, like: Str) {
   claim never uses files except [
     files.read,
-    io.Folder.make_folders,
+    Fs.mkdir,
     io.Folder.remove_folder_if_empty,
     io.Folder.rename_new,
     io.Folder.sync,
@@ -176,8 +206,8 @@ fn make_hour_folder(root: io.Folder, hour: Str, like: Str) {
 
   for folder in with_parents(hour) {
     if not root.exists(folder) {
-      model = root.subfolder(if folder == hour { like } else { like.cut_last('/').0 })
-      root.with_parent(folder, (parent, name) => make_folder(parent, name, model))
+      model = root.subfolder(if folder == hour { like } else { parent_of(like) })
+      make_folder(root, folder, model)
     }
 
     _ = root.subfolder(folder)  // This fails if a file or a link has the name.
@@ -185,15 +215,38 @@ fn make_hour_folder(root: io.Folder, hour: Str, like: Str) {
 }
 
 // The folder gets its name last, since a later run takes any that it finds to be finished.
-fn make_folder(parent: io.Folder, name: Str, model: io.Folder) {
-  _ = parent.remove_folder_if_empty(draft_name, durable: false)
-  parent.make_folders(draft_name, mode: 0o700, durable: false)
-  draft = parent.subfolder(draft_name)
-  copy_access(model, draft)
-  draft.sync()
+fn make_folder(root: io.Folder, folder: Str, model: io.Folder) {
+  // A power cut could otherwise turn a new parent back into a draft, which this would then fill.
+  root.sync(parent_of(parent_of(folder)))
 
-  // A machine may have made the folder in the meantime.
-  parent.rename_new(draft_name, name, durable: false) catch io.Error { reason: :exists, .. } {}
+  root.with_parent(folder, (parent, name) => {
+    draft = make_draft(parent) else fail DraftTaken { path: folder.trim_suffix(name) + draft_name }
+    copy_access(model, draft)
+    draft.sync()
+
+    // A machine may have made the folder in the meantime.
+    parent.rename_new(draft_name, name, durable: false) catch io.Error { reason: :exists, .. } {}
+  })
+}
+
+// Returns none if something else has the name. Anyone who can write in the parent can give it to
+// someone else's folder, which mustn't get a new owner.
+fn make_draft(parent: io.Folder) -> io.Folder? {
+  // In a sticky folder, removing another user's is denied even if it isn't empty.
+  _ = parent.remove_folder_if_empty(draft_name, durable: false) catch e {
+    if e.reason is not :denied or is_seen_empty(parent, draft_name) { fail e }
+  }
+
+  // Folder.make_folders would accept one that's already there.
+  match Fs.mkdir(parent.handle.entry(draft_name), :mode(0o700)) {
+    :done => {}
+    :failed(:exists) => return none
+    :failed(reason) => fail parent.error(draft_name, reason)
+  }
+
+  // Another may have been swapped in before it was opened.
+  draft = parent.subfolder(draft_name)
+  if draft.list_names().is_empty() { draft } else { none }
 }
 
 fn copy_access(model: io.Folder, made: io.Folder) {
@@ -253,7 +306,7 @@ fn move(root: io.Folder, decision: Decision) -> Outcome {
 
   root.rename_new(from, to, durable: false) catch e {
     if e.reason is not :exists { return refused_or_fail(e) }
-    if not is_same_file(root, from, to) { return :name_taken }
+    if not is_same_file(root, from, to) { return :name_taken(to) }
 
     // A crash in the middle of a move has left the file with both names, as it can on NFS.
     root.sync(decision.folder())
@@ -313,13 +366,14 @@ fn folders_of(decisions: [Decision]) -> List<Text> {
   folders.keys().sorted().reversed()
 }
 
-// Returns each path at which one of these folders may have been drafted.
-fn drafts_beside(folders: [Text]) -> List<Text> {
-  drafts = folders.map(folder => {
-    if folder.cut_last('/') is (parent, some(_)) { "{parent}/{draft_name}" } else { "{draft_name}" }
-  })
+// Returns the path that a draft would have in each of these folders, and at the top.
+fn drafts_in(folders: [Text]) -> List<Text> {
+  folders.map(folder => "{folder}/{draft_name}") + [draft_name]
+}
 
-  Set.of(drafts).keys()
+// The top of the tree is "", and is its own parent.
+fn parent_of(folder: Str) -> Str {
+  if folder.cut_last('/') is (parent, some(_)) { parent } else { "" }
 }
 
 // Turns a/b/c into a, a/b and a/b/c.
