@@ -1529,3 +1529,52 @@ test "an empty draft is removed without a word, even with no folder made beside 
     expect not has_folder(draft)
   })
 }
+
+// Returns the paths of a machine's logs, which its clock shows at these hours after `first`. Each
+// pairs an hour with how many steps its counter has taken.
+fn hourly_logs(machine: Str, first: Str, files: [(Int, Int)], step: Int) -> List<Text> {
+  files.map(((hours, steps)) => {
+    shown = samples.utc(first) + hours * times.hour
+    name = "{machine}_{times.time_of_day_text(shown)}_{steps * step}.log"
+    "{times.day_text(shown)}/{times.hour_text(shown)}/{name}"
+  })
+}
+
+fn unbroken(hours: [Int]) -> List<(Int, Int)> { hours.map(hour => (hour, hour)) }
+
+test "a fixed clock is found though its counter rises fast and files are lost" with scenarios {
+  first = "2026-03-28 20:30"
+  paths = hourly_logs("belt1", first, unbroken([0, 1, 2, 3, 4, 5, 7, 8, 9, 10, 11, 12]), 2_000)
+    + hourly_logs("belt2", first, unbroken([0, 1, 2, 3, 4, 5, 8, 9, 10, 11, 12, 13]), 1_000)
+  with_logs([], () => {
+    write_logs(paths)
+    missed = "{fixed_on_winter} (it missed the change of 2026-03-29T01:00:00Z)"
+    stdout = lines([
+      missed,
+      missed.replace("belt1", "belt2"),
+      "24 refiled, 0 already refiled, 0 ambiguous, 0 left alone",
+    ])
+    expect run_command("table logs") == CommandResult { stdout }
+    expect logs().all(log => log.0.ends_with("_was+0100.log"))
+    expect logs().has(("2026-03-29/02/belt1_023000Z_14000_was+0100.log", paths[6]))
+  })
+}
+
+test "in autumn, a fast counter's fixed clock waits, and its changing one is settled"
+    with scenarios {
+  first = "2026-10-24 20:30"
+  fixed = hourly_logs("belt1", first, List.filled_by(13, i => (i, i)), 2_000)
+  changing =
+    hourly_logs("belt2", first, List.filled_by(14, i => (if i < 7 { i } else { i - 1 }, i)), 2_000)
+  with_logs([], () => {
+    write_logs(fixed + changing)
+    stdout = lines([
+      missed_or_stopped,
+      "belt2: changes its clock (it made the change of 2026-10-25T01:00:00Z)",
+      "14 refiled, 0 already refiled, 0 ambiguous, 13 left alone",
+    ])
+    expect run_command("table logs") == CommandResult { exit_code: 1, stdout }
+    expect logs().has(("2026-10-25/00/belt2_003000Z_12000_was+0200.log", changing[6]))
+    expect logs().has(("2026-10-25/01/belt2_013000Z_14000_was+0100.log", changing[7]))
+  })
+}
