@@ -1,3 +1,4 @@
+import random
 import ./samples { files_showing }
 import ./times { Reading }
 
@@ -56,4 +57,58 @@ test "a machine is frequent if over a quarter of its steps are short, leaving ou
 
   every_other = files_apart(List.filled(6, 7_200), counts: 2)
   expect around(three, every_other, times.hour)?.is_frequent == true
+}
+
+// Makes files that are these steps apart, with a counter that's `factor` times as fast.
+fn files_by(steps: [Step], factor: Int) -> List<LogFile> {
+  var files = files_apart(steps.map(each_step => each_step.seconds))
+  for i, each_step in steps {
+    files[i + 1].log.counter = files[i].log.counter + each_step.counts * factor
+  }
+
+  files
+}
+
+// This and the next are NOTES.md's rules for a change of an hour, multiplied out so that nothing is
+// rounded.
+fn vary_little(steps: [Step]) -> Bool {
+  typical = steps.map(each_step => each_step.counts).sorted()[steps.size / 2]
+  steps.all(a => {
+    steps.all(b => {
+      (a.seconds * b.counts - b.seconds * a.counts) * typical < 1_800 * a.counts * b.counts
+    })
+  })
+}
+
+fn strays_little(steps: [Step], counts: Int, seconds: Int) -> Bool {
+  seconds >= 0
+    and steps.any(quick => (seconds + 1_800) * quick.counts >= counts * quick.seconds)
+    and steps.any(slow => (seconds - 1_800) * slow.counts <= counts * slow.seconds)
+}
+
+test "the rules for a pace hold to the second, however many counts a step has" (seed: u32) {
+  var rng = random.new(seed)
+  for _ in 0..20 {
+    // The steps are often within a second or two of being too uneven.
+    usual = 1 + rng.below(if rng.below(2) == 0 { 3 } else { 3_000 })
+    shortest = rng.below(3_600)
+    var steps = List.filled(10, Step { seconds: shortest, counts: usual })
+    for extra in [0, 1_798 + rng.below(4), rng.below(1_800)] {
+      counts = 1 + rng.below(2 * usual)
+      steps[rng.below(10)] = Step { seconds: (shortest + extra) * counts / usual, counts }
+    }
+
+    for factor in [1, 2 + rng.below(5_000), Int.max_value() / (20 * usual)] {
+      found = around(files_by(steps[..5], factor), files_by(steps[5..], factor), times.hour)
+      expect (found is not none) == vary_little(steps)
+      if found is none { continue }
+
+      counts = 1 + rng.below(5 * usual)
+      gap = gaps(files_by([Step { seconds: 0, counts }], factor), found)[0]
+      most = try gap.most
+      expect strays_little(steps, counts, gap.least) and strays_little(steps, counts, most)
+      expect not strays_little(steps, counts, gap.least - 1)
+      expect not strays_little(steps, counts, most + 1)
+    }
+  }
 }

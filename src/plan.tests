@@ -641,3 +641,21 @@ test "a choice outranks a pace" {
   chosen = choices.parse([setting_for(files[6], later)])
   expect make(files, dutch(), chosen: chosen).decisions[6].to == :refiled(3_600)
 }
+
+test "a counter that rises any number of times as fast gives the same times" (
+  made: Made,
+  drawn: zones.Drawn,
+  times_as_fast: u16,
+) {
+  zone = each_zone(drawn)
+  slow = made.history("m", zone)
+  expected = plan_for(slow, zone)
+  highest = max(slow[slow.size - 1].0.log.counter, 1)
+  for factor in [Int(times_as_fast) + 2, 2_000, Int.max_value() / highest] {
+    var fast = copy slow
+    for edit item in fast { item.0.log.counter *= factor }
+    planned = plan_for(fast, zone)
+    expect planned.finding() == expected.finding()
+    expect planned.places() == expected.places()
+  }
+}
