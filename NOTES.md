@@ -27,6 +27,7 @@ or all of a fixed clock's files. A dry run shows that, and `--put-back` undoes i
 12. A file that `--settle` names is never refiled by that run at any time but the one given.
 13. A run without `--settle` does just what it would if there were no such option.
 14. A run never changes the owner or permissions of a folder that it didn't make.
+15. A counter that rises any number of times as fast gives the same times.
 
 ## Other rules that a user would notice
 - A log is at `YYYY-MM-DD/HH/MACHINE_HHMMSS_COUNTER.EXT`. It's renamed as it's refiled, and its new

@@ -10,17 +10,19 @@ const min_steps = 5
 // A machine that sleeps for an hour after each file still counts as hourly.
 const seconds_to_write = 60
 
+// A count may take far less than a second, so the seconds for each are kept as a fraction.
 pub type Pace {
-  shortest: Size,  // seconds for each count
-  longest: Size,
+  quickest: Step,  // the one with the fewest seconds for each count
+  slowest: Step,
   slack: Size,                     // how far a gap may stray from that: half of the change
   pub readonly is_frequent: Bool,  // whether there's a file in every hour, if the change is an hour
-}
+} where quickest.is_forward(), slowest.is_forward()
 
 // Whether this many seconds from one file to the next keep to the pace.
 pub spec fn Pace.allows(self, earlier: LogFile, later: LogFile, seconds: Int) -> Bool {
   counts = later.log.counter - earlier.log.counter
-  counts * @shortest - @slack <= seconds <= counts * @longest + @slack
+  counts * @quickest.seconds <= (seconds + @slack) * @quickest.counts
+    and (seconds - @slack) * @slowest.counts <= counts * @slowest.seconds
 }
 
 // Time never runs backward as the counter rises, and stands still while it doesn't.
@@ -42,6 +44,13 @@ fn step(earlier: LogFile, later: LogFile) -> Step {
   }
 }
 
+fn Step.is_forward(self) -> Bool { @seconds >= 0 and @counts > 0 }
+
+// How many more seconds than the other this step takes for each count, times the counts of both.
+fn Step.lag(self, other: Step) -> i128 {
+  i128(@seconds) * other.counts - i128(other.seconds) * @counts
+}
+
 // Takes a machine's files before and after a change of this many seconds, in the order of their
 // counters. Returns none unless they keep a steady pace.
 pub fn around(before: [LogFile], after: [LogFile], change_size: Size) -> Pace? {
@@ -49,17 +58,23 @@ pub fn around(before: [LogFile], after: [LogFile], change_size: Size) -> Pace? {
   earlier = try nearest_steps(last, i => step(before[last - i - 1], before[last - i]))
   later = try nearest_steps(after.size - 1, i => step(after[i], after[i + 1]))
   steps = earlier + later
-  if steps.any(each_step => each_step.seconds < 0) { return none }
+  if steps.any(each_step => not each_step.is_forward()) { return none }
 
-  shortest = try steps.map(each_step => each_step.seconds / each_step.counts).min()
-  longest = try steps.map(each_step => each_step.seconds.ceil_div(each_step.counts)).max()
-  slack = change_size / 2
+  var quickest = steps[0], slowest = steps[0]
+  for each_step in steps {
+    if each_step.lag(quickest) < 0 { quickest = each_step }
+    if each_step.lag(slowest) > 0 { slowest = each_step }
+  }
 
   // If most steps span many counts, a little variation in each count can put a whole step an hour
   // off. So it's judged over a typical step.
   usual_counts = steps.map(each_step => each_step.counts).sorted()[steps.size / 2]
-  if longest - shortest >= slack.ceil_div(usual_counts) { return none }
-  Pace { shortest, longest, slack, is_frequent: is_frequent(steps, change_size) }
+  both_counts = i128(slowest.counts) * quickest.counts
+  spread = slowest.lag(quickest).mul_div(usual_counts, both_counts, :floor)
+    else panic("it's at most one step's seconds times another's counts")
+  slack = change_size / 2
+  if spread >= slack { return none }
+  Pace { quickest, slowest, slack, is_frequent: is_frequent(steps, change_size) }
 }
 
 // Goes by the steps with the fewest counts, which no lost file has made longer. An hourly machine
@@ -108,7 +123,13 @@ fn gap(counts: Counter, pace: Pace?) -> Gap {
   if counts == 0 { return Gap { most: 0 } }
   steady = pace else return Gap {}
 
-  // A counter that leaps too far to work with says nothing about the time.
-  longest = Size.of(counts.checked_mul(steady.longest) else return Gap {}) else return Gap {}
-  Gap { least: max(counts * steady.shortest - steady.slack, 0), most: longest + steady.slack }
+  // Files are whole seconds apart, so rounding inward rules out nothing that the pace allows.
+  shortest = counts.mul_div(steady.quickest.seconds, steady.quickest.counts, :ceiling)
+  longest = counts.mul_div(steady.slowest.seconds, steady.slowest.counts, :floor)
+
+  // A counter's leap can take these past their types, but no two times are that far apart.
+  Gap {
+    least: ((shortest else Int.max_value()) - steady.slack).to_size_clamped(),
+    most: longest?.checked_add(steady.slack),
+  }
 }

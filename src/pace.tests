@@ -29,7 +29,7 @@ test "a steady pace varies by less than half of the change" {
 }
 
 test "that's over a typical step, however many counts it has" {
-  expect is_steady([600, 600, 600, 600, 2_390], counts: 10)
+  expect is_steady([600, 600, 600, 600, 2_399], counts: 10)
   expect not is_steady([600, 600, 600, 600, 2_400], counts: 10)
 }
 
