@@ -1578,3 +1578,40 @@ test "in autumn, a fast counter's fixed clock waits, and its changing one is set
     expect logs().has(("2026-10-25/01/belt2_013000Z_14000_was+0100.log", changing[7]))
   })
 }
+
+test "a machine that was refiled against --clock has to be put back first" with scenarios {
+  aside = "ambiguous/2026-10-25/02/belt1_023000_2_{either_time}.log"
+  paths: List<Str> = [
+    "2026-10-24/23/belt1_233000Z_1_was+0200.log",
+    aside,
+    "2026-10-25/02/belt1_023000Z_3_was+0100.log",
+    "2026-10-25/03/belt1_033000Z_4_was+0100.log",
+    "2026-10-25/05/belt1_053000_5.log",
+    "2026-07-01/11/belt2_110000Z_1_was+0100.log",
+    "2026-07-01/13/belt2_130000_2.log",
+  ]
+  command = "--clock belt1=+02:00 --clock belt2=+01:00 table logs"
+  belt2 = "belt2: never changes its clock, which is taken to be on +01:00 (as --clock says)"
+  with_logs(paths, () => {
+    refusal = lines([
+      "belt1: left alone, since {paths[2]} was refiled by a clock that no longer fits",
+      belt2,
+      "set aside: {aside}: {earlier_time} or {later_time}",
+      "1 refiled, 4 already refiled, 1 ambiguous, 1 left alone",
+    ])
+    expect run_command(command) == CommandResult { exit_code: 1, stdout: refusal }
+
+    back = lines([
+      "belt1: put back into local time",
+      "0 refiled, 0 already refiled, 0 ambiguous, 0 left alone, 4 put back, 1 already back",
+    ])
+    expect run_command("--put-back belt1 table logs") == CommandResult { stdout: back }
+
+    stdout = lines([
+      "belt1: never changes its clock, which is taken to be on +02:00 (as --clock says)",
+      belt2,
+      "5 refiled, 2 already refiled, 0 ambiguous, 0 left alone",
+    ])
+    expect run_command(command) == CommandResult { stdout }
+  })
+}
