@@ -112,7 +112,7 @@ spec fn Choice.fits(
   if histories.get(@file.log.machine) is some(history) {
     machine.fits_history(history, table, @file.log, :refiled(@offset))
   } else if told.get(@file.log.machine) is some(clock) {
-    machine.fits_clock(clock, table, @file, :refiled(@offset))
+    machine.fits_clock(clock, table, @file.log, :refiled(@offset))
   }
 }
 

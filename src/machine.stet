@@ -76,20 +76,21 @@ pub spec fn admits(log: Log, place: Place, true_time: Instant) -> Bool {
   }
 }
 
-// The place gives the file only times at which this clock shows its reading.
-pub spec fn fits_clock(clock: Clock, table: Table, file: LogFile, place: Place) -> Bool {
+// The place gives the log only times at which this clock shows its reading. Here a file that has
+// been refiled isn't just believed.
+pub spec fn fits_clock(clock: Clock, table: Table, log: Log, place: Place) -> Bool {
+  file = LogFile { log, place: :local }
   match place {
     :local => false
-    :refiled(offset) => could_write(clock, table, file, file.log.reading.at_offset(offset))
+    :refiled(offset) => could_write(clock, table, file, log.reading.at_offset(offset))
     :aside(possible) => possible.size >= 2
       and every time in possible { could_write(clock, table, file, time) }
   }
 }
 
-// The place gives the file only times at which its stretch's clock shows its reading. Here a file
-// that has been refiled isn't just believed.
+// The same, by the clock of the log's stretch.
 pub spec fn fits_history(history: History, table: Table, log: Log, place: Place) -> Bool {
-  fits_clock(history.clock_of(log), table, LogFile { log, place: :local }, place)
+  fits_clock(history.clock_of(log), table, log, place)
 }
 
 // The table covers the files, and those that have been refiled fit their stretches' clocks.
@@ -147,10 +148,10 @@ pub fn settle(files: [LogFile], table: Table, told: Clock? = none) -> Settled {
     }
   }
 
-  // It goes by the clock that it reports, and makes up no time.
+  // Every file fits the clock that it reports, even one that an earlier run refiled.
   claim if succeeds {
     clock_of(files, table, told) == result.finding.clock and every i in 0..files.size {
-      fits_clock(result.finding.clock, table, files[i], result.places[i])
+      fits_clock(result.finding.clock, table, files[i].log, result.places[i])
     }
   }
 

@@ -61,11 +61,8 @@ fn timelines(files: [LogFile], zone: Zone, clock: Clock) -> List<List<Int>> {
 fn in_order(files: [LogFile], offsets_for: fn(Int) -> List<Int>) -> List<List<Int>> {
   var found: List<List<Int>> = [[]]
   for i, file in files {
-    offsets: List<Int> = if earlier_offset(file) is some(offset) {
-      [offset]
-    } else {
-      offsets_for(reading(file))
-    }
+    var offsets = offsets_for(reading(file))
+    if earlier_offset(file) is some(earlier) { offsets.retain(offset => offset == earlier) }
 
     is_together = i > 0 and files[i - 1].log.counter == file.log.counter
     found = extended(found, offsets.map(offset => reading(file) - offset), is_together)

@@ -109,7 +109,7 @@ spec fn follows_verdict(
   match verdict {
     :settled(finding) => machine.clock_of(believed_files(own, chosen), table, told) == finding.clock
       and every decision in own {
-        machine.fits_clock(finding.clock, table, chosen.applied_to(decision.file), decision.to)
+        machine.fits_clock(finding.clock, table, decision.file.log, decision.to)
       }
     :left_alone(_) => every decision in own { decision.to == decision.file.place }
     :followed(_) | :put_back => false
