@@ -28,6 +28,7 @@ or all of a fixed clock's files. A dry run shows that, and `--put-back` undoes i
 13. A run without `--settle` does just what it would if there were no such option.
 14. A run never changes the owner or permissions of a folder that it didn't make.
 15. A counter that rises any number of times as fast gives the same times.
+16. A run that exits with 0 leaves no refiled file that its machine's `--clock` doesn't fit.
 
 ## Other rules that a user would notice
 - A log is at `YYYY-MM-DD/HH/MACHINE_HHMMSS_COUNTER.EXT`. It's renamed as it's refiled, and its new
@@ -75,7 +76,9 @@ or all of a fixed clock's files. A dry run shows that, and `--put-back` undoes i
 - Two files in the same second are in order, though a listing sorts unpadded counters as text.
 - A machine is left alone if one of its files is outside the table's days, if it made one change and
   missed another, or if its refiled files don't fit the clock that's now found.
-- `--clock` holds for one run, so give it each time. It doesn't touch files that are already refiled.
+- `--clock` holds for one run, so give it each time. If a refiled file doesn't fit it, the machine
+  is left alone, and the first such file by counter is named. Only a file that the table doesn't
+  cover is reported ahead of that.
 - If a machine's files show no sign either way, but its refiled ones fit only a fixed clock, it keeps
   that clock.
 - A fixed clock keeps the offset of its refiled files, even if earlier files arrive that suggest the

@@ -10,12 +10,7 @@ pub type Clock =
   | fixed(List<Offset>)  // on one of these offsets, from the greatest down
 
 // What a finding rests on.
-pub type Basis =
-  | made(Instant)
-  | missed(Instant)
-  | earlier_run
-  | assumed
-  | operator(differs_from_earlier_run: Bool)
+pub type Basis = made(Instant) | missed(Instant) | earlier_run | assumed | operator
 
 pub data Finding { clock: Clock, basis: Basis }
 
@@ -44,9 +39,9 @@ pub fn parse(text: Str) -> Clock? {
   if text == "changing" { :changing } else { :fixed([try times.parse_offset(text)]) }
 }
 
-// The operator's word may differ from an earlier run's, as it does once a fixed clock is repaired.
 pub fn as_told(clock: Clock, files: [LogFile], table: Table) -> Finding {
-  Finding { clock, basis: :operator(first_misfit(files, clock, table) is not none) }
+  check_refiled(files, clock, table)
+  Finding { clock, basis: :operator }
 }
 
 // Files that were refiled by this finding lead to the same clock again, so an interrupted run can
@@ -97,10 +92,7 @@ pub fn find(files: [LogFile], table: Table) -> Finding {
     (none, none) => without_signs(files, table)
   }
 
-  if first_misfit(files, finding.clock, table) is some(file) {
-    fail Trouble.refiled_otherwise(file)
-  }
-
+  check_refiled(files, finding.clock, table)
   finding
 }
 
@@ -121,6 +113,10 @@ fn fixed_clock(files: [LogFile], table: Table) -> Clock {
   }
 
   :fixed(table.offsets_at(files[0].log.reading))
+}
+
+fn check_refiled(files: [LogFile], clock: Clock, table: Table) {
+  if first_misfit(files, clock, table) is some(file) { fail Trouble.refiled_otherwise(file) }
 }
 
 fn first_misfit(files: [LogFile], clock: Clock, table: Table) -> read LogFile? {

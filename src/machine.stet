@@ -93,7 +93,15 @@ pub spec fn fits_history(history: History, table: Table, log: Log, place: Place)
   fits_clock(history.clock_of(log), table, log, place)
 }
 
-// The table covers the files, and those that have been refiled fit their stretches' clocks.
+// The table covers the files, and those that have been refiled fit the clock.
+pub spec fn can_read(files: [LogFile], clock: Clock, table: Table) -> Bool {
+  every file in files {
+    table.covers(file.log.reading)
+      and if file.place is :refiled(_) { fits_clock(clock, table, file.log, file.place) }
+  }
+}
+
+// The same, by the clock of each file's stretch.
 pub spec fn can_follow(files: [LogFile], history: History, table: Table) -> Bool {
   every file in files {
     table.covers(file.log.reading)
@@ -156,8 +164,7 @@ pub fn settle(files: [LogFile], table: Table, told: Clock? = none) -> Settled {
   }
 
   // Whatever the true times are, each file is refiled at its own, or else set aside with it.
-  claim if clock_of(files, table, told) is some(clock)
-      and every file in files { table.covers(file.log.reading) } {
+  claim if clock_of(files, table, told) is some(clock) and can_read(files, clock, table) {
     every truth: List<Instant> {
       if could_be_true(truth, files, clock, table) {
         succeeds and every i in 0..files.size { admits(files[i].log, result.places[i], truth[i]) }

@@ -277,7 +277,11 @@ test "but that never shifts a file again" with scenarios {
   with_logs(["2026-07-01/12/a_120000_1.log"], () => {
     expect run_command("table logs").exit_code == 0
     before = logs()
-    expect run_command("table logs --clock a=+01:00").stdout.contains("keep their times")
+    stdout = lines([
+      "a: left alone, since {before[0].0} was refiled by a clock that no longer fits",
+      "0 refiled, 1 already refiled, 0 ambiguous, 0 left alone",
+    ])
+    expect run_command("table logs --clock a=+01:00") == CommandResult { exit_code: 1, stdout }
     expect logs() == before
   })
 }
@@ -1282,6 +1286,18 @@ test "and one whose machine is left alone for another reason" with scenarios {
       == refused("--settle {aside}: {missed_or_stopped.replace(": left", " would be left")}")
     expect logs() == before
     expect run_command("--clock belt1=changing {command}").exit_code == 0
+  })
+}
+
+test "such as a refiled file that --clock doesn't fit" with scenarios {
+  misfit = "2026-07-01/11/belt2_110000Z_1_was+0100.log"
+  with_logs([misfit, belt2_aside], () => {
+    before = logs()
+    expect run_command("--clock belt2=changing {settle_belt2} table logs") == refused(
+      "--settle {belt2_aside}: belt2 would be left alone, since {misfit} was refiled by a clock "
+        + "that no longer fits"
+    )
+    expect logs() == before
   })
 }
 

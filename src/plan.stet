@@ -117,7 +117,8 @@ spec fn follows_verdict(
 }
 
 // Whatever true times one machine's files could have, each is refiled at its own, or else set aside
-// with it. So a machine that the table covers is only left alone if no clock or no times fit it.
+// with it. So a machine that the table covers is only left alone if no clock or no times fit it, or
+// its clock doesn't fit a refiled file.
 spec fn finds_true_times(
   own: [Decision],
   verdict: Verdict,
@@ -126,8 +127,7 @@ spec fn finds_true_times(
   chosen: Choices,
 ) -> Bool {
   files = believed_files(own, chosen)
-  is_covered = every file in files { table.covers(file.log.reading) }
-  if is_covered and machine.clock_of(files, table, told) is some(clock) {
+  if machine.clock_of(files, table, told) is some(clock) and machine.can_read(files, clock, table) {
     every truth: List<Instant> {
       if machine.could_be_true(truth, files, clock, table) {
         verdict is :settled(_)

@@ -140,7 +140,7 @@ test "so does each file of any machine whose clock the operator knows" (
   zone = each_zone(drawn)
   history = made.history("m", zone)
   planned = plan_for(history, zone, told: made.true_clock(zone))
-  expect planned.finding() == Finding { clock: made.true_clock(zone), basis: :operator(false) }
+  expect planned.finding() == Finding { clock: made.true_clock(zone), basis: :operator }
   expect_true_times(planned, history)
 }
 

@@ -151,8 +151,7 @@ fn basis_text(basis: Basis) -> Text {
     :missed(at) => "it missed the change of {times.instant_text(at)}"
     :earlier_run => "as in an earlier run"
     :assumed => "assumed, since its files don't show"
-    :operator(false) => "as --clock says"
-    :operator(true) => "as --clock says, but files that were refiled by another keep their times"
+    :operator => "as --clock says"
   }
 }
 
