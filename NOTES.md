@@ -94,6 +94,9 @@ or all of a fixed clock's files. A dry run shows that, and `--put-back` undoes i
 - A new folder gets the owner and permissions of the one that its first file leaves. A runner that
   can't give it away keeps it. If that runner can't give it the old group either, and that group had
   different rights from everyone else, then only the runner gets any.
+- A runner outside the old group can give it only by inheritance, from a setgid parent in that group.
+  The new folder is then setgid if the old one is, unless it needs an ACL or rights that it can't
+  inherit. Linux clears the bit when such a runner sets those.
 - A new folder's own ACL is copied from the old one. Its default ACL, which governs files that are
   made in it later, is its parent's.
 - Until it has its owner and permissions, a new folder is named `.refile-draft`. An interrupted run

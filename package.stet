@@ -5,3 +5,4 @@ limits src/main.stet
   may read $1, $--history
   may edit $2
   only src/main, src/tree may use files
+  only src/tree may use ProcessControl.umask

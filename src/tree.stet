@@ -1,11 +1,14 @@
 // Reads and changes the tree. Every path is below an open folder, so no link is ever followed.
 import file_details
 import io
+import unix { FileInfo, Metadata, ProcessControl }
 import ./names { LogFile }
 import ./plan { Decision }
 
 // A new folder has this name until its owner and permissions are right.
 pub const draft_name = ".refile-draft"
+
+const setgid_bit = 0o2000
 
 pub data Contents {
   files: List<LogFile> = [],
@@ -220,8 +223,8 @@ fn make_folder(root: io.Folder, folder: Str, model: io.Folder) {
   root.sync(parent_of(parent_of(folder)))
 
   root.with_parent(folder, (parent, name) => {
-    draft = make_draft(parent) else fail DraftTaken { path: folder.trim_suffix(name) + draft_name }
-    copy_access(model, draft)
+    draft = draft_like(parent, model)
+      else fail DraftTaken { path: folder.trim_suffix(name) + draft_name }
     draft.sync()
 
     // A machine may have made the folder in the meantime.
@@ -229,16 +232,38 @@ fn make_folder(root: io.Folder, folder: Str, model: io.Folder) {
   })
 }
 
+fn draft_like(parent: io.Folder, model: io.Folder) -> io.Folder? {
+  wanted = file_details.metadata_of(model)
+  draft = try make_draft(parent, 0o700)
+  inherited = file_details.metadata_of(draft)
+  copy_access(model, draft)
+
+  can_inherit = is_setgid(wanted) and is_setgid(inherited) and inherited.group == wanted.group
+  if not can_inherit or is_setgid(file_details.metadata_of(draft)) { return draft }
+
+  // Linux clears the setgid bit when a user outside the group sets a mode or an ACL, and new
+  // folders below would then lose the group. Such a user has to make the folder with its final
+  // mode.
+  second = try make_draft(parent, wanted.mode & ~setgid_bit)
+  copy_access(model, second)
+  second
+}
+
+fn is_setgid(folder: Metadata) -> Bool { (folder.mode & setgid_bit) != 0 }
+
 // Returns none if something else has the name. Anyone who can write in the parent can give it to
 // someone else's folder, which mustn't get a new owner.
-fn make_draft(parent: io.Folder) -> io.Folder? {
+fn make_draft(parent: io.Folder, mode: Int) -> io.Folder? {
   // In a sticky folder, removing another user's is denied even if it isn't empty.
   _ = parent.remove_folder_if_empty(draft_name, durable: false) catch e {
     if e.reason is not :denied or is_seen_empty(parent, draft_name) { fail e }
   }
 
-  // Folder.make_folders would accept one that's already there.
-  match Fs.mkdir(parent.handle.entry(draft_name), :mode(0o700)) {
+  // Folder.make_folders would accept one that's already there, and take the umask off the mode.
+  umask = ProcessControl.umask(0)
+  made = Fs.mkdir(parent.handle.entry(draft_name), :mode(mode))
+  _ = ProcessControl.umask(umask)
+  match made {
     :done => {}
     :failed(:exists) => return none
     :failed(reason) => fail parent.error(draft_name, reason)
@@ -256,10 +281,24 @@ fn copy_access(model: io.Folder, made: io.Folder) {
   file_details.set_metadata(made, group: wanted.group) catch e { fail_unless_refused(e) }
   file_details.set_metadata(made, user: wanted.user) catch e { fail_unless_refused(e) }
 
+  // Even setting what's already right may clear the setgid bit.
+  found = file_details.metadata_of(made)
+  if found.group == wanted.group and found.mode == wanted.mode and acl_of(made) == acl_of(model) {
+    return
+  }
+
   if file_details.copy_permissions(model, made) {
     file_details.set_metadata(made, mode: wanted.mode)  // This adds the setgid and sticky bits.
   } else {
     file_details.set_metadata(made, mode: wanted.mode & 0o700)  // Its group isn't its model's.
+  }
+}
+
+fn acl_of(folder: io.Folder) -> List<u8>? {
+  match FileInfo.get_attribute(folder.handle, "system.posix_acl_access") {
+    :ok(acl) => acl
+    :failed(:missing | :unsupported) => none
+    :failed(reason) => fail folder.error("", reason)
   }
 }
 

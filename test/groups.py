@@ -18,8 +18,8 @@ ACCESS, DEFAULT = "system.posix_acl_access", "system.posix_acl_default"
 
 
 def acl_for(user):
-    """Lets the owner and the group do anything, and this user read."""
-    entries = [(1, 7, -1), (2, 5, user), (4, 7, -1), (16, 7, -1), (32, 5, -1)]
+    """Lets this user read, and leaves the rest to the mode."""
+    entries = [(1, 7, -1), (2, 5, user), (4, 7, -1), (16, 7, -1), (32, 7, -1)]
     return struct.pack("<I", 2) + b"".join(struct.pack("<HHi", *entry) for entry in entries)
 
 
