@@ -1631,3 +1631,11 @@ test "a machine that was refiled against --clock has to be put back first" with 
     expect run_command(command) == CommandResult { stdout }
   })
 }
+
+test "an empty ambiguous folder that no log was in stays" with scenarios {
+  with_logs(["2026-07-01/12/b_120000_1.log"], () => {
+    make_folders(["ambiguous"])
+    expect run_command("table logs").exit_code == 0
+    expect folders() == ["2026-07-01", "2026-07-01/10", "ambiguous"]
+  })
+}

@@ -49,6 +49,15 @@ exec 3>&-
 refile 0
 test -f $new/a_233000Z_1_was+0100.log
 
+begin "an empty folder stays if a log fails to move into it, and so does an unused ambiguous"
+mkdir -p $new logs/ambiguous
+exec 3> $old/a_003000_1.log
+refile 1
+test -d $new
+exec 3>&-
+refile 0
+test -d logs/ambiguous
+
 begin "a tree that's locked is refused"
 touch $old/a_003000_1.log
 exec 3< logs
