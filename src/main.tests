@@ -1639,3 +1639,60 @@ test "an empty ambiguous folder that no log was in stays" with scenarios {
     expect folders() == ["2026-07-01", "2026-07-01/10", "ambiguous"]
   })
 }
+
+fn is_in(path: Str, folder: Str) -> Bool { "{path}/".starts_with("{folder}/") }
+
+test "runs remove the empty folders that logs left or that they made, and no other" with scenarios {
+  paths: List<Str> = [
+    "2026-07-01/00/a_003000_1.log",
+    "2026-07-01/12/a_120000_2.log",
+    "2026-10-25/02/b_023000_1.log",
+  ]
+  prepared = each(
+    "2026-06-30",
+    "2026-06-30/22",
+    "2026-07-01/10",
+    "2026-07-01/11",
+    "2026-10-25/01",
+    "2026-12-01",
+    "ambiguous",
+    "ambiguous/2026-07-01",
+    "ambiguous/2026-07-01/10",
+    "ambiguous/2026-07-01/12",
+    "ambiguous/2026-10-25",
+    "ambiguous/2026-10-25/02",
+    "ambiguous/2026-10-25/03",
+  )
+  can_move = each(true, false)
+  with_logs(paths, () => {
+    make_folders([prepared])
+    if not can_move {
+      for path in paths {
+        set_access(path.cut_last('/').0, Access { user: 0, group: 0, mode: 0o555 })
+      }
+    }
+
+    var unused = folders()
+    for options in ["", "", "--clock b=+01:00", "--clock b=+01:00", "--put-back a --put-back b"] {
+      unused.retain(folder => not logs().any(log => is_in(log.0, folder)))
+      expect run_command("table logs {options}").stderr == ""
+
+      kept = logs().map(log => log.0) + unused
+      for folder in unused { expect has_folder(folder) }
+      for folder in folders() { expect kept.any(path => is_in(path, folder)) }
+    }
+  })
+}
+
+test "but a run clears what an interrupted one left of the ambiguous folder" with scenarios {
+  fixed: List<Str> = [
+    "2026-03-29/01/g_013000Z_1_was+0100.log",
+    "2026-07-01/11/g_110000Z_2_was+0100.log",
+  ]
+  left = each("2026-03-29/02", "2026-07-01/12", "2026-10-25/02", "2026-10-25")
+  with_logs(fixed + [belt2_settled], () => {
+    make_folders(["ambiguous/{left}"])
+    expect run_command("table logs").exit_code == 0
+    expect not has_folder("ambiguous")
+  })
+}
