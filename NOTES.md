@@ -112,4 +112,9 @@ or all of a fixed clock's files. A dry run shows that, and `--put-back` undoes i
 - An empty folder that no log is known to have come from is never removed. So one that `--put-back`
   empties while it's recent stays for good, unless a log is refiled into it again. So does one whose
   logs are deleted before it's old enough.
+- A run removes a folder that it has made itself, if no file could move into it and rule 9 allows.
+- An empty day or hour in `ambiguous` is taken for an interrupted run's, and removed, if a refiled
+  log could have been set aside there: it, or its machine's first file, has a time that the clocks
+  skip or repeat. `ambiguous` itself goes only along with what was in it, so an interrupted run may
+  leave that.
 - A run refuses to start while another is using the tree. Dry runs may share it.

@@ -143,7 +143,7 @@ fn run(options: Options) -> Report {
   claim never uses files except [files.read, open_tree, io.Folder.lock, tree.carry_out]
 
   // What's carried out is the plan for the files that were found, by what the operator gave.
-  claim before tree.carry_out(_, decisions, _) {
+  claim before tree.carry_out(_, decisions, _, _) {
     any tree.scan returned found {
       if options.put_back.is_empty() {
         any plan.make(files, table, told, histories, chosen) returned planned {
@@ -198,7 +198,7 @@ fn run(options: Options) -> Report {
   }
 
   // Nothing is changed unless every choice has been checked, and is in the plan.
-  claim before tree.carry_out(_, decisions, _) {
+  claim before tree.carry_out(_, decisions, _, _) {
     any Choices.check(chosen, files, table, told, histories) returned _ {
       (any tree.scan returned found { files == found.files })
         and (any read_table returned given { table == given })
@@ -221,7 +221,7 @@ fn run(options: Options) -> Report {
         and (any tree.strays_left(_, listed) returned left {
           strays == left and any tree.scan returned found { listed == found.strays }
         })
-        and (any tree.carry_out(_, decisions, _) returned done {
+        and (any tree.carry_out(_, decisions, _, _) returned done {
           decisions == planned.decisions and outcomes == done
         })
         and (not options.put_back.is_empty() or any plan.make returned given { planned == given })
@@ -239,7 +239,7 @@ fn run(options: Options) -> Report {
 
   // A run that finds nothing gives no report, and changes nothing.
   claim if succeeds { has_found_something() }
-  claim before tree.carry_out(_, _, _) { has_found_something() }
+  claim before tree.carry_out(_, _, _, _) { has_found_something() }
 
   told = parse_clocks(options.clock)
   chosen = choices.parse(options.settle) catch e { fail refusal_of(e) }
@@ -277,7 +277,7 @@ fn run(options: Options) -> Report {
 
   if options.dry_run { return report.of_dry_run(planned, contents.strays) }
 
-  outcomes = tree.carry_out(root, planned.decisions, contents.folders) catch e {
+  outcomes = tree.carry_out(root, planned.decisions, contents.folders, table) catch e {
     fail unfinished(e)
   }
 

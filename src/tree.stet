@@ -2,6 +2,7 @@
 import file_details
 import io
 import unix { FileInfo, Metadata, ProcessControl }
+import ./changes { Table }
 import ./names { LogFile }
 import ./plan { Decision }
 
@@ -107,7 +108,12 @@ spec fn are_true_outcomes(outcomes: [Outcome], decisions: [Decision]) -> Bool {
 
 // Moves the files, makes that durable, and returns an outcome for each decision. It keeps no
 // journal: each move is one rename, so after a crash the names say what's left to do.
-pub fn carry_out(root: io.Folder, decisions: [Decision], scanned: [Text]) -> List<Outcome> {
+pub fn carry_out(
+  root: io.Folder,
+  decisions: [Decision],
+  scanned: [Text],
+  table: Table,
+) -> List<Outcome> {
   proved require plan.all_nameable(decisions)
 
   // Nothing is written to a file, and nothing is renamed over one.
@@ -149,9 +155,10 @@ pub fn carry_out(root: io.Folder, decisions: [Decision], scanned: [Text]) -> Lis
   // A move is only said to have gone as planned if its rename succeeded.
   claim if succeeds { are_true_outcomes(result, decisions) }
 
-  involved = folders_of(decisions)
-  folders = Set.of(involved + scanned).keys()  // An interrupted run may have left any unsynced.
-  unmade = make_folders(root, decisions)
+  // An interrupted run may have left any that was scanned unsynced.
+  folders = Set.of(target_folders(decisions) + scanned).keys()
+  var made = List<Text>()
+  unmade = make_folders(root, decisions, edit made)
   sync_folders(root, folders)  // A power cut that lost a new folder would lose the files in it.
 
   var outcomes = List<Outcome>()
@@ -164,13 +171,21 @@ pub fn carry_out(root: io.Folder, decisions: [Decision], scanned: [Text]) -> Lis
   }
 
   sync_folders(root, folders)
-  remove_empty_folders(root, drafts_in(folders) + involved)
+
+  // A folder that this run made is empty if its files failed to move. Children go before parents.
+  used = source_folders(decisions) + aside_leftovers(decisions, scanned, table) + made
+  remove_empty_folders(root, drafts_in(folders) + Set.of(used).keys().sorted().reversed())
   sync_folders(root, folders)
   outcomes
 }
 
-// Returns the outcome for the files of each folder that couldn't be made.
-fn make_folders(root: io.Folder, decisions: [Decision]) -> Map<Text, Outcome> {
+// Returns the outcome for the files of each folder that couldn't be made, and adds the others to
+// `made` if they're new.
+fn make_folders(
+  root: io.Folder,
+  decisions: [Decision],
+  edit made: List<Text>,
+) -> Map<Text, Outcome> {
   claim if succeeds {
     every _, outcome in result { outcome is :refused(_) | :name_taken(_) }
   }
@@ -181,7 +196,7 @@ fn make_folders(root: io.Folder, decisions: [Decision]) -> Map<Text, Outcome> {
     folder = decision.folder()
     if tried.has(folder) { continue }
     tried.add(folder)
-    make_hour_folder(root, folder, like: decision.file.folder()) catch e {
+    make_hour_folder(root, folder, like: decision.file.folder(), made: edit made) catch e {
       unmade[folder] = match e {
         DraftTaken(taken) => :name_taken(taken.path)
         io.Error(failure) => refused_or_fail(failure)
@@ -194,7 +209,7 @@ fn make_folders(root: io.Folder, decisions: [Decision]) -> Map<Text, Outcome> {
 
 // A new folder takes after the one that its first file leaves, and those above it after that one's
 // day. Otherwise a run by root could show the logs to everyone, or lock their owner out.
-fn make_hour_folder(root: io.Folder, hour: Str, like: Str) {
+fn make_hour_folder(root: io.Folder, hour: Str, like: Str, edit made: List<Text>) {
   claim never uses files except [
     files.read,
     Fs.mkdir,
@@ -210,7 +225,7 @@ fn make_hour_folder(root: io.Folder, hour: Str, like: Str) {
   for folder in with_parents(hour) {
     if not root.exists(folder) {
       model = root.subfolder(if folder == hour { like } else { parent_of(like) })
-      make_folder(root, folder, model)
+      if make_folder(root, folder, model) { made.push(folder) }
     }
 
     _ = root.subfolder(folder)  // This fails if a file or a link has the name.
@@ -218,7 +233,8 @@ fn make_hour_folder(root: io.Folder, hour: Str, like: Str) {
 }
 
 // The folder gets its name last, since a later run takes any that it finds to be finished.
-fn make_folder(root: io.Folder, folder: Str, model: io.Folder) {
+// Returns false if a machine has made the folder in the meantime.
+fn make_folder(root: io.Folder, folder: Str, model: io.Folder) -> Bool {
   // A power cut could otherwise turn a new parent back into a draft, which this would then fill.
   root.sync(parent_of(parent_of(folder)))
 
@@ -226,9 +242,11 @@ fn make_folder(root: io.Folder, folder: Str, model: io.Folder) {
     draft = draft_like(parent, model)
       else fail DraftTaken { path: folder.trim_suffix(name) + draft_name }
     draft.sync()
+    parent.rename_new(draft_name, name, durable: false) catch io.Error { reason: :exists, .. } {
+      return false
+    }
 
-    // A machine may have made the folder in the meantime.
-    parent.rename_new(draft_name, name, durable: false) catch io.Error { reason: :exists, .. } {}
+    true
   })
 }
 
@@ -386,23 +404,40 @@ fn is_about_one_path(e: io.Error) -> Bool {
   e.reason is :missing | :exists | :denied | :not_folder | :link | :invalid | :cross_device
 }
 
-// Returns each folder that these files are in, are going to or may have come from, and those above
-// it, with children before their parents. That includes any that an interrupted run didn't get to
-// remove.
-fn folders_of(decisions: [Decision]) -> List<Text> {
+// Returns each folder that these files are going to, and those above it.
+fn target_folders(decisions: [Decision]) -> List<Text> {
+  var hours = Set<Text>()
+  for decision in decisions { hours.add(decision.folder()) }
+  hours.keys().flat_map(hour => with_parents(hour))
+}
+
+// Returns each folder that these files are in or were first filed in, and those above it. That
+// includes any that an interrupted run didn't get to remove.
+fn source_folders(decisions: [Decision]) -> List<Text> {
   var hours = Set<Text>()
   for decision in decisions {
+    hours.extend([decision.file.log.folder(:local), decision.file.folder()])
+  }
+
+  hours.keys().flat_map(hour => with_parents(hour))
+}
+
+// Returns what an interrupted run may have left of the ambiguous folder. A refiled file's name
+// doesn't say whether it was set aside first. But it can only have been if it was written at a
+// change, or its machine's first file was, which leaves a fixed clock's offset in doubt.
+fn aside_leftovers(decisions: [Decision], scanned: [Text], table: Table) -> List<Text> {
+  var begins_at_change = Map<Str, Bool>(), hours = Set<Text>()
+  for decision in decisions {
     log = decision.file.log
-    hours.extend([log.folder(:local), decision.file.folder(), decision.folder()])
+    is_at_change = table.changes.any(change => change.window().has(log.reading))
+    is_in_doubt = begins_at_change.get_or_insert(decision.file.log.machine, is_at_change)
+    if decision.file.place is :refiled(_) and (is_at_change or is_in_doubt) {
+      hours.add("{names.aside_folder}/{log.folder(:local)}")
+    }
   }
 
-  var folders = Set<Text>()
-  for hour in hours {
-    for folder in with_parents(hour) { folders.extend([folder, "{names.aside_folder}/{folder}"]) }
-  }
-
-  folders.add(names.aside_folder)
-  folders.keys().sorted().reversed()
+  present = Set.of(scanned)
+  hours.keys().filter(hour => present.has(parent_of(hour))).flat_map(hour => with_parents(hour))
 }
 
 // Returns the path that a draft would have in each of these folders, and at the top.
