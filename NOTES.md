@@ -1,10 +1,15 @@
 # Notes
 
 ## Open questions
-**Should `--settle` refuse a time that only a measured pace, or a guess at a fixed clock's offset,
-speaks against?** It doesn't, since the operator has read the log and those are inferences. It takes
-files that arrive after the file was set aside. A wrong choice can then take its neighbors with it,
-or all of a fixed clock's files. A dry run shows that, and `--put-back` undoes it.
+**Should a day or hour that's prepared in `ambiguous` outlast the logs of its repeated hour?** It
+doesn't. Once such a log is refiled, the empty folder looks just like one that an interrupted run
+left, so the next run removes it, and `ambiguous` too if that's then empty. Keeping it would mean
+never clearing those. An `ambiguous` that's prepared with nothing in it does stay.
+
+**Should a runner outside a setgid tree's group refuse to make a day that needs an ACL of its own?**
+It doesn't. Linux lets it keep the ACL or the setgid bit, and it keeps the ACL. It then can't give
+the group to that day's hours, so only the runner may be able to read them. A default ACL on the
+tree avoids that, as does adding the runner to the group.
 
 ## Rules that must always hold
 1. No log is ever lost, overwritten or changed, whatever fails and whenever.
@@ -53,6 +58,8 @@ or all of a fixed clock's files. A dry run shows that, and `--put-back` undoes i
 - A history can't name a machine whose name has a space or a `#` in it, or isn't UTF-8.
 - A file that `--settle` names is planned as if it were already refiled at that time. So the same run
   refiles the neighbors that this settles, and a fixed clock takes that file's offset.
+- A choice overrules a measured pace, and a guess at a fixed clock's offset, since the operator has
+  read the log. So a wrong one can take its neighbors with it, or all of a fixed clock's files.
 - A choice is refused if its machine would be left alone, if it doesn't fit the clock that `--clock`
   or a history gives, or if its target is taken. Unless one of a machine's choices doesn't fit its
   clock, a refusal over that machine names them all.
