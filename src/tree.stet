@@ -62,8 +62,9 @@ fn is_seen_empty(root: io.Folder, path: Str) -> Bool {
 // A draft that couldn't be read is among the strays, but is gone after a run if it was empty.
 pub fn strays_left(root: io.Folder, strays: [Text]) -> List<Text> {
   claim if succeeds {
-    (every path in strays { result.has(path) or is_draft(path) })
-      and every path in result { strays.has(path) }
+    (every path in result { strays.has(path) }) and every path in strays {
+      result.has(path) or (is_draft(path) and io.Folder.exists(_, path) returned false)
+    }
   }
 
   var left = List<Text>()
@@ -155,7 +156,7 @@ pub fn carry_out(
   // A move is only said to have gone as planned if its rename succeeded.
   claim if succeeds { are_true_outcomes(result, decisions) }
 
-  // An interrupted run may have left any that was scanned unsynced.
+  // An interrupted run may have left any folder unsynced.
   folders = Set.of(target_folders(decisions) + scanned).keys()
   var made = List<Text>()
   unmade = make_folders(root, decisions, edit made)
@@ -179,8 +180,8 @@ pub fn carry_out(
   outcomes
 }
 
-// Returns the outcome for the files of each folder that couldn't be made, and adds the others to
-// `made` if they're new.
+// Returns the outcome for the files of each folder that couldn't be made. Each that it does make is
+// added to `made`.
 fn make_folders(
   root: io.Folder,
   decisions: [Decision],
@@ -250,6 +251,7 @@ fn make_folder(root: io.Folder, folder: Str, model: io.Folder) -> Bool {
   })
 }
 
+// Returns a draft with the model's owner and permissions, or none if something else has the name.
 fn draft_like(parent: io.Folder, model: io.Folder) -> io.Folder? {
   wanted = file_details.metadata_of(model)
   draft = try make_draft(parent, 0o700)
@@ -259,9 +261,8 @@ fn draft_like(parent: io.Folder, model: io.Folder) -> io.Folder? {
   can_inherit = is_setgid(wanted) and is_setgid(inherited) and inherited.group == wanted.group
   if not can_inherit or is_setgid(file_details.metadata_of(draft)) { return draft }
 
-  // Linux clears the setgid bit when a user outside the group sets a mode or an ACL, and new
-  // folders below would then lose the group. Such a user has to make the folder with its final
-  // mode.
+  // Linux clears the setgid bit when a user outside the group sets a mode or an ACL, and folders
+  // below would then lose the group. So such a user has to make it with its final mode.
   second = try make_draft(parent, wanted.mode & ~setgid_bit)
   copy_access(model, second)
   second
@@ -269,7 +270,7 @@ fn draft_like(parent: io.Folder, model: io.Folder) -> io.Folder? {
 
 fn is_setgid(folder: Metadata) -> Bool { (folder.mode & setgid_bit) != 0 }
 
-// Returns none if something else has the name. Anyone who can write in the parent can give it to
+// Returns none unless the draft is new. Anyone who can write in the parent can give its name to
 // someone else's folder, which mustn't get a new owner.
 fn make_draft(parent: io.Folder, mode: Int) -> io.Folder? {
   // In a sticky folder, removing another user's is denied even if it isn't empty.
