@@ -1,15 +1,7 @@
 # Notes
 
 ## Open questions
-**Should a day or hour that's prepared in `ambiguous` outlast the logs of its repeated hour?** It
-doesn't. Once such a log is refiled, the empty folder looks just like one that an interrupted run
-left, so the next run removes it, and `ambiguous` too if that's then empty. Keeping it would mean
-never clearing those. An `ambiguous` that's prepared with nothing in it does stay.
-
-**Should a runner outside a setgid tree's group refuse to make a day that needs an ACL of its own?**
-It doesn't. Linux lets it keep the ACL or the setgid bit, and it keeps the ACL. It then can't give
-the group to that day's hours, so only the runner may be able to read them. A default ACL on the
-tree avoids that, as does adding the runner to the group.
+There are none.
 
 ## Rules that must always hold
 1. No log is ever lost, overwritten or changed, whatever fails and whenever.
@@ -103,7 +95,8 @@ tree avoids that, as does adding the runner to the group.
   different rights from everyone else, then only the runner gets any.
 - A runner outside the old group can give it only by inheritance, from a setgid parent in that group.
   The new folder is then setgid if the old one is, unless it needs an ACL or rights that it can't
-  inherit. Linux clears the bit when such a runner sets those.
+  inherit. Linux clears the bit when such a runner sets those. The runner then keeps the ACL, and
+  can't give the group to the folders that it makes inside that one.
 - A new folder's own ACL is copied from the old one. Its default ACL, which governs files that are
   made in it later, is its parent's.
 - Until it has its owner and permissions, a new folder is named `.refile-draft`. An interrupted run
@@ -122,6 +115,6 @@ tree avoids that, as does adding the runner to the group.
 - A run removes a folder that it has made itself, if no file could move into it and rule 9 allows.
 - An empty day or hour in `ambiguous` is taken for an interrupted run's, and removed, if a refiled
   log could have been set aside there: it, or its machine's first file, has a time that the clocks
-  skip or repeat. `ambiguous` itself goes only along with what was in it, so an interrupted run may
-  leave that.
+  skip or repeat. That holds even if someone has prepared it. `ambiguous` itself goes only along with
+  what was in it, so an interrupted run may leave that.
 - A run refuses to start while another is using the tree. Dry runs may share it.
