@@ -1696,3 +1696,146 @@ test "but a run clears what an interrupted one left of the ambiguous folder" wit
     expect not has_folder("ambiguous")
   })
 }
+
+const table_of_2026 = """
+  from 2026-01-01 +01:00
+  2026-03-29T01:00:00Z +02:00
+  2026-10-25T01:00:00Z +01:00
+  until 2026-12-31
+  """
+
+// Has this table in place of the Dutch one.
+fn with_table(table: Str, paths: [Str], scene: fn()) {
+  with_logs(paths, () => {
+    write_file("table", table)
+    scene()
+  })
+}
+
+test "the example in README.md prints what it shows" with scenarios {
+  paths: List<Str> = [
+    "2026-10-25/02/belt1_024000_41.log",
+    "2026-10-25/02/belt1_021000_42.log",
+    "2026-10-25/02/belt2_023000_7.log",
+    "2026-03-29/01/belt3_013000_1.log",
+    "2026-03-29/02/belt3_023000_2.log",
+  ]
+  with_table(table_of_2026, paths, () => {
+    stdout = lines([
+      "belt1: changes its clock (it made the change of 2026-10-25T01:00:00Z)",
+      "belt2: {assumed}",
+      "belt3: never changes its clock, which is taken to be on +01:00 "
+        + "(it missed the change of 2026-03-29T01:00:00Z)",
+      "set aside: {belt2_aside}: {earlier_time} or {later_time}",
+      "4 refiled, 0 already refiled, 1 ambiguous, 0 left alone",
+    ])
+    expect run_command("table logs") == CommandResult { exit_code: 1, stdout }
+  })
+}
+
+test "one run both brings a file back from ambiguous and reports a taken target" with scenarios {
+  refiled = "2026-07-01/10/belt1_100000Z_1_was+0200.log"
+  sent_again = "2026-07-01/12/belt1_120000_1.log"
+  paths: List<Str> = [belt2_aside, "2026-10-25/02/belt2_021500_8.log", refiled, sent_again]
+  with_table(table_of_2026, paths, () => {
+    stdout = lines([
+      "belt1: {assumed}",
+      "belt2: changes its clock (it made the change of 2026-10-25T01:00:00Z)",
+      "left alone: {sent_again}: something else is at {refiled}",
+      "2 refiled, 1 already refiled, 0 ambiguous, 1 left alone",
+    ])
+    expect run_command("table logs") == CommandResult { exit_code: 1, stdout }
+  })
+}
+
+test "choices that would give a fixed clock two offsets are refused" with scenarios {
+  paths: List<Str> = ["2026-03-29/02/belt5_023000_1.log", "2026-07-01/12/belt5_120000_2.log"]
+  spring = "ambiguous/2026-03-29/02/belt5_023000_1_20260329T003000Z-or-20260329T013000Z.log"
+  summer = "ambiguous/2026-07-01/12/belt5_120000_2_20260701T100000Z-or-20260701T110000Z.log"
+  fixed = "belt5: never changes its clock, which is taken to be on"
+  missed = "(it missed the change of 2026-03-29T01:00:00Z)"
+  with_table(table_of_2026, paths, () => {
+    in_doubt = lines([
+      "{fixed} +02:00 or +01:00 {missed}",
+      "set aside: {spring}: 2026-03-29T00:30:00Z or 2026-03-29T01:30:00Z",
+      "set aside: {summer}: 2026-07-01T10:00:00Z or 2026-07-01T11:00:00Z",
+      "0 refiled, 0 already refiled, 2 ambiguous, 0 left alone",
+    ])
+    expect run_command("table logs") == CommandResult { exit_code: 1, stdout: in_doubt }
+
+    both = "--settle {spring}=2026-03-29T00:30:00Z --settle {summer}=2026-07-01T11:00:00Z"
+    expect run_command("{both} table logs") == refused(
+      "--settle {spring}, {summer}: belt5 would be left alone, since "
+        + "2026-07-01/11/belt5_110000Z_2_was+0100.log was refiled by a clock that no longer fits"
+    )
+
+    stdout = lines([
+      "move: {spring} -> 2026-03-29/01/belt5_013000Z_1_was+0100.log",
+      "move: {summer} -> 2026-07-01/11/belt5_110000Z_2_was+0100.log",
+      "{fixed} +01:00 {missed}",
+      "2 refiled, 0 already refiled, 0 ambiguous, 0 left alone",
+      was_dry,
+    ])
+    expect run_command("--dry-run --settle {spring}=2026-03-29T01:30:00Z table logs")
+      == CommandResult { stdout }
+  })
+}
+
+test "each machine's line says what its clock rests on, or why it's left alone" with scenarios {
+  paths: List<Str> = [
+    "1970-01-01/00/belt1_000005_1.log",
+    "2026-07-01/12/belt1_120000_2.log",
+    "2026-03-29/02/belt2_023000_1.log",
+    "2026-10-25/02/belt2_024000_2.log",
+    "2026-10-25/02/belt2_020500_3.log",
+    "2026-03-29/02/belt3_023000_1.log",
+    "2026-12-01/10/belt4_100000Z_1_was+0200.log",
+    "2026-12-02/12/belt4_120000_2.log",
+    "2026-10-25/02/belt6_023000_1.log",
+    "2026-10-25/02/belt7_023000_1.log",
+  ]
+  with_table(table_of_2026, paths, () => {
+    write_file("history", "belt7 +01:00\n")
+    stdout = lines([
+      "move: {paths[7]} -> 2026-12-02/10/belt4_100000Z_2_was+0200.log",
+      "move: {paths[8]} -> 2026-10-25/01/belt6_013000Z_1_was+0100.log",
+      "move: {paths[9]} -> 2026-10-25/01/belt7_013000Z_1_was+0100.log",
+      "belt1: left alone, since the table doesn't cover {paths[0]}",
+      "belt2: left alone, since it seems to have made the change of 2026-10-25T01:00:00Z, but "
+        + "missed that of 2026-03-29T01:00:00Z",
+      "belt3: left alone, since {paths[5]} has a time that the clocks skipped",
+      "belt4: never changes its clock, which is taken to be on +02:00 (as in an earlier run)",
+      "belt6: never changes its clock, which is taken to be on +01:00 (as --clock says)",
+      "belt7: follows its history: +01:00 (1 file)",
+      "3 refiled, 1 already refiled, 0 ambiguous, 6 left alone",
+      was_dry,
+    ])
+    expect run_command("--dry-run --clock belt3=changing --clock belt6=+01:00 {by_history}")
+      == CommandResult { exit_code: 1, stdout }
+    expect run_command("--clock belt7=+01:00 {by_history}")
+      == refused("--clock and --history both name belt7")
+  })
+}
+
+test "a zone behind universal time by part of an hour is refiled into later folders"
+    with scenarios {
+  table = "from 2026-07-01 -02:30\n2026-11-01T04:30:00Z -03:30\nuntil 2026-12-31\n"
+  paths: List<Str> = [
+    "2026-11-01/01/belt1_014000_098.log",
+    "2026-11-01/01/belt1_011000_099.log",
+    "2026-11-01/01/belt1_011000_099.toc",
+    "2026-12-31/22/belt1_220000_100.log.gz",
+  ]
+  with_table(table, paths, () => {
+    stdout = lines([
+      "move: {paths[0]} -> 2026-11-01/04/belt1_041000Z_098_was-0230.log",
+      "move: {paths[1]} -> 2026-11-01/04/belt1_044000Z_099_was-0330.log",
+      "move: {paths[2]} -> 2026-11-01/04/belt1_044000Z_099_was-0330.toc",
+      "move: {paths[3]} -> 2027-01-01/01/belt1_013000Z_100_was-0330.log.gz",
+      "belt1: changes its clock (it made the change of 2026-11-01T04:30:00Z)",
+      "4 refiled, 0 already refiled, 0 ambiguous, 0 left alone",
+      was_dry,
+    ])
+    expect run_command("--dry-run table logs") == CommandResult { stdout }
+  })
+}
