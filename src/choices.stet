@@ -1,9 +1,8 @@
 // The times that the operator has chosen for files that were set aside.
 import ./changes { Table }
-import ./clocks { Clock }
-import ./history { History }
 import ./machine
 import ./names { Log, LogFile }
+import ./operator { Told }
 import ./times { Offset }
 
 // The file is where an earlier run put it, and is to be refiled by this offset.
@@ -103,33 +102,20 @@ pub fn parse(settings: [Text]) -> Choices {
 }
 
 // Whether any clock that the operator gives the file shows its reading at the chosen time.
-spec fn Choice.fits(
-  self,
-  table: Table,
-  told: Map<Text, Clock>,
-  histories: Map<Text, History>,
-) -> Bool {
-  if histories.get(@file.log.machine) is some(history) {
-    machine.fits_history(history, table, @file.log, :refiled(@offset))
-  } else if told.get(@file.log.machine) is some(clock) {
-    machine.fits_clock(clock, table, @file.log, :refiled(@offset))
+spec fn Choice.fits(self, table: Table, told: Map<Text, Told>) -> Bool {
+  if told.get(@file.log.machine) is some(said) {
+    machine.fits_history(said.history, table, @file.log, :refiled(@offset))
   }
 }
 
 // Fails unless each choice's file is in the tree, and fits any clock that the operator gives it.
-pub fn Choices.check(
-  self,
-  files: [LogFile],
-  table: Table,
-  told: Map<Text, Clock>,
-  histories: Map<Text, History>,
-) {
+pub fn Choices.check(self, files: [LogFile], table: Table, told: Map<Text, Told>) {
   claim if succeeds {
     every _, choice in @by_log { files.has(choice.file) or files.has(choice.settled()) }
   }
 
   claim if succeeds {
-    every _, choice in @by_log { choice.fits(table, told, histories) }
+    every _, choice in @by_log { choice.fits(table, told) }
   }
 
   // The same command has to finish an interrupted run, which may have settled the file already.
@@ -146,12 +132,12 @@ pub fn Choices.check(
 
   for log, choice in @by_log {
     if not present.has(log) { fail choice.bad(:missing) }
-    given = histories.get(log.machine)?.clock_of(log) else copy told.get(log.machine)
-    if given is some(clock) and clock.is_misfit(choice.settled(), table) {
+    if told.get(log.machine) is some(said)
+        and said.history.clock_of(log).is_misfit(choice.settled(), table) {
       fail choice.bad(:wrong_clock)
     }
 
-    prove choice.fits(table, told, histories)
+    prove choice.fits(table, told)
   }
 }
 

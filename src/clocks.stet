@@ -39,11 +39,6 @@ pub fn parse(text: Str) -> Clock? {
   if text == "changing" { :changing } else { :fixed([try times.parse_offset(text)]) }
 }
 
-pub fn as_told(clock: Clock, files: [LogFile], table: Table) -> Finding {
-  check_refiled(files, clock, table)
-  Finding { clock, basis: :operator }
-}
-
 // Files that were refiled by this finding lead to the same clock again, so an interrupted run can
 // be finished by another.
 pub fn find(files: [LogFile], table: Table) -> Finding {

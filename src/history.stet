@@ -50,6 +50,21 @@ pub table Problem | message: Str {
 
 pub data BadHistory { line_number: Int, problem: Problem }
 
+// Whether this history gives every file that clock, in one series.
+pub spec fn History.is_just(self, clock: Clock) -> Bool {
+  @restarts.is_empty() and @stretches.size == 1 and @stretches[0].clock == clock
+}
+
+// Returns the history of a machine that has always had this clock, and whose counter never
+// restarts.
+pub fn History.of_clock(take clock: Clock) -> History {
+  claim result.is_just(old clock)
+
+  History { restarts: [], stretches: [Stretch { clock }] }
+}
+
+pub fn History.first_clock(self) -> read Clock { @stretches[0].clock }
+
 pub fn History.series_of(self, log: Log) -> Size {
   // It's that of the last restart at or before the reading, or else the first.
   claim result <= @restarts.size
@@ -70,7 +85,7 @@ pub fn History.stretch_of(self, log: Log) -> Size {
   @stretches.partition_point(stretch => stretch.has_begun_by(series, log.counter)) - 1
 }
 
-pub fn History.clock_of(self, log: Log) -> Clock { @stretches[@stretch_of(log)].clock }
+pub fn History.clock_of(self, log: Log) -> read Clock { @stretches[@stretch_of(log)].clock }
 
 // Whether the first file is in an earlier series, or has a lower counter in the same one.
 pub spec fn History.puts_before(self, first: Log, second: Log) -> Bool {
@@ -91,8 +106,7 @@ fn Stretch.has_begun_by(self, series: Size, counter: Counter) -> Bool {
 // Takes the words that follow the machine's name on its first line.
 fn begin(words: [Str]) -> History {
   [text] = words else fail Problem.no_first_line
-  clock = clocks.parse(text) else fail Problem.no_first_line
-  History { restarts: [], stretches: [Stretch { clock }] }
+  History.of_clock(clocks.parse(text) else fail Problem.no_first_line)
 }
 
 // Takes those on a later line.

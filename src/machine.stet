@@ -61,9 +61,8 @@ pub spec fn could_be_true(times: [Instant], files: [LogFile], clock: Clock, tabl
     }
 }
 
-// The clock that the operator gives or the files show. It's none if they contradict each other.
-pub spec fn clock_of(files: [LogFile], table: Table, told: Clock?) -> Clock? {
-  if told is some(clock) { return clock }
+// The clock that the files show. It's none if they contradict each other.
+pub spec fn clock_of(files: [LogFile], table: Table) -> Clock? {
   if clocks.find(files, table) returns found { found.clock } else { none }
 }
 
@@ -139,8 +138,8 @@ pub spec fn could_be_history(
     }
 }
 
-// `told` is the clock that the operator says the machine has.
-pub fn settle(files: [LogFile], table: Table, told: Clock? = none) -> Settled {
+// Reads the files by the clock that they show.
+pub fn settle(files: [LogFile], table: Table) -> Settled {
   require not files.is_empty()
 
   claim if succeeds {
@@ -158,13 +157,13 @@ pub fn settle(files: [LogFile], table: Table, told: Clock? = none) -> Settled {
 
   // Every file fits the clock that it reports, even one that an earlier run refiled.
   claim if succeeds {
-    clock_of(files, table, told) == result.finding.clock and every i in 0..files.size {
+    clock_of(files, table) == result.finding.clock and every i in 0..files.size {
       fits_clock(result.finding.clock, table, files[i].log, result.places[i])
     }
   }
 
   // Whatever the true times are, each file is refiled at its own, or else set aside with it.
-  claim if clock_of(files, table, told) is some(clock) and can_read(files, clock, table) {
+  claim if clock_of(files, table) is some(clock) and can_read(files, clock, table) {
     every truth: List<Instant> {
       if could_be_true(truth, files, clock, table) {
         succeeds and every i in 0..files.size { admits(files[i].log, result.places[i], truth[i]) }
@@ -173,12 +172,7 @@ pub fn settle(files: [LogFile], table: Table, told: Clock? = none) -> Settled {
   }
 
   check_covered(files, table)
-  finding = if told is some(clock) {
-    clocks.as_told(clock, files, table)
-  } else {
-    clocks.find(files, table)
-  }
-
+  finding = clocks.find(files, table)
   possible = files.map(file => possible_times(file, finding.clock, table))
   gaps = clock_gaps(files, possible, finding.clock, table)
   Settled { finding, places: places(files, possible, gaps) }

@@ -18,8 +18,8 @@ fn places_text(files: [LogFile], found: [Place]) -> Text {
 
 fn outcome(files: [LogFile]) -> Text { places_text(files, settle(files, dutch()).places) }
 
-fn trouble(files: [LogFile], told: Clock? = none) -> Trouble? {
-  _ = settle(files, dutch(), told) catch Trouble(e) { return e }
+fn trouble(files: [LogFile]) -> Trouble? {
+  _ = settle(files, dutch()) catch Trouble(e) { return e }
   none
 }
 
@@ -75,19 +75,19 @@ test "so is one with a file that the table doesn't cover" {
 
 test "a clock that's said to change can't show the hour that's skipped" {
   files = files_on(spring, "01:30 02:30")
-  expect settle(files, dutch(), told: :changing) fails Trouble.skipped_hour(_)
+  expect followed(files, ["changing"]) fails Trouble.skipped_hour(_)
 }
 
 test "the first refiled file that a given clock doesn't fit is named, ahead of any disorder" {
   var files = files_on("2026-06-01", "13:00 09:00 11:00 11:01")
   files[1].place = :refiled(7_200)
   for edit file in files[2..] { file.place = :refiled(3_600) }
-  (told, first) = each((Clock.changing, 2), (Clock.fixed([7_200]), 2), (Clock.fixed([3_600]), 1))
-  expect trouble(files, told) == :refiled_otherwise(files[first])
+  (told, first) = each(("changing", 2), ("+02:00", 2), ("+01:00", 1))
+  expect trouble_following(files, [told]) == :refiled_otherwise(files[first])
 
   // Only a file that the table doesn't cover comes before it.
   files[3].log.reading = samples.shown("2028-01-01 12:00")
-  expect trouble(files, told) == :not_covered(files[3])
+  expect trouble_following(files, [told]) == :not_covered(files[3])
 }
 
 test "a clock that never changed keeps its offset" {

@@ -7,6 +7,7 @@ import ./choices { BadChoice, Choices }
 import ./clocks { Clock }
 import ./history { History }
 import ./names { LogFile }
+import ./operator { Told }
 import ./plan { Decision, Machine }
 import ./report { Report }
 import ./times
@@ -70,17 +71,17 @@ fn read_histories(given: cli.File?, table: Table) -> Map<Text, History> {
 }
 
 fn parse_clocks(settings: [Text]) -> Map<Text, Clock> {
-  var told = Map<Text, Clock>()
+  var given = Map<Text, Clock>()
   for setting in settings {
     (machine, text) = setting.cut_last('=')
     clock = clocks.parse(text else "")
       else fail not_started("--clock {setting}: expected MACHINE=changing or MACHINE=+HH:MM")
 
-    if told.has(machine) { fail not_started("--clock is given twice for {machine}") }
-    told[machine] = clock
+    if given.has(machine) { fail not_started("--clock is given twice for {machine}") }
+    given[machine] = clock
   }
 
-  told
+  given
 }
 
 // If a mistyped name were ignored, the machine that was meant would be refiled by the wrong clock.
@@ -137,6 +138,13 @@ spec fn has_found_something() -> Bool {
   any tree.scan returned found { not found.files.is_empty() or not found.strays.is_empty() }
 }
 
+// Whether this is what --clock and the history file say.
+spec fn is_as_told(told: Map<Text, Told>) -> Bool {
+  any parse_clocks returned by_option {
+    any read_histories returned histories { operator.says_just(told, by_option, histories) }
+  }
+}
+
 fn run(options: Options) -> Report {
   // A dry run changes nothing.
   claim if options.dry_run { tree.carry_out never called }
@@ -146,12 +154,11 @@ fn run(options: Options) -> Report {
   claim before tree.carry_out(_, decisions, _, _) {
     any tree.scan returned found {
       if options.put_back.is_empty() {
-        any plan.make(files, table, told, histories, chosen) returned planned {
+        any plan.make(files, table, told, chosen) returned planned {
           decisions == planned.decisions
             and files == found.files
             and (any read_table returned given { table == given })
-            and (any parse_clocks returned given { identical(told, given) })
-            and (any read_histories returned given { identical(histories, given) })
+            and is_as_told(told)
             and (any choices.parse(settings) returned given {
               settings == options.settle and identical(chosen, given)
             })
@@ -199,11 +206,10 @@ fn run(options: Options) -> Report {
 
   // Nothing is changed unless every choice has been checked, and is in the plan.
   claim before tree.carry_out(_, decisions, _, _) {
-    any Choices.check(chosen, files, table, told, histories) returned _ {
+    any Choices.check(chosen, files, table, told) returned _ {
       (any tree.scan returned found { files == found.files })
         and (any read_table returned given { table == given })
-        and (any parse_clocks returned given { identical(told, given) })
-        and (any read_histories returned given { identical(histories, given) })
+        and is_as_told(told)
         and (any choices.parse returned given { identical(chosen, given) })
         and every decision in decisions {
           if chosen.for_file(decision.file) is some(choice) {
@@ -241,12 +247,12 @@ fn run(options: Options) -> Report {
   claim if succeeds { has_found_something() }
   claim before tree.carry_out(_, _, _, _) { has_found_something() }
 
-  told = parse_clocks(options.clock)
+  by_option = parse_clocks(options.clock)
   chosen = choices.parse(options.settle) catch e { fail refusal_of(e) }
   table = read_table(options.table)
   histories = read_histories(options.history, table)
-  if told.keys().first_where(machine => histories.has(machine)) is some(machine) {
-    fail not_started("--clock and --history both name {machine}")
+  told = operator.combine(by_option, histories) catch e {
+    fail not_started("--clock and --history both name {e.machine}")
   }
 
   root = open_tree(options) catch e { fail not_started(e.unquoted()) }
@@ -255,14 +261,14 @@ fn run(options: Options) -> Report {
   }
 
   contents = tree.scan(root) catch e { fail not_started(e.unquoted()) }
-  check_machines(told.keys() + histories.keys() + options.put_back, contents.files)
-  chosen.check(contents.files, table, told, histories) catch e { fail refusal_of(e) }
+  check_machines(told.keys() + options.put_back, contents.files)
+  chosen.check(contents.files, table, told) catch e { fail refusal_of(e) }
   if contents.files.is_empty() and contents.strays.is_empty() {
     fail not_started("the tree has no log files")
   }
 
   planned = if options.put_back.is_empty() {
-    plan.make(take contents.files, table, told, histories, chosen)
+    plan.make(take contents.files, table, told, chosen)
   } else {
     plan.put_back(contents.files, options.put_back)
   }

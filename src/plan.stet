@@ -5,6 +5,7 @@ import ./clocks { Clock, Finding }
 import ./history { History }
 import ./machine
 import ./names { Log, LogFile, Place }
+import ./operator { Told }
 import ./times { Instant }
 import ./trouble { Trouble }
 
@@ -31,10 +32,10 @@ pub fn Decision.folder(self) -> Text { @file.log.folder(@to) }
 pub fn Decision.target(self) -> Text { @file.log.path(@to) }
 
 // Whether both files are one machine's, and it wrote the first before the second.
-spec fn comes_before(first: Log, second: Log, histories: Map<Text, History>) -> Bool {
+spec fn comes_before(first: Log, second: Log, told: Map<Text, Told>) -> Bool {
   first.machine == second.machine
-    and if histories.get(first.machine) is some(history) {
-      history.puts_before(first, second)
+    and if told.get(first.machine) is some(said) {
+      said.history.puts_before(first, second)
     } else {
       first.counter < second.counter
     }
@@ -47,10 +48,10 @@ spec fn keeps_order(first: Decision, second: Decision) -> Bool {
   }
 }
 
-spec fn all_keep_order(decisions: [Decision], histories: Map<Text, History>) -> Bool {
+spec fn all_keep_order(decisions: [Decision], told: Map<Text, Told>) -> Bool {
   every first in decisions {
     every second in decisions {
-      if comes_before(first.file.log, second.file.log, histories) { keeps_order(first, second) }
+      if comes_before(first.file.log, second.file.log, told) { keeps_order(first, second) }
     }
   }
 }
@@ -99,15 +100,9 @@ pub spec fn takes_choices(machines: [Machine], decisions: [Decision], chosen: Ch
 }
 
 // Whether one machine's decisions are what its verdict says, and go by the right clock.
-spec fn follows_verdict(
-  own: [Decision],
-  verdict: Verdict,
-  table: Table,
-  told: Clock?,
-  chosen: Choices,
-) -> Bool {
+spec fn follows_verdict(own: [Decision], verdict: Verdict, table: Table, chosen: Choices) -> Bool {
   match verdict {
-    :settled(finding) => machine.clock_of(believed_files(own, chosen), table, told) == finding.clock
+    :settled(finding) => machine.clock_of(believed_files(own, chosen), table) == finding.clock
       and every decision in own {
         machine.fits_clock(finding.clock, table, decision.file.log, decision.to)
       }
@@ -119,15 +114,9 @@ spec fn follows_verdict(
 // Whatever true times one machine's files could have, each is refiled at its own, or else set aside
 // with it. So a machine that the table covers is only left alone if no clock or no times fit it, or
 // its clock doesn't fit a refiled file.
-spec fn finds_true_times(
-  own: [Decision],
-  verdict: Verdict,
-  table: Table,
-  told: Clock?,
-  chosen: Choices,
-) -> Bool {
+spec fn finds_true_times(own: [Decision], verdict: Verdict, table: Table, chosen: Choices) -> Bool {
   files = believed_files(own, chosen)
-  if machine.clock_of(files, table, told) is some(clock) and machine.can_read(files, clock, table) {
+  if machine.clock_of(files, table) is some(clock) and machine.can_read(files, clock, table) {
     every truth: List<Instant> {
       if machine.could_be_true(truth, files, clock, table) {
         verdict is :settled(_)
@@ -147,14 +136,13 @@ spec fn is_decided_rightly(
   own: [Decision],
   verdict: Verdict,
   table: Table,
-  told: Clock?,
   chosen: Choices,
 ) -> Bool {
   opaque
   not own.is_empty()
     and is_in_counter_order(own)
-    and follows_verdict(own, verdict, table, told, chosen)
-    and finds_true_times(own, verdict, table, told, chosen)
+    and follows_verdict(own, verdict, table, chosen)
+    and finds_true_times(own, verdict, table, chosen)
 }
 
 spec fn is_tallied(tallies: [Tally], files: [LogFile], history: History) -> Bool {
@@ -164,30 +152,39 @@ spec fn is_tallied(tallies: [Tally], files: [LogFile], history: History) -> Bool
   }
 }
 
-// What `is_decided_rightly` says, for a machine that has a history.
+// Whether the verdict gives the clock that --clock does, or counts the files in each stretch.
+spec fn tells_of(verdict: Verdict, files: [LogFile], told: Told) -> Bool {
+  match told.source {
+    :clock_option => verdict is :settled(finding) and told.history.is_just(finding.clock)
+    :history_file => verdict is :followed(tallies) and is_tallied(tallies, files, told.history)
+  }
+}
+
+// What `is_decided_rightly` says, for a machine that the operator has told of.
 spec fn is_followed_rightly(
   own: [Decision],
   verdict: Verdict,
   table: Table,
-  history: History,
+  told: Told,
   chosen: Choices,
 ) -> Bool {
   opaque
+  history = told.history
   files = believed_files(own, chosen)
   history.orders(files)
     and match verdict {
-      :followed(tallies) => is_tallied(tallies, own.map(decision => decision.file), history)
+      :followed(_) | :settled(_) => tells_of(verdict, own.map(decision => decision.file), told)
         and machine.can_follow(files, history, table)
         and every decision in own {
           machine.fits_history(history, table, decision.file.log, decision.to)
         }
       :left_alone(_) => every decision in own { decision.to == decision.file.place }
-      :settled(_) | :put_back => false
+      :put_back => false
     }
     and every truth: List<Instant> {
       if machine.can_follow(files, history, table)
           and machine.could_be_history(truth, files, history, table) {
-        verdict is :followed(_)
+        verdict is not :left_alone(_)
           and every i in 0..own.size { machine.admits(own[i].file.log, own[i].to, truth[i]) }
       }
     }
@@ -197,14 +194,13 @@ spec fn is_right_for(
   listed: Machine,
   own: [Decision],
   table: Table,
-  told: Map<Text, Clock>,
-  histories: Map<Text, History>,
+  told: Map<Text, Told>,
   chosen: Choices,
 ) -> Bool {
-  if histories.get(listed.name) is some(history) {
-    is_followed_rightly(own, listed.verdict, table, history, chosen)
+  if told.get(listed.name) is some(said) {
+    is_followed_rightly(own, listed.verdict, table, said, chosen)
   } else {
-    is_decided_rightly(own, listed.verdict, table, told.get(listed.name), chosen)
+    is_decided_rightly(own, listed.verdict, table, chosen)
   }
 }
 
@@ -216,13 +212,12 @@ spec fn all_decided_rightly(
   machines: [Machine],
   decisions: [Decision],
   table: Table,
-  told: Map<Text, Clock>,
-  histories: Map<Text, History>,
+  told: Map<Text, Told>,
   chosen: Choices,
 ) -> Bool {
   opaque
   every listed in machines {
-    is_right_for(listed, decisions_for(listed.name, decisions), table, told, histories, chosen)
+    is_right_for(listed, decisions_for(listed.name, decisions), table, told, chosen)
   }
 }
 
@@ -232,13 +227,11 @@ spec fn lists_every_machine(machines: [Machine], decisions: [Decision]) -> Bool 
   }
 }
 
-// `told` and `histories` have what the operator knows, by machine. A chosen file isn't moved if its
-// machine is left alone.
+// A chosen file isn't moved if its machine is left alone.
 pub fn make(
   take files: List<LogFile>,
   table: Table,
-  told: Map<Text, Clock> = Map(),
-  histories: Map<Text, History> = Map(),
+  told: Map<Text, Told> = Map(),
   chosen: Choices = Choices(),
 ) -> Plan {
   // Every file gets a decision, and no refiled file is moved again.
@@ -246,11 +239,11 @@ pub fn make(
   claim shifts_none_twice(result.decisions)
 
   // No file is refiled out of the order of its machine's series and counters.
-  claim all_keep_order(result.decisions, histories)
+  claim all_keep_order(result.decisions, told)
 
   // Every machine gets a verdict, and its files get their true times.
   claim lists_every_machine(result.machines, result.decisions)
-  claim all_decided_rightly(result.machines, result.decisions, table, told, histories, chosen)
+  claim all_decided_rightly(result.machines, result.decisions, table, told, chosen)
   claim takes_choices(result.machines, result.decisions, chosen)
 
   claim if every file in old files { file.is_nameable() } { all_nameable(result.decisions) }
@@ -258,7 +251,7 @@ pub fn make(
   files.sort_by(file => {
     (
       file.log.machine[..],
-      series_of(file.log, histories),
+      series_of(file.log, told),
       file.log.counter,
       file.log.reading.seconds,
       chosen.is_copy(file),  // The first of them to be moved gets the target.
@@ -268,14 +261,14 @@ pub fn make(
   var machines = List<Machine>(), decisions = List<Decision>(), start: Size = 0
   while start < files.size {
     invariant start <= files.size and decisions.map(decision => decision.file) == files[..start]
-    invariant shifts_none_twice(decisions) and all_keep_order(decisions, histories)
+    invariant shifts_none_twice(decisions) and all_keep_order(decisions, told)
     invariant every i in 0..start {
       every j in start..files.size { files[i].log.machine != files[j].log.machine }
     }
 
     invariant keeps_nameable(decisions)
     invariant lists_every_machine(machines, decisions)
-    invariant all_decided_rightly(machines, decisions, table, told, histories, chosen)
+    invariant all_decided_rightly(machines, decisions, table, told, chosen)
     invariant takes_choices(machines, decisions, chosen)
     invariant every listed in machines {
       every j in start..files.size { listed.name != files[j].log.machine }
@@ -283,24 +276,15 @@ pub fn make(
 
     name = files[start].log.machine
     count = files[start..].find_where(file => file.log.machine != name) else files.size - start
-    (verdict, own) = if histories.get(name) is some(history) {
-      decide_by_history(files[start..start + count], table, history, chosen)
+    (verdict, own) = if told.get(name) is some(said) {
+      decide_as_told(files[start..start + count], table, said, chosen)
     } else {
-      decide(files[start..start + count], table, told.get(name), chosen)
+      decide(files[start..start + count], table, chosen)
     }
 
     prove every decision in own { decision.file.log.machine == name }
     prove every decision in decisions { decision.file.log.machine != name }
-    proof one_more_machine(
-      machines,
-      decisions,
-      Machine { name, verdict },
-      own,
-      table,
-      told,
-      histories,
-      chosen,
-    )
+    proof one_more_machine(machines, decisions, Machine { name, verdict }, own, table, told, chosen)
     machines.push(Machine { name, verdict })
     decisions.append(own)
     start += count
@@ -310,17 +294,12 @@ pub fn make(
 }
 
 // A machine that has no history has one series.
-fn series_of(log: Log, histories: Map<Text, History>) -> Size {
-  if histories.get(log.machine) is some(history) { history.series_of(log) } else { 0 }
+fn series_of(log: Log, told: Map<Text, Told>) -> Size {
+  if told.get(log.machine) is some(said) { said.history.series_of(log) } else { 0 }
 }
 
 // Takes one machine's files.
-fn decide(
-  files: [LogFile],
-  table: Table,
-  told: Clock?,
-  chosen: Choices,
-) -> (Verdict, List<Decision>) {
+fn decide(files: [LogFile], table: Table, chosen: Choices) -> (Verdict, List<Decision>) {
   require not files.is_empty()
   proved require every i in 0..files.size {
     every j in i..files.size { files[i].log.counter <= files[j].log.counter }
@@ -329,7 +308,7 @@ fn decide(
   claim result.1.map(decision => decision.file) == files
   claim shifts_none_twice(result.1) and keeps_listed_order(result.1)
   claim keeps_nameable(result.1)
-  claim is_decided_rightly(result.1, result.0, table, told, chosen)
+  claim is_decided_rightly(result.1, result.0, table, chosen)
   claim every decision in result.1 { takes_choice(decision, chosen, result.0 is :left_alone(_)) }
 
   believed: [LogFile] = if chosen.is_empty() {
@@ -338,7 +317,7 @@ fn decide(
     files.map(file => chosen.applied_to(file))
   }
 
-  settled = machine.settle(believed, table, told) catch e {
+  settled = machine.settle(believed, table) catch e {
     return (:left_alone(e), files.map(file => Decision { file, to: file.place }))
   }
 
@@ -346,19 +325,19 @@ fn decide(
   (:settled(settled.finding), decisions)
 }
 
-fn decide_by_history(
+fn decide_as_told(
   files: [LogFile],
   table: Table,
-  history: History,
+  told: Told,
   chosen: Choices,
 ) -> (Verdict, List<Decision>) {
   require not files.is_empty()
-  proved require history.orders(files)
+  proved require told.history.orders(files)
 
   claim result.1.map(decision => decision.file) == files
   claim shifts_none_twice(result.1) and keeps_listed_order(result.1)
   claim keeps_nameable(result.1)
-  claim is_followed_rightly(result.1, result.0, table, history, chosen)
+  claim is_followed_rightly(result.1, result.0, table, told, chosen)
   claim every decision in result.1 { takes_choice(decision, chosen, result.0 is :left_alone(_)) }
 
   believed: [LogFile] = if chosen.is_empty() {
@@ -367,12 +346,21 @@ fn decide_by_history(
     files.map(file => chosen.applied_to(file))
   }
 
-  places = machine.follow(believed, table, history) catch e {
+  places = machine.follow(believed, table, told.history) catch e {
     return (:left_alone(e), files.map(file => Decision { file, to: file.place }))
   }
 
   decisions = List.filled_by(files.size, i => Decision { file: files[i], to: places[i] })
-  (:followed(tally(files, history)), decisions)
+  (verdict_as_told(files, told), decisions)
+}
+
+fn verdict_as_told(files: [LogFile], told: Told) -> Verdict {
+  claim tells_of(result, files, told)
+
+  match told.source {
+    :clock_option => :settled(Finding { clock: told.history.first_clock(), basis: :operator })
+    :history_file => :followed(tally(files, told.history))
+  }
 }
 
 fn tally(files: [LogFile], history: History) -> List<Tally> {

@@ -70,10 +70,10 @@ fn plan_for(history: [(LogFile, Instant)], zone: Zone, told: Clock? = none) -> P
 }
 
 // What the operator says of machine m. What's said of another mustn't matter.
-fn told_of(clock: Clock?) -> Map<Text, Clock> {
-  var told: Map<Text, Clock> = Map.of_pairs([("another", :fixed([0]))])
-  if clock is some(known) { told["m"] = known }
-  told
+fn told_of(clock: Clock?, take histories: Map<Text, History> = Map()) -> Map<Text, Told> {
+  var given: Map<Text, Clock> = Map.of_pairs([("another", :fixed([0]))])
+  if clock is some(known) { given["m"] = known }
+  operator.combine(given, histories)
 }
 
 fn Plan.finding(self) -> Finding? {
@@ -236,7 +236,7 @@ test "a job that runs less than hourly by its own clock gets its true times" (
 test "whichever moves were made before an interruption, the next plan has the same places" (
   machines: [Made; 2],
   drawn: zones.Drawn,
-  told: Told,
+  told: ClockOption,
   seed: u32,
   percent_moved: u8,
 ) {
@@ -354,9 +354,10 @@ test "a fixed clock that's only seen in a later run gets one offset, or is left 
 
 test "an empty tree has an empty plan" { expect make([], dutch()) == Plan {} }
 
-type Told = nothing | changing | first_offset | second_offset
+// What --clock says of a machine.
+type ClockOption = nothing | changing | first_offset | second_offset
 
-fn Told.clock(self, zone: Zone) -> Clock? {
+fn ClockOption.clock(self, zone: Zone) -> Clock? {
   match self {
     :nothing => none
     :changing => :changing
@@ -413,7 +414,7 @@ test "an untidy machine gets the model's plan, even after an interruption" (
   var rng = random.new(seed)
   for _ in 0..50 {
     files = untidy_files(zone, edit rng)
-    for told in Told.all {
+    for told in ClockOption.all {
       clock = told.clock(zone)
       expected = model.places(files, zone, clock)
       first = make(files, table, told_of(clock))
@@ -427,7 +428,7 @@ test "an untidy machine gets the model's plan, even after an interruption" (
 
 fn plan_by(events: [Event], files: [LogFile], zone: Zone, chosen: Choices = Choices()) -> Plan {
   table = zone.table()
-  make(files, table, told_of(none), history.parse(model.history_text(events), table), chosen)
+  make(files, table, told_of(none, history.parse(model.history_text(events), table)), chosen)
 }
 
 // Returns a fixed clock's offset, or none for one that changes.
@@ -578,7 +579,7 @@ test "an untidy machine with choices gets the model's plan, even after an interr
     var files = untidy_files(zone, edit rng)
     settings = untidy_settings(edit files, zone, edit rng)
     chosen = choices.parse(settings)
-    for told in Told.all {
+    for told in ClockOption.all {
       clock = told.clock(zone)
       expected = model.places(model.moved_by_hand(files, settings), zone, clock)
       first = make(files, table, told_of(clock), chosen: chosen)

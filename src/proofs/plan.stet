@@ -7,18 +7,17 @@ proof fn one_more_machine(
   added: Machine,
   own: [Decision],
   table: Table,
-  told: Map<Text, Clock>,
-  histories: Map<Text, History>,
+  told: Map<Text, Told>,
   chosen: Choices,
 ) {
   require decisions.size + own.size <= Size.max_items()
-  require all_decided_rightly(machines, decisions, table, told, histories, chosen)
-  require is_right_for(added, own, table, told, histories, chosen)
+  require all_decided_rightly(machines, decisions, table, told, chosen)
+  require is_right_for(added, own, table, told, chosen)
   require every listed in machines { listed.name != added.name }
   require every decision in decisions { decision.file.log.machine != added.name }
   require every decision in own { decision.file.log.machine == added.name }
 
-  claim all_decided_rightly(machines + [added], decisions + own, table, told, histories, chosen)
+  claim all_decided_rightly(machines + [added], decisions + own, table, told, chosen)
 
   prove every listed in machines {
     decisions_for(listed.name, decisions + own) == decisions_for(listed.name, decisions)
