@@ -76,24 +76,21 @@ pub fn find(files: [LogFile], table: Table) -> Finding {
   // A machine that's stopped while an hour is repeated leaves the same names as a fixed clock.
   if missed is some(at)
       and not signs.any(((change, seen)) => seen.missed and change.is_forward())
-      and first_misfit(files, :changing, table) is none {
+      and fits_changing(files, table) {
     fail Trouble.missed_or_stopped(at)
   }
 
-  finding = match (made, missed) {
+  match (made, missed) {
     (some(made_at), some(missed_at)) => fail Trouble.erratic(made_at, missed_at)
     (some(at), none) => Finding { clock: :changing, basis: :made(at) }
     (none, some(at)) => Finding { clock: fixed_clock(files, table), basis: :missed(at) }
     (none, none) => without_signs(files, table)
   }
-
-  check_refiled(files, finding.clock, table)
-  finding
 }
 
 // An earlier run may have known more, from files that have since been deleted.
 fn without_signs(files: [LogFile], table: Table) -> Finding {
-  if first_misfit(files, :changing, table) is none {
+  if fits_changing(files, table) {
     Finding { clock: :changing, basis: :assumed }
   } else {
     Finding { clock: fixed_clock(files, table), basis: :earlier_run }
@@ -110,10 +107,7 @@ fn fixed_clock(files: [LogFile], table: Table) -> Clock {
   :fixed(table.offsets_at(files[0].log.reading))
 }
 
-fn check_refiled(files: [LogFile], clock: Clock, table: Table) {
-  if first_misfit(files, clock, table) is some(file) { fail Trouble.refiled_otherwise(file) }
-}
-
-fn first_misfit(files: [LogFile], clock: Clock, table: Table) -> read LogFile? {
-  files.first_where(file => clock.is_misfit(file, table))
+// Whether a clock that changes could have given each refiled file its time.
+fn fits_changing(files: [LogFile], table: Table) -> Bool {
+  not files.any(file => Clock.changing.is_misfit(file, table))
 }

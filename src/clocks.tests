@@ -46,13 +46,6 @@ test "a fixed clock is remembered after the files that showed it are gone" {
   expect found(files) == Finding { clock: :fixed([7_200]), basis: :earlier_run }
 }
 
-test "new files that disprove an earlier run's assumption stop the machine's refiling" {
-  var files = files_at(["2026-07-01 12:00", "2026-12-01 12:00", "2027-03-28 02:30"])
-  files[0].place = :refiled(7_200)
-  files[1].place = :refiled(3_600)
-  expect trouble(files) == :refiled_otherwise(files[1])
-}
-
 test "a steady machine that goes through the repeated hour only once is left to a person" {
   files = steady_files("2026-10-24 12:10", each(5, 25, 60), 300, fixed: 7_200)
   expect trouble(files) == :missed_or_stopped(autumn_change)

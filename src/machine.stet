@@ -5,12 +5,27 @@ import ./clocks { Clock, Finding }
 import ./crossings
 import ./history { History }
 import ./names { Log, LogFile, Place }
+import ./operator { Told }
 import ./pace
 import ./timeline { Gap }
 import ./times { Instant, Offset, Reading }
 import ./trouble { Trouble }
 
-pub data Settled { finding: Finding, places: List<Place> }
+// One stretch of a machine's history, and how many files are in it.
+pub data Tally { clock: Clock, files: Size }
+
+// How a machine's files were read, as the report tells it.
+pub type Timing = one_clock(Finding) | by_history(List<Tally>)
+
+pub data Placed { timing: Timing, places: List<Place> }
+
+// Whether the files are in the order of their counters, within any series that the operator gives.
+pub spec fn are_in_counter_order(files: [LogFile], told: read Told?) -> Bool {
+  if told is some(said) { return said.history.orders(files) }
+  every i in 0..files.size {
+    every j in i..files.size { files[i].log.counter <= files[j].log.counter }
+  }
+}
 
 // A file that has been refiled stays as it is.
 pub spec fn is_left_if_refiled(file: LogFile, place: Place) -> Bool {
@@ -51,7 +66,7 @@ spec fn keeps_offset(files: [LogFile], times: [Instant]) -> Bool {
 }
 
 // Whether these could be the true times of a machine's files, if it has this clock.
-pub spec fn could_be_true(times: [Instant], files: [LogFile], clock: Clock, table: Table) -> Bool {
+spec fn could_be_true(times: [Instant], files: [LogFile], clock: Clock, table: Table) -> Bool {
   pace.are_in_step(files, times)
     and (every i in 0..files.size { could_write(clock, table, files[i], times[i]) })
     and if clock is :changing {
@@ -61,9 +76,27 @@ pub spec fn could_be_true(times: [Instant], files: [LogFile], clock: Clock, tabl
     }
 }
 
-// The clock that the files show. It's none if they contradict each other.
-pub spec fn clock_of(files: [LogFile], table: Table) -> Clock? {
-  if clocks.find(files, table) returns found { found.clock } else { none }
+// The history that the files are read by. It's the operator's, or else it has just the clock that
+// the files show, and is none if they contradict each other.
+pub spec fn history_of(files: [LogFile], table: Table, told: read Told?) -> History? {
+  if told is some(said) { return said.history }
+  if clocks.find(files, table) returns found { History.of_clock(found.clock) } else { none }
+}
+
+// Whether the timing gives the history's one clock, or for a history file, counts each stretch.
+pub spec fn Timing.describes(self, files: [LogFile], history: History, told: read Told?) -> Bool {
+  is_from_file = told is some(said) and said.source is :history_file
+  match self {
+    :one_clock(finding) => not is_from_file and history.is_just(finding.clock)
+    :by_history(tallies) => is_from_file and is_tallied(tallies, files, history)
+  }
+}
+
+spec fn is_tallied(tallies: [Tally], files: [LogFile], history: History) -> Bool {
+  tallies.size == history.stretches.size and every i, counted in tallies {
+    counted.clock == history.stretches[i].clock
+      and counted.files == files.count(file => history.stretch_of(file.log) == i)
+  }
 }
 
 // The file is refiled at its true time, or set aside with that among its times.
@@ -77,7 +110,7 @@ pub spec fn admits(log: Log, place: Place, true_time: Instant) -> Bool {
 
 // The place gives the log only times at which this clock shows its reading. Here a file that has
 // been refiled isn't just believed.
-pub spec fn fits_clock(clock: Clock, table: Table, log: Log, place: Place) -> Bool {
+spec fn fits_clock(clock: Clock, table: Table, log: Log, place: Place) -> Bool {
   file = LogFile { log, place: :local }
   match place {
     :local => false
@@ -92,15 +125,7 @@ pub spec fn fits_history(history: History, table: Table, log: Log, place: Place)
   fits_clock(history.clock_of(log), table, log, place)
 }
 
-// The table covers the files, and those that have been refiled fit the clock.
-pub spec fn can_read(files: [LogFile], clock: Clock, table: Table) -> Bool {
-  every file in files {
-    table.covers(file.log.reading)
-      and if file.place is :refiled(_) { fits_clock(clock, table, file.log, file.place) }
-  }
-}
-
-// The same, by the clock of each file's stretch.
+// The table covers the files, and those that have been refiled fit their stretches' clocks.
 pub spec fn can_follow(files: [LogFile], history: History, table: Table) -> Bool {
   every file in files {
     table.covers(file.log.reading)
@@ -138,9 +163,26 @@ pub spec fn could_be_history(
     }
 }
 
-// Reads the files by the clock that they show.
-pub fn settle(files: [LogFile], table: Table) -> Settled {
+// So what's claimed of any history holds of a machine that has just one clock.
+pub proof fn one_clock_is_a_history(
+  times: [Instant],
+  files: [LogFile],
+  history: History,
+  clock: Clock,
+  table: Table,
+) {
+  require not files.is_empty(), history.is_just(clock)
+
+  claim could_be_history(times, files, history, table) == could_be_true(times, files, clock, table)
+
+  prove is_stretch(files, history, 0, files.size)
+}
+
+// Reads the files by what the operator has told of their machine, or else by the clock that they
+// show.
+pub fn place_files(files: [LogFile], table: Table, told: read Told? = none) -> Placed {
   require not files.is_empty()
+  proved require are_in_counter_order(files, told)
 
   claim if succeeds {
     result.places.size == files.size
@@ -155,70 +197,69 @@ pub fn settle(files: [LogFile], table: Table) -> Settled {
     }
   }
 
-  // Every file fits the clock that it reports, even one that an earlier run refiled.
+  // Every file fits the clock that's reported for it, even one that an earlier run refiled.
   claim if succeeds {
-    clock_of(files, table) == result.finding.clock and every i in 0..files.size {
-      fits_clock(result.finding.clock, table, files[i].log, result.places[i])
-    }
+    history_of(files, table, told) is some(history)
+      and result.timing.describes(files, history, told)
+      and can_follow(files, history, table)
+      and every i in 0..files.size { fits_history(history, table, files[i].log, result.places[i]) }
   }
 
   // Whatever the true times are, each file is refiled at its own, or else set aside with it.
-  claim if clock_of(files, table) is some(clock) and can_read(files, clock, table) {
+  claim if history_of(files, table, told) is some(history) and can_follow(files, history, table) {
     every truth: List<Instant> {
-      if could_be_true(truth, files, clock, table) {
+      if could_be_history(truth, files, history, table) {
         succeeds and every i in 0..files.size { admits(files[i].log, result.places[i], truth[i]) }
       }
     }
   }
 
   check_covered(files, table)
+  if told is some(said) {
+    return Placed { places: follow(files, table, said.history), timing: timing_of(said, files) }
+  }
+
   finding = clocks.find(files, table)
-  possible = files.map(file => possible_times(file, finding.clock, table))
-  gaps = clock_gaps(files, possible, finding.clock, table)
-  Settled { finding, places: places(files, possible, gaps) }
+  Placed {
+    places: follow(files, table, History.of_clock(finding.clock)),
+    timing: :one_clock(finding),
+  }
 }
 
 // Reads each file by the clock of its stretch.
-pub fn follow(files: [LogFile], table: Table, history: History) -> List<Place> {
+fn follow(files: [LogFile], table: Table, history: History) -> List<Place> {
   require not files.is_empty()
   proved require history.orders(files)
 
-  claim if succeeds {
-    result.size == files.size and every i in 0..files.size {
-      is_left_if_refiled(files[i], result[i])
-        and fits_history(history, table, files[i].log, result[i])
-    }
-  }
-
-  claim if succeeds {
-    every i in 0..files.size {
-      every j in i..files.size {
-        is_in_order(files[i].log, result[i], files[j].log, result[j])
-      }
-    }
-  }
-
-  claim if succeeds { can_follow(files, history, table) }
-
-  // Whatever the true times are, each file is refiled at its own, or else set aside with it.
-  claim every truth: List<Instant> {
-    if can_follow(files, history, table) and could_be_history(truth, files, history, table) {
-      succeeds and every i in 0..files.size { admits(files[i].log, result[i], truth[i]) }
-    }
-  }
-
-  check_covered(files, table)
-  if files.first_where(file => history.clock_of(file.log).is_misfit(file, table)) is some(file) {
-    fail Trouble.refiled_otherwise(file)
-  }
-
+  check_refiled(files, history, table)
   possible = files.map(file => possible_times(file, history.clock_of(file.log), table))
   places(files, possible, history_gaps(files, possible, history, table))
+}
+
+fn timing_of(told: Told, files: [LogFile]) -> Timing {
+  match told.source {
+    :clock_option => :one_clock(Finding { clock: told.history.first_clock(), basis: :operator })
+    :history_file => :by_history(tally(files, told.history))
+  }
+}
+
+fn tally(files: [LogFile], history: History) -> List<Tally> {
+  claim is_tallied(result, files, history)
+
+  var tallies = history.stretches.map(stretch => Tally { clock: stretch.clock, files: 0 })
+  for file in files { tallies[history.stretch_of(file.log)].files += 1 }
+  tallies
 }
 
 fn check_covered(files: [LogFile], table: Table) {
   if files.first_where(file => not table.covers(file.log.reading)) is some(file) {
     fail Trouble.not_covered(file)
+  }
+}
+
+fn check_refiled(files: [LogFile], history: History, table: Table) {
+  if files.first_where(file => history.clock_of(file.log).is_misfit(file, table)) is some(file) {
+    fail Trouble.refiled_otherwise(file)
   }
 }
 

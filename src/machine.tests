@@ -1,4 +1,4 @@
-import ./samples { autumn, dutch, files_on, history_of, spring, steady_files, uneven_files }
+import ./samples { autumn, dutch, files_on, spring, steady_files, told_by, uneven_files }
 
 fn minute_text(time: Instant) -> Text { times.time_of_day_text(time, ":")[..5] }
 
@@ -16,10 +16,10 @@ fn places_text(files: [LogFile], found: [Place]) -> Text {
   shown.join(" ")
 }
 
-fn outcome(files: [LogFile]) -> Text { places_text(files, settle(files, dutch()).places) }
+fn outcome(files: [LogFile]) -> Text { places_text(files, place_files(files, dutch()).places) }
 
 fn trouble(files: [LogFile]) -> Trouble? {
-  _ = settle(files, dutch()) catch Trouble(e) { return e }
+  _ = place_files(files, dutch()) catch Trouble(e) { return e }
   none
 }
 
@@ -45,7 +45,7 @@ test "a refiled file keeps its time, and settles its neighbors" {
 
 test "a file that was set aside is settled by one that arrives later" {
   var files = files_on(autumn, "02:40 02:05")
-  files[0].place = settle(files[..1], dutch()).places[0]
+  files[0].place = place_files(files[..1], dutch()).places[0]
   expect files[0].place is :aside(_)
   expect outcome(files) == "00:40 01:05"
 }
@@ -90,6 +90,14 @@ test "the first refiled file that a given clock doesn't fit is named, ahead of a
   expect trouble_following(files, [told]) == :not_covered(files[3])
 }
 
+test "new files that disprove an earlier run's assumption stop the machine's refiling" {
+  readings = ["2026-07-01 12:00", "2026-12-01 12:00", "2027-03-28 02:30"]
+  var files = samples.files_showing(readings.map(text => samples.shown(text)))
+  files[0].place = :refiled(7_200)
+  files[1].place = :refiled(3_600)
+  expect trouble(files) == :refiled_otherwise(files[1])
+}
+
 test "a clock that never changed keeps its offset" {
   expect outcome(files_on(spring, "01:30 02:30 03:30")) == "00:30 01:30 02:30"
   expect outcome(files_on(spring, "02:30 03:30")) == "00:30|01:30 01:30|02:30"
@@ -131,7 +139,7 @@ test "nor does the pace of a nightly job that runs by the machine's own clock" {
 }
 
 fn followed(files: [LogFile], lines: [Str]) -> Text {
-  places_text(files, follow(files, dutch(), history_of(lines)))
+  places_text(files, place_files(files, dutch(), told_by(lines)).places)
 }
 
 fn trouble_following(files: [LogFile], lines: [Str]) -> Trouble? {
@@ -197,6 +205,6 @@ test "the first refiled file that its stretch doesn't fit is named, ahead of any
 test "a refiled file that fits settles its neighbors, and one that was set aside comes back" {
   var files = files_on(autumn, "02:10 02:20 02:30")
   files[1].place = :refiled(3_600)
-  files[2].place = settle(files[2..], dutch()).places[0]
+  files[2].place = place_files(files[2..], dutch()).places[0]
   expect followed(files, ["changing", "changing from 3"]) == "00:10|01:10 01:20 01:30"
 }

@@ -1,9 +1,7 @@
 // Decides where every file in the tree belongs, before anything is moved.
 import ./changes { Table }
 import ./choices { Choices }
-import ./clocks { Clock, Finding }
-import ./history { History }
-import ./machine
+import ./machine { Timing }
 import ./names { Log, LogFile, Place }
 import ./operator { Told }
 import ./times { Instant }
@@ -13,10 +11,7 @@ part proofs/plan
 
 pub data Decision { file: LogFile, to: Place }
 
-// One stretch of a machine's history, and how many files are in it.
-pub data Tally { clock: Clock, files: Size }
-
-pub type Verdict = settled(Finding) | followed(List<Tally>) | left_alone(Trouble) | put_back
+pub type Verdict = placed(Timing) | left_alone(Trouble) | put_back
 
 pub data Machine { name: Text, verdict: Verdict }
 
@@ -99,36 +94,46 @@ pub spec fn takes_choices(machines: [Machine], decisions: [Decision], chosen: Ch
   }
 }
 
-// Whether one machine's decisions are what its verdict says, and go by the right clock.
-spec fn follows_verdict(own: [Decision], verdict: Verdict, table: Table, chosen: Choices) -> Bool {
+// Whether one machine's decisions are what its verdict says, and go by the right clocks.
+spec fn follows_verdict(
+  own: [Decision],
+  verdict: Verdict,
+  table: Table,
+  told: read Told?,
+  chosen: Choices,
+) -> Bool {
+  files = believed_files(own, chosen)
   match verdict {
-    :settled(finding) => machine.clock_of(believed_files(own, chosen), table) == finding.clock
+    :placed(timing) => machine.history_of(files, table, told) is some(history)
+      and timing.describes(files, history, told)
+      and machine.can_follow(files, history, table)
       and every decision in own {
-        machine.fits_clock(finding.clock, table, decision.file.log, decision.to)
+        machine.fits_history(history, table, decision.file.log, decision.to)
       }
     :left_alone(_) => every decision in own { decision.to == decision.file.place }
-    :followed(_) | :put_back => false
+    :put_back => false
   }
 }
 
 // Whatever true times one machine's files could have, each is refiled at its own, or else set aside
 // with it. So a machine that the table covers is only left alone if no clock or no times fit it, or
 // its clock doesn't fit a refiled file.
-spec fn finds_true_times(own: [Decision], verdict: Verdict, table: Table, chosen: Choices) -> Bool {
+spec fn finds_true_times(
+  own: [Decision],
+  verdict: Verdict,
+  table: Table,
+  told: read Told?,
+  chosen: Choices,
+) -> Bool {
   files = believed_files(own, chosen)
-  if machine.clock_of(files, table) is some(clock) and machine.can_read(files, clock, table) {
+  if machine.history_of(files, table, told) is some(history)
+      and machine.can_follow(files, history, table) {
     every truth: List<Instant> {
-      if machine.could_be_true(truth, files, clock, table) {
-        verdict is :settled(_)
+      if machine.could_be_history(truth, files, history, table) {
+        verdict is :placed(_)
           and every i in 0..own.size { machine.admits(own[i].file.log, own[i].to, truth[i]) }
       }
     }
-  }
-}
-
-spec fn is_in_counter_order(own: [Decision]) -> Bool {
-  every i in 0..own.size {
-    every j in i..own.size { own[i].file.log.counter <= own[j].file.log.counter }
   }
 }
 
@@ -136,72 +141,14 @@ spec fn is_decided_rightly(
   own: [Decision],
   verdict: Verdict,
   table: Table,
+  told: read Told?,
   chosen: Choices,
 ) -> Bool {
   opaque
   not own.is_empty()
-    and is_in_counter_order(own)
-    and follows_verdict(own, verdict, table, chosen)
-    and finds_true_times(own, verdict, table, chosen)
-}
-
-spec fn is_tallied(tallies: [Tally], files: [LogFile], history: History) -> Bool {
-  tallies.size == history.stretches.size and every i, counted in tallies {
-    counted.clock == history.stretches[i].clock
-      and counted.files == files.count(file => history.stretch_of(file.log) == i)
-  }
-}
-
-// Whether the verdict gives the clock that --clock does, or counts the files in each stretch.
-spec fn tells_of(verdict: Verdict, files: [LogFile], told: Told) -> Bool {
-  match told.source {
-    :clock_option => verdict is :settled(finding) and told.history.is_just(finding.clock)
-    :history_file => verdict is :followed(tallies) and is_tallied(tallies, files, told.history)
-  }
-}
-
-// What `is_decided_rightly` says, for a machine that the operator has told of.
-spec fn is_followed_rightly(
-  own: [Decision],
-  verdict: Verdict,
-  table: Table,
-  told: Told,
-  chosen: Choices,
-) -> Bool {
-  opaque
-  history = told.history
-  files = believed_files(own, chosen)
-  history.orders(files)
-    and match verdict {
-      :followed(_) | :settled(_) => tells_of(verdict, own.map(decision => decision.file), told)
-        and machine.can_follow(files, history, table)
-        and every decision in own {
-          machine.fits_history(history, table, decision.file.log, decision.to)
-        }
-      :left_alone(_) => every decision in own { decision.to == decision.file.place }
-      :put_back => false
-    }
-    and every truth: List<Instant> {
-      if machine.can_follow(files, history, table)
-          and machine.could_be_history(truth, files, history, table) {
-        verdict is not :left_alone(_)
-          and every i in 0..own.size { machine.admits(own[i].file.log, own[i].to, truth[i]) }
-      }
-    }
-}
-
-spec fn is_right_for(
-  listed: Machine,
-  own: [Decision],
-  table: Table,
-  told: Map<Text, Told>,
-  chosen: Choices,
-) -> Bool {
-  if told.get(listed.name) is some(said) {
-    is_followed_rightly(own, listed.verdict, table, said, chosen)
-  } else {
-    is_decided_rightly(own, listed.verdict, table, chosen)
-  }
+    and machine.are_in_counter_order(believed_files(own, chosen), told)
+    and follows_verdict(own, verdict, table, told, chosen)
+    and finds_true_times(own, verdict, table, told, chosen)
 }
 
 spec fn decisions_for(name: Text, decisions: [Decision]) -> [Decision] {
@@ -217,7 +164,8 @@ spec fn all_decided_rightly(
 ) -> Bool {
   opaque
   every listed in machines {
-    is_right_for(listed, decisions_for(listed.name, decisions), table, told, chosen)
+    own = decisions_for(listed.name, decisions)
+    is_decided_rightly(own, listed.verdict, table, told.get(listed.name), chosen)
   }
 }
 
@@ -276,11 +224,7 @@ pub fn make(
 
     name = files[start].log.machine
     count = files[start..].find_where(file => file.log.machine != name) else files.size - start
-    (verdict, own) = if told.get(name) is some(said) {
-      decide_as_told(files[start..start + count], table, said, chosen)
-    } else {
-      decide(files[start..start + count], table, chosen)
-    }
+    (verdict, own) = decide(files[start..start + count], table, told.get(name), chosen)
 
     prove every decision in own { decision.file.log.machine == name }
     prove every decision in decisions { decision.file.log.machine != name }
@@ -299,45 +243,19 @@ fn series_of(log: Log, told: Map<Text, Told>) -> Size {
 }
 
 // Takes one machine's files.
-fn decide(files: [LogFile], table: Table, chosen: Choices) -> (Verdict, List<Decision>) {
-  require not files.is_empty()
-  proved require every i in 0..files.size {
-    every j in i..files.size { files[i].log.counter <= files[j].log.counter }
-  }
-
-  claim result.1.map(decision => decision.file) == files
-  claim shifts_none_twice(result.1) and keeps_listed_order(result.1)
-  claim keeps_nameable(result.1)
-  claim is_decided_rightly(result.1, result.0, table, chosen)
-  claim every decision in result.1 { takes_choice(decision, chosen, result.0 is :left_alone(_)) }
-
-  believed: [LogFile] = if chosen.is_empty() {
-    files
-  } else {
-    files.map(file => chosen.applied_to(file))
-  }
-
-  settled = machine.settle(believed, table) catch e {
-    return (:left_alone(e), files.map(file => Decision { file, to: file.place }))
-  }
-
-  decisions = List.filled_by(files.size, i => Decision { file: files[i], to: settled.places[i] })
-  (:settled(settled.finding), decisions)
-}
-
-fn decide_as_told(
+fn decide(
   files: [LogFile],
   table: Table,
-  told: Told,
+  told: read Told?,
   chosen: Choices,
 ) -> (Verdict, List<Decision>) {
   require not files.is_empty()
-  proved require told.history.orders(files)
+  proved require machine.are_in_counter_order(files, told)
 
   claim result.1.map(decision => decision.file) == files
   claim shifts_none_twice(result.1) and keeps_listed_order(result.1)
   claim keeps_nameable(result.1)
-  claim is_followed_rightly(result.1, result.0, table, told, chosen)
+  claim is_decided_rightly(result.1, result.0, table, told, chosen)
   claim every decision in result.1 { takes_choice(decision, chosen, result.0 is :left_alone(_)) }
 
   believed: [LogFile] = if chosen.is_empty() {
@@ -346,29 +264,12 @@ fn decide_as_told(
     files.map(file => chosen.applied_to(file))
   }
 
-  places = machine.follow(believed, table, told.history) catch e {
+  placed = machine.place_files(believed, table, told) catch e {
     return (:left_alone(e), files.map(file => Decision { file, to: file.place }))
   }
 
-  decisions = List.filled_by(files.size, i => Decision { file: files[i], to: places[i] })
-  (verdict_as_told(files, told), decisions)
-}
-
-fn verdict_as_told(files: [LogFile], told: Told) -> Verdict {
-  claim tells_of(result, files, told)
-
-  match told.source {
-    :clock_option => :settled(Finding { clock: told.history.first_clock(), basis: :operator })
-    :history_file => :followed(tally(files, told.history))
-  }
-}
-
-fn tally(files: [LogFile], history: History) -> List<Tally> {
-  claim is_tallied(result, files, history)
-
-  var tallies = history.stretches.map(stretch => Tally { clock: stretch.clock, files: 0 })
-  for file in files { tallies[history.stretch_of(file.log)].files += 1 }
-  tallies
+  decisions = List.filled_by(files.size, i => Decision { file: files[i], to: placed.places[i] })
+  (:placed(placed.timing), decisions)
 }
 
 // Plans to return these machines' files to where they were first filed, and to move no others.

@@ -1,5 +1,7 @@
 // These tests make up machines whose true times are known, and compare the plan with the truth.
 import random
+import ./clocks { Clock, Finding }
+import ./history { History }
 import ./model { Event }
 import ./samples { dutch }
 import ./times { Instant, Reading }
@@ -77,7 +79,7 @@ fn told_of(clock: Clock?, take histories: Map<Text, History> = Map()) -> Map<Tex
 }
 
 fn Plan.finding(self) -> Finding? {
-  if @machines[0].verdict is :settled(finding) { finding } else { none }
+  if @machines[0].verdict is :placed(:one_clock(finding)) { finding } else { none }
 }
 
 fn Plan.targets(self) -> List<Text> { @decisions.map(decision => decision.target()).sorted() }
@@ -469,7 +471,7 @@ test "an untidy machine with a history gets the model's plan, even after an inte
     expected = model.places_by_history(files, zone, events)
     expect first.decisions.map(decision => decision.file) == files
     expect first.places() == (expected else files.map(file => file.place))
-    if first.machines[0].verdict is :followed(tallies) {
+    if first.machines[0].verdict is :placed(:by_history(tallies)) {
       expect expected is not none and tallies.size == events.size
       for line, counted in tallies {
         expect counted.files == files.count(file => model.spot(file, events).line == line)

@@ -1,7 +1,8 @@
 // Tells the operator what was done, and what needs a person.
 import printf
 import ./clocks { Basis, Clock }
-import ./plan { Decision, Machine, Plan, Tally }
+import ./machine { Tally, Timing }
+import ./plan { Decision, Machine, Plan }
 import ./times { Offset }
 import ./tree { Outcome }
 
@@ -73,10 +74,7 @@ fn Report.add_machines(edit self, machines: [Machine]) {
 
   for machine in machines {
     match machine.verdict {
-      :settled(found) =>
-        @say("{machine.name}: {clock_text(found.clock)} ({basis_text(found.basis)})")
-      :followed(tallies) =>
-        @say("{machine.name}: follows its history: {tallies.map(tally_text).join(", ")}")
+      :placed(timing) => @say("{machine.name}: {timing_text(timing)}")
       :put_back => @say("{machine.name}: put back into local time")
       :left_alone(trouble) => @warn("{machine.name}: left alone, since {trouble.explanation()}")
     }
@@ -123,6 +121,13 @@ fn Counts.summary(self) -> Text {
   if @put_back > 0 { text.add(", {@put_back} put back") }
   if @already_back > 0 { text.add(", {@already_back} already back") }
   text
+}
+
+fn timing_text(timing: Timing) -> Text {
+  match timing {
+    :one_clock(finding) => "{clock_text(finding.clock)} ({basis_text(finding.basis)})"
+    :by_history(tallies) => "follows its history: {tallies.map(tally_text).join(", ")}"
+  }
 }
 
 fn clock_text(clock: Clock) -> Text {

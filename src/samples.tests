@@ -1,7 +1,8 @@
 // What the tests of several modules share.
 import ./changes { Table }
-import ./history { History }
+import ./history
 import ./names { Log, LogFile }
+import ./operator { Told }
 import ./times { Instant, Reading }
 
 pub const dutch_text = """
@@ -15,8 +16,9 @@ pub const dutch_text = """
 pub fn dutch() -> Table { changes.parse(dutch_text) }
 
 // Reads machine m's history from its lines, which leave out its name.
-pub fn history_of(lines: [Str]) -> History {
-  history.parse(lines.map(line => "m {line}").join("\n"), dutch())["m"]
+pub fn told_by(lines: [Str]) -> Told {
+  histories = history.parse(lines.map(line => "m {line}").join("\n"), dutch())
+  operator.combine(Map(), histories)["m"]
 }
 
 // Reads a true time such as "2026-10-25 01:30".

@@ -12,7 +12,7 @@ proof fn one_more_machine(
 ) {
   require decisions.size + own.size <= Size.max_items()
   require all_decided_rightly(machines, decisions, table, told, chosen)
-  require is_right_for(added, own, table, told, chosen)
+  require is_decided_rightly(own, added.verdict, table, told.get(added.name), chosen)
   require every listed in machines { listed.name != added.name }
   require every decision in decisions { decision.file.log.machine != added.name }
   require every decision in own { decision.file.log.machine == added.name }
