@@ -12,6 +12,8 @@ import ./plan { Decision, Machine }
 import ./report { Report }
 import ./times
 import ./tree
+import ./tree/drafts
+import ./tree/scan
 
 // Refiles a tree of day and hour folders from local time into universal time.
 data Options {
@@ -135,7 +137,7 @@ fn open_tree(options: Options) -> io.Folder {
 }
 
 spec fn has_found_something() -> Bool {
-  any tree.scan returned found { not found.files.is_empty() or not found.strays.is_empty() }
+  any scan.contents returned found { not found.files.is_empty() or not found.strays.is_empty() }
 }
 
 // Whether this is what --clock and the history file say.
@@ -152,7 +154,7 @@ fn run(options: Options) -> Report {
 
   // What's carried out is the plan for the files that were found, by what the operator gave.
   claim before tree.carry_out(_, decisions, _, _) {
-    any tree.scan returned found {
+    any scan.contents returned found {
       if options.put_back.is_empty() {
         any plan.make(files, table, told, chosen) returned planned {
           decisions == planned.decisions
@@ -175,7 +177,7 @@ fn run(options: Options) -> Report {
   // been refiled, and it's still the same log by its new path. Only --put-back moves a refiled one,
   // and only to where it began.
   claim before io.Folder.rename_new(_, from, to, _, _) {
-    if from != tree.draft_name
+    if from != drafts.name
         and names.parse(from) returns old_path
         and names.parse(to) returns new_path {
       old_path is some(was)
@@ -194,7 +196,7 @@ fn run(options: Options) -> Report {
     every setting in options.settle {
       if setting.cut_last('=') is (path, some(text))
           and from == path
-          and from != tree.draft_name
+          and from != drafts.name
           and names.parse(from) returns _
           and names.parse(to) returns new_path {
         new_path is some(now)
@@ -207,7 +209,7 @@ fn run(options: Options) -> Report {
   // Nothing is changed unless every choice has been checked, and is in the plan.
   claim before tree.carry_out(_, decisions, _, _) {
     any Choices.check(chosen, files, table, told) returned _ {
-      (any tree.scan returned found { files == found.files })
+      (any scan.contents returned found { files == found.files })
         and (any read_table returned given { table == given })
         and is_as_told(told)
         and (any choices.parse returned given { identical(chosen, given) })
@@ -224,8 +226,8 @@ fn run(options: Options) -> Report {
   claim if succeeds and not options.dry_run {
     any report.of_run(planned, strays, outcomes) returned made {
       result == made
-        and (any tree.strays_left(_, listed) returned left {
-          strays == left and any tree.scan returned found { listed == found.strays }
+        and (any scan.strays_left(_, listed) returned left {
+          strays == left and any scan.contents returned found { listed == found.strays }
         })
         and (any tree.carry_out(_, decisions, _, _) returned done {
           decisions == planned.decisions and outcomes == done
@@ -238,7 +240,7 @@ fn run(options: Options) -> Report {
   claim if succeeds and options.dry_run {
     any report.of_dry_run(planned, strays) returned made {
       result == made
-        and (any tree.scan returned found { strays == found.strays })
+        and (any scan.contents returned found { strays == found.strays })
         and (not options.put_back.is_empty() or any plan.make returned given { planned == given })
     }
   }
@@ -260,7 +262,7 @@ fn run(options: Options) -> Report {
     fail not_started(if e.reason is :busy { "another run is using the tree" } else { e.unquoted() })
   }
 
-  contents = tree.scan(root) catch e { fail not_started(e.unquoted()) }
+  contents = scan.contents(root) catch e { fail not_started(e.unquoted()) }
   check_machines(told.keys() + options.put_back, contents.files)
   chosen.check(contents.files, table, told) catch e { fail refusal_of(e) }
   if contents.files.is_empty() and contents.strays.is_empty() {
@@ -287,7 +289,7 @@ fn run(options: Options) -> Report {
     fail unfinished(e)
   }
 
-  strays = tree.strays_left(root, contents.strays) catch e { fail unfinished(e) }
+  strays = scan.strays_left(root, contents.strays) catch e { fail unfinished(e) }
   report.of_run(planned, strays, outcomes)
 }
 

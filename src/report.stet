@@ -4,7 +4,7 @@ import ./clocks { Basis, Clock }
 import ./machine { Tally, Timing }
 import ./plan { Decision, Machine, Plan }
 import ./times { Offset }
-import ./tree { Outcome }
+import ./tree/outcomes { Outcome }
 
 pub type Report { pub readonly text: Text = "", pub readonly needs_attention: Bool = false }
 

@@ -1,87 +1,11 @@
-// Reads and changes the tree. Every path is below an open folder, so no link is ever followed.
+// Changes the tree. Every path is below an open folder, so no link is ever followed.
 import file_details
 import io
-import unix { FileInfo, Metadata, ProcessControl }
 import ./changes { Table }
 import ./names { LogFile }
 import ./plan { Decision }
-
-// A new folder has this name until its owner and permissions are right.
-pub const draft_name = ".refile-draft"
-
-const setgid_bit = 0o2000
-
-pub data Contents {
-  files: List<LogFile> = [],
-  strays: List<Text> = [],  // what's among the log files but isn't one
-  folders: List<Text> = [],
-}
-
-// Fails if a folder of logs can't be read, since the files in it could change what others mean.
-pub fn scan(root: io.Folder) -> Contents {
-  claim if succeeds {
-    every file in result.files { file.is_nameable() }
-  }
-
-  var contents = Contents {}
-  for entry in root.walk("", path => names.is_log_folder(path)) {
-    if not is_in_archive(entry.name) { continue }
-
-    // An interrupted run may leave an empty draft, which the next removes.
-    if is_draft(entry.name) and is_seen_empty(root, entry.name) { continue }
-    if entry.stat.kind is :folder and names.is_log_folder(entry.name) {
-      contents.folders.push(entry.name)
-    } else if entry.stat.kind is :file and names.parse(entry.name) is some(file) {
-      contents.files.push(file)
-    } else {
-      contents.strays.push(entry.name)
-    }
-  }
-
-  contents
-}
-
-// The top of the tree may also hold such things as lost+found, or the table itself.
-fn is_in_archive(path: Str) -> Bool {
-  top = path.cut('/').0
-  top == names.aside_folder or top.get(0) is some('0'..='9')
-}
-
-fn is_draft(path: Str) -> Bool { path.ends_with("/{draft_name}") }
-
-// It's false of a folder that this user can't read, and of anything that isn't a folder.
-fn is_seen_empty(root: io.Folder, path: Str) -> Bool {
-  inside = root.list_names(path) catch e {
-    if not is_about_one_path(e) { fail e }
-    return false
-  }
-
-  inside.is_empty()
-}
-
-// A draft that couldn't be read is among the strays, but is gone after a run if it was empty.
-pub fn strays_left(root: io.Folder, strays: [Text]) -> List<Text> {
-  claim if succeeds {
-    (every path in result { strays.has(path) }) and every path in strays {
-      result.has(path) or (is_draft(path) and io.Folder.exists(_, path) returned false)
-    }
-  }
-
-  var left = List<Text>()
-  for path in strays {
-    if not is_draft(path) or root.exists(path) { left.push(path) }
-  }
-
-  left
-}
-
-// What became of one decision.
-pub type Outcome =
-  | as_planned
-  | spare_name        // The file was already in place, and this was only its old name.
-  | name_taken(Text)  // Something else is at this path, which the move needs.
-  | being_written
-  | refused(io.Error)
+import ./tree/drafts
+import ./tree/outcomes { Outcome }
 
 data DraftTaken { path: Text }
 
@@ -133,12 +57,12 @@ pub fn carry_out(
 
   // A file is only ever renamed to its target.
   claim before io.Folder.rename_new(_, from, to, _, into) {
-    (from == draft_name or plans_move(decisions, from, to)) and into is none
+    (from == drafts.name or plans_move(decisions, from, to)) and into is none
   }
 
   // A later run will read its new path as the same log, in the place that was planned.
   claim before io.Folder.rename_new(_, from, to, _, _) {
-    if from != draft_name and names.parse(from) returns was and names.parse(to) returns now {
+    if from != drafts.name and names.parse(from) returns was and names.parse(to) returns now {
       any decision in decisions {
         decision.to != decision.file.place
           and was == decision.file
@@ -149,7 +73,7 @@ pub fn carry_out(
 
   // No folder is removed that the machines may be writing in.
   claim before io.Folder.remove_folder_if_empty(_, path, _) {
-    path == draft_name
+    path == drafts.name
       or (last Clock.now returned now and not names.is_near_today(path, now.seconds()))
   }
 
@@ -162,12 +86,12 @@ pub fn carry_out(
   unmade = make_folders(root, decisions, edit made)
   sync_folders(root, folders)  // A power cut that lost a new folder would lose the files in it.
 
-  var outcomes = List<Outcome>()
+  var results = List<Outcome>()
   for decision in decisions {
     if decision.is_move() {
-      outcomes.push(unmade.get(decision.folder()) else move(root, decision))
+      results.push(unmade.get(decision.folder()) else move(root, decision))
     } else {
-      outcomes.push(:as_planned)
+      results.push(:as_planned)
     }
   }
 
@@ -177,7 +101,7 @@ pub fn carry_out(
   used = source_folders(decisions) + aside_leftovers(decisions, scanned, table) + made
   remove_empty_folders(root, drafts_in(folders) + Set.of(used).keys().sorted().reversed())
   sync_folders(root, folders)
-  outcomes
+  results
 }
 
 // Returns the outcome for the files of each folder that couldn't be made. Each that it does make is
@@ -200,7 +124,7 @@ fn make_folders(
     make_hour_folder(root, folder, like: decision.file.folder(), made: edit made) catch e {
       unmade[folder] = match e {
         DraftTaken(taken) => :name_taken(taken.path)
-        io.Error(failure) => refused_or_fail(failure)
+        io.Error(failure) => outcomes.refused_or_fail(failure)
       }
     }
   }
@@ -221,7 +145,7 @@ fn make_hour_folder(root: io.Folder, hour: Str, like: Str, edit made: List<Text>
     file_details.set_metadata,
   ]
 
-  claim before io.Folder.rename_new(_, from, _, _, into) { from == draft_name and into is none }
+  claim before io.Folder.rename_new(_, from, _, _, into) { from == drafts.name and into is none }
 
   for folder in with_parents(hour) {
     if not root.exists(folder) {
@@ -240,90 +164,15 @@ fn make_folder(root: io.Folder, folder: Str, model: io.Folder) -> Bool {
   root.sync(parent_of(parent_of(folder)))
 
   root.with_parent(folder, (parent, name) => {
-    draft = draft_like(parent, model)
-      else fail DraftTaken { path: folder.trim_suffix(name) + draft_name }
+    draft = drafts.prepare(parent, model)
+      else fail DraftTaken { path: folder.trim_suffix(name) + drafts.name }
     draft.sync()
-    parent.rename_new(draft_name, name, durable: false) catch io.Error { reason: :exists, .. } {
+    parent.rename_new(drafts.name, name, durable: false) catch io.Error { reason: :exists, .. } {
       return false
     }
 
     true
   })
-}
-
-// Returns a draft with the model's owner and permissions, or none if something else has the name.
-fn draft_like(parent: io.Folder, model: io.Folder) -> io.Folder? {
-  wanted = file_details.metadata_of(model)
-  draft = try make_draft(parent, 0o700)
-  inherited = file_details.metadata_of(draft)
-  copy_access(model, draft)
-
-  can_inherit = is_setgid(wanted) and is_setgid(inherited) and inherited.group == wanted.group
-  if not can_inherit or is_setgid(file_details.metadata_of(draft)) { return draft }
-
-  // Linux clears the setgid bit when a user outside the group sets a mode or an ACL, and folders
-  // below would then lose the group. So such a user has to make it with its final mode.
-  second = try make_draft(parent, wanted.mode & ~setgid_bit)
-  copy_access(model, second)
-  second
-}
-
-fn is_setgid(folder: Metadata) -> Bool { (folder.mode & setgid_bit) != 0 }
-
-// Returns none unless the draft is new. Anyone who can write in the parent can give its name to
-// someone else's folder, which mustn't get a new owner.
-fn make_draft(parent: io.Folder, mode: Int) -> io.Folder? {
-  // In a sticky folder, removing another user's is denied even if it isn't empty.
-  _ = parent.remove_folder_if_empty(draft_name, durable: false) catch e {
-    if e.reason is not :denied or is_seen_empty(parent, draft_name) { fail e }
-  }
-
-  // Folder.make_folders would accept one that's already there, and take the umask off the mode.
-  umask = ProcessControl.umask(0)
-  made = Fs.mkdir(parent.handle.entry(draft_name), :mode(mode))
-  _ = ProcessControl.umask(umask)
-  match made {
-    :done => {}
-    :failed(:exists) => return none
-    :failed(reason) => fail parent.error(draft_name, reason)
-  }
-
-  // Another may have been swapped in before it was opened.
-  draft = parent.subfolder(draft_name)
-  if draft.list_names().is_empty() { draft } else { none }
-}
-
-fn copy_access(model: io.Folder, made: io.Folder) {
-  wanted = file_details.metadata_of(model)
-
-  // copy_permissions sets the owners too, but it takes a disk fault for a refusal.
-  file_details.set_metadata(made, group: wanted.group) catch e { fail_unless_refused(e) }
-  file_details.set_metadata(made, user: wanted.user) catch e { fail_unless_refused(e) }
-
-  // Even setting what's already right may clear the setgid bit.
-  found = file_details.metadata_of(made)
-  if found.group == wanted.group and found.mode == wanted.mode and acl_of(made) == acl_of(model) {
-    return
-  }
-
-  if file_details.copy_permissions(model, made) {
-    file_details.set_metadata(made, mode: wanted.mode)  // This adds the setgid and sticky bits.
-  } else {
-    file_details.set_metadata(made, mode: wanted.mode & 0o700)  // Its group isn't its model's.
-  }
-}
-
-fn acl_of(folder: io.Folder) -> List<u8>? {
-  match FileInfo.get_attribute(folder.handle, "system.posix_acl_access") {
-    :ok(acl) => acl
-    :failed(:missing | :unsupported) => none
-    :failed(reason) => fail folder.error("", reason)
-  }
-}
-
-// This user may not give a folder that owner, or the disk can't record it.
-fn fail_unless_refused(e: io.Error) {
-  if e.reason is not :denied | :invalid | :unsupported { fail e }
 }
 
 fn move(root: io.Folder, decision: Decision) -> Outcome {
@@ -359,16 +208,16 @@ fn move(root: io.Folder, decision: Decision) -> Outcome {
   proof names.path_reads_back(decision.file.log, decision.to)
 
   // Its writer might open it again by name, and start a second file.
-  is_open = root.is_open_for_writing(from) catch e { return refused_or_fail(e) }
+  is_open = root.is_open_for_writing(from) catch e { return outcomes.refused_or_fail(e) }
   if is_open == true { return :being_written }
 
   root.rename_new(from, to, durable: false) catch e {
-    if e.reason is not :exists { return refused_or_fail(e) }
+    if e.reason is not :exists { return outcomes.refused_or_fail(e) }
     if not is_same_file(root, from, to) { return :name_taken(to) }
 
     // A crash in the middle of a move has left the file with both names, as it can on NFS.
     root.sync(decision.folder())
-    root.remove(from, durable: false) catch refusal { return refused_or_fail(refusal) }
+    root.remove(from, durable: false) catch refusal { return outcomes.refused_or_fail(refusal) }
     return :spare_name
   }
 
@@ -393,16 +242,6 @@ fn is_same_file(root: io.Folder, one: Str, other: Str) -> Bool {
   }
 
   root.stat(one) is some(first) and root.stat(other) is some(second) and first.is_same_file(second)
-}
-
-// A problem with one path holds up only its own files. A problem with the disk stops the run.
-fn refused_or_fail(e: io.Error) -> Outcome {
-  if not is_about_one_path(e) { fail e }
-  :refused(e)
-}
-
-fn is_about_one_path(e: io.Error) -> Bool {
-  e.reason is :missing | :exists | :denied | :not_folder | :link | :invalid | :cross_device
 }
 
 // Returns each folder that these files are going to, and those above it.
@@ -443,7 +282,7 @@ fn aside_leftovers(decisions: [Decision], scanned: [Text], table: Table) -> List
 
 // Returns the path that a draft would have in each of these folders, and at the top.
 fn drafts_in(folders: [Text]) -> List<Text> {
-  folders.map(folder => "{folder}/{draft_name}") + [draft_name]
+  folders.map(folder => "{folder}/{drafts.name}") + [drafts.name]
 }
 
 // The top of the tree is "", and is its own parent.
@@ -476,7 +315,8 @@ fn remove_empty_folders(root: io.Folder, folders: [Text]) {
     // The clock is read each time, since a long run may pass midnight.
     if names.is_current_folder(folder, Clock.now().seconds()) { continue }
     _ = root.remove_folder_if_empty(folder, durable: false) catch e {
-      if not is_about_one_path(e) { fail e }  // Otherwise the folder stays, which does no harm.
+      // Otherwise the folder stays, which does no harm.
+      if not outcomes.is_about_one_path(e) { fail e }
     }
   }
 }
