@@ -13,6 +13,7 @@ import ./report { Report }
 import ./times
 import ./tree
 import ./tree/drafts
+import ./tree/moves
 import ./tree/scan
 
 // Refiles a tree of day and hour folders from local time into universal time.
@@ -119,7 +120,7 @@ fn check_verdicts(named: [Decision], machines: [Machine]) {
 fn check_targets(named: [Decision], root: io.Folder) {
   for decision in named {
     option = "--settle {decision.file.path()}"
-    is_taken = tree.is_taken(root, decision) catch e {
+    is_taken = moves.is_taken(root, decision) catch e {
       fail not_started("{option}: {e.unquoted()}")
     }
 
