@@ -13,6 +13,7 @@ import ./report { Report }
 import ./times
 import ./tree
 import ./tree/drafts
+import ./tree/folder_plan
 import ./tree/moves
 import ./tree/scan
 
@@ -154,7 +155,7 @@ fn run(options: Options) -> Report {
   claim never uses files except [files.read, open_tree, io.Folder.lock, tree.carry_out]
 
   // What's carried out is the plan for the files that were found, by what the operator gave.
-  claim before tree.carry_out(_, decisions, _, _) {
+  claim before tree.carry_out(_, decisions, _) {
     any scan.contents returned found {
       if options.put_back.is_empty() {
         any plan.make(files, table, told, chosen) returned planned {
@@ -208,7 +209,7 @@ fn run(options: Options) -> Report {
   }
 
   // Nothing is changed unless every choice has been checked, and is in the plan.
-  claim before tree.carry_out(_, decisions, _, _) {
+  claim before tree.carry_out(_, decisions, _) {
     any Choices.check(chosen, files, table, told) returned _ {
       (any scan.contents returned found { files == found.files })
         and (any read_table returned given { table == given })
@@ -230,7 +231,7 @@ fn run(options: Options) -> Report {
         and (any scan.strays_left(_, listed) returned left {
           strays == left and any scan.contents returned found { listed == found.strays }
         })
-        and (any tree.carry_out(_, decisions, _, _) returned done {
+        and (any tree.carry_out(_, decisions, _) returned done {
           decisions == planned.decisions and outcomes == done
         })
         and (not options.put_back.is_empty() or any plan.make returned given { planned == given })
@@ -248,7 +249,7 @@ fn run(options: Options) -> Report {
 
   // A run that finds nothing gives no report, and changes nothing.
   claim if succeeds { has_found_something() }
-  claim before tree.carry_out(_, _, _, _) { has_found_something() }
+  claim before tree.carry_out(_, _, _) { has_found_something() }
 
   by_option = parse_clocks(options.clock)
   chosen = choices.parse(options.settle) catch e { fail refusal_of(e) }
@@ -286,9 +287,8 @@ fn run(options: Options) -> Report {
 
   if options.dry_run { return report.of_dry_run(planned, contents.strays) }
 
-  outcomes = tree.carry_out(root, planned.decisions, contents.folders, table) catch e {
-    fail unfinished(e)
-  }
+  folders = folder_plan.make(planned.decisions, contents.folders, table)
+  outcomes = tree.carry_out(root, planned.decisions, folders) catch e { fail unfinished(e) }
 
   strays = scan.strays_left(root, contents.strays) catch e { fail unfinished(e) }
   report.of_run(planned, strays, outcomes)

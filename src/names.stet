@@ -58,9 +58,12 @@ pub fn Log.folder(self, place: Place) -> Text {
   match place {
     :local => hour_folder(@reading.seconds)
     :refiled(offset) => hour_folder(@reading.at_offset(offset))
-    :aside(_) => "{aside_folder}/{hour_folder(@reading.seconds)}"
+    :aside(_) => @aside_folder()
   }
 }
+
+// Returns the folder that the log is in while it's set aside, whatever its times.
+pub fn Log.aside_folder(self) -> Text { "{aside_folder}/{hour_folder(@reading.seconds)}" }
 
 pub fn Log.path(self, place: Place) -> Text {
   claim result == spelled_path(self, place)

@@ -15,6 +15,8 @@ pub type Verdict = placed(Timing) | left_alone(Trouble) | put_back
 
 pub data Machine { name: Text, verdict: Verdict }
 
+// `make` lists each machine's files in the order that it wrote them. `put_back` keeps the order of
+// the scan.
 pub data Plan {
   machines: List<Machine> = [],
   decisions: List<Decision> = [],  // one for each of those machines' files
