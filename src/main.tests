@@ -40,6 +40,55 @@ fn folders() -> List<Text> {
 
 fn lines(texts: [Text]) -> Text { texts.join("\n") + "\n" }
 
+// Tries the rest of the test on a local disk, and on one like NFS, which has no rename that refuses
+// to replace a file.
+fn on_each_kind_of_disk() {
+  is_like_nfs = each(false, true)
+  main_host().edit_disk(disk => { disk.supports_new_renames = not is_like_nfs })
+}
+
+// Runs the command with kills, power cuts and disk faults, and calls `check_between`. Then it runs
+// the command again with none, cuts the power, and returns the result of that second run.
+fn rerun_after_faults(command: Str, check_between: fn()) -> CommandResult {
+  on_each_kind_of_disk()
+  simulate(() => { _ = run_command(command) })
+  check_between()
+
+  second_run = run_command(command)
+  power_loss()
+  second_run
+}
+
+// The same, and expects that the command moves each file from the first of its paths to the second.
+fn move_despite_faults(command: Str, moves: [(Str, Str)]) -> CommandResult {
+  second_run = rerun_after_faults(command, () => expect_on_their_way(moves))
+  expect_arrived(moves)
+  second_run
+}
+
+// This is more than any run makes in the tests that pause one.
+const file_operation_limit = 220
+
+// Tries a plain run with a pause before each of its file operations, in which it calls `meanwhile`.
+// Returns the run's result, and that call's unless the run had already ended.
+fn run_with_each_pause(meanwhile: concurrent fn() -> Bool) -> (CommandResult, Bool?) {
+  operation = each(1..=file_operation_limit)
+  (result, answer) =
+    sim.pause_at_file_operation(operation, 1m, () => run_command("table logs"), _ => meanwhile())
+
+  if operation == file_operation_limit { expect answer is none }  // So none was left out.
+  (result, answer)
+}
+
+// Gives a file a second name, as a crash in the middle of a move can.
+fn link(from: Str, to: Str) {
+  main_host().run_function(() => {
+    root = io.Folder.open_to_edit("logs")
+    root.make_folders(to.cut_last('/').0)
+    file_details.make_hard_link_in(root, from, to)
+  })
+}
+
 const assumed = "changes its clock (assumed, since its files don't show)"
 
 // Machine a's counters settle its files, and b's don't.
@@ -320,15 +369,12 @@ const crossing_night_refiled: List<(Text, Text)> = [
 ]
 
 test "whatever fails, no log is lost, and another run ends with the same tree" with scenarios {
-  is_like_nfs = each(false, true)
   with_logs(crossing_night, () => {
-    main_host().edit_disk(disk => { disk.supports_new_renames = not is_like_nfs })
-    simulate(() => { _ = run_command("table logs") })
-    expect Set.of(logs().map(log => log.1[..])) == Set.of(crossing_night)
+    last_run = rerun_after_faults("table logs", () => {
+      expect Set.of(logs().map(log => log.1[..])) == Set.of(crossing_night)
+    })
 
-    last_run = run_command("table logs")
     expect last_run.exit_code == 1 and last_run.stdout.ends_with(" 1 ambiguous, 0 left alone\n")
-    power_loss()
     expect logs() == crossing_night_refiled
     expect not has_folder("2026-10-25/03")
   })
@@ -368,9 +414,7 @@ test "whatever fails while files are put back, another run finishes that" with s
   with_logs(crossing_night, () => {
     before = logs()
     expect run_command("table logs").exit_code == 1
-    simulate(() => { _ = run_command("table logs --put-back a --put-back b") })
-    expect run_command("table logs --put-back a --put-back b").exit_code == 0
-    power_loss()
+    expect rerun_after_faults("table logs --put-back a --put-back b", () => {}).exit_code == 0
     expect logs() == before
   })
 }
@@ -432,38 +476,24 @@ fn expect_arrived(moves: [(Str, Str)]) {
 }
 
 test "whatever fails in a tree that's partly refiled, another run ends the same" with scenarios {
-  is_like_nfs = each(false, true)
   with_logs(second_night.map(move => move.0), () => {
-    main_host().edit_disk(disk => { disk.supports_new_renames = not is_like_nfs })
-    simulate(() => { _ = run_command("table logs") })
-    expect_on_their_way(second_night)
-
-    last_run = run_command("table logs")
+    last_run = move_despite_faults("table logs", second_night)
     expect last_run.exit_code == 1 and last_run.stdout.ends_with(" 1 ambiguous, 5 left alone\n")
-    power_loss()
-    expect_arrived(second_night)
     expect not has_folder("ambiguous/2026-10-25")
   })
 }
 
 test "whatever fails in a run that's told of a clock, another run ends the same" with scenarios {
-  is_like_nfs = each(false, true)
   moves: List<(Str, Str)> = [
     (b_aside, "2026-10-25/01/b_013000Z_1_was+0100.log"),
     ("2026-10-25/01/b_013000_0.log", "2026-10-25/00/b_003000Z_0_was+0100.log"),
   ]
   with_logs(moves.map(move => move.0), () => {
-    main_host().edit_disk(disk => { disk.supports_new_renames = not is_like_nfs })
-    simulate(() => { _ = run_command("table logs --clock b=+01:00") })
-    expect_on_their_way(moves)
-    expect run_command("table logs --clock b=+01:00").exit_code == 0
-    power_loss()
-    expect_arrived(moves)
+    expect move_despite_faults("table logs --clock b=+01:00", moves).exit_code == 0
   })
 }
 
 test "whatever fails, putting back overwrites no file that was sent again" with scenarios {
-  is_like_nfs = each(false, true)
   moves: List<(Str, Str)> = [
     ("2026-03-29/00/f_003000Z_1_was+0100.log", "2026-03-29/01/f_013000_1.log"),
     ("2026-03-29/01/f_013000Z_2_was+0100.log", "2026-03-29/01/f_013000Z_2_was+0100.log"),
@@ -471,34 +501,21 @@ test "whatever fails, putting back overwrites no file that was sent again" with 
     (g_aside, "2026-03-29/02/g_023000_1.log"),
   ]
   with_logs(moves.map(move => move.0), () => {
-    main_host().edit_disk(disk => { disk.supports_new_renames = not is_like_nfs })
-    simulate(() => { _ = run_command("table logs --put-back f --put-back g") })
-    expect_on_their_way(moves)
-    expect run_command("table logs --put-back f --put-back g").exit_code == 1
-    power_loss()
-    expect_arrived(moves)
+    expect move_despite_faults("table logs --put-back f --put-back g", moves).exit_code == 1
   })
 }
 
 test "a file that appears at a target in the middle of a run is never replaced" with scenarios {
   from = "2026-07-01/12/a_120000_1.log"
   to = "2026-07-01/10/a_100000Z_1_was+0200.log"
-  is_like_nfs = each(false, true)
-  operation = each(1..=160)
   with_logs([from], () => {
-    main_host().edit_disk(disk => { disk.supports_new_renames = not is_like_nfs })
-    (_, was_free) = sim.pause_at_file_operation(
-      operation,
-      1m,
-      () => run_command("table logs"),
-      _ => {
-        is_free = read_file("logs/{to}") is none
-        if is_free { write_file("logs/{to}", "newcomer") }
-        is_free
-      },
-    )
+    on_each_kind_of_disk()
+    (_, was_free) = run_with_each_pause(() => {
+      is_free = read_file("logs/{to}") is none
+      if is_free { write_file("logs/{to}", "newcomer") }
+      is_free
+    })
 
-    if operation == 160 { expect was_free is none }  // So no operation was left out.
     expect logs() == if was_free == true { [(to, "newcomer"), (from, from)] } else { [(to, from)] }
   })
 }
@@ -507,17 +524,8 @@ test "whatever fails after a crash has left a file with both names, it keeps one
   from = "2026-07-01/12/a_120000_1.log"
   to = "2026-07-01/10/a_100000Z_1_was+0200.log"
   with_logs([from], () => {
-    main_host().run_function(() => {
-      root = io.Folder.open_to_edit("logs")
-      root.make_folders("2026-07-01/10")
-      file_details.make_hard_link_in(root, from, to)
-    })
-
-    simulate(() => { _ = run_command("table logs") })
-    expect_on_their_way([(from, to)])
-    expect run_command("table logs").exit_code == 0
-    power_loss()
-    expect_arrived([(from, to)])
+    link(from, to)
+    expect move_despite_faults("table logs", [(from, to)]).exit_code == 0
   })
 }
 
@@ -575,12 +583,9 @@ test "root gives a new folder the owner of the one that its first file leaves" w
 }
 
 test "whatever fails, another run ends with the same folders, owners and modes" with scenarios {
-  is_like_nfs = each(false, true)
   with_three_owners(() => {
-    main_host().edit_disk(disk => { disk.supports_new_renames = not is_like_nfs })
-    simulate(() => { _ = run_command("table logs") })
-    expect run_command("table logs").stdout.ends_with(" 1 ambiguous, 0 left alone\n")
-    power_loss()
+    last_run = rerun_after_faults("table logs", () => {})
+    expect last_run.stdout.ends_with(" 1 ambiguous, 0 left alone\n")
     expect_three_owners()
   })
 }
@@ -632,11 +637,19 @@ test "a disk fault just after a folder is made doesn't leave it to the runner" w
   })
 }
 
-// Returns the paths of belt1's logs, which its clock shows to be so many minutes apart.
-fn belt_logs(first: Str, minutes: Int, count: Size, first_counter: Int) -> List<Text> {
+// Returns the paths of a machine's logs, which its clock shows to be so many minutes apart. Its
+// counter rises by `step` from each to the next.
+fn steady_logs(
+  first: Str,
+  minutes: Int,
+  count: Size,
+  first_counter: Int,
+  step: Int = 1,
+  machine: Str = "belt1",
+) -> List<Text> {
   List.filled_by(count, i => {
     shown = samples.utc(first) + i * minutes * 60
-    name = "belt1_{times.time_of_day_text(shown)}_{first_counter + i}.log"
+    name = "{machine}_{times.time_of_day_text(shown)}_{first_counter + i * step}.log"
     "{times.day_text(shown)}/{times.hour_text(shown)}/{name}"
   })
 }
@@ -650,7 +663,8 @@ const missed_or_stopped = "belt1: left alone, since it either missed the change 
 
 test "a machine that's stopped for the autumn change isn't filed an hour off" with scenarios {
   with_logs([], () => {
-    write_logs(belt_logs("2026-10-24 23:00", 10, 42, 1))  // It's off for the second 02:00 to 03:00.
+    // It's off for the second 02:00 to 03:00.
+    write_logs(steady_logs("2026-10-24 23:00", 10, 42, 1))
     before = logs()
     stdout = lines([missed_or_stopped, "0 refiled, 0 already refiled, 0 ambiguous, 42 left alone"])
     expect run_command("table logs") == CommandResult { exit_code: 1, stdout }
@@ -660,7 +674,7 @@ test "a machine that's stopped for the autumn change isn't filed an hour off" wi
 
 test "it holds up no other machine, and is refiled once --clock says which" with scenarios {
   with_logs(["2026-10-25/12/belt2_120000_7.log"], () => {
-    write_logs(belt_logs("2026-10-24 23:00", 30, 14, 10))
+    write_logs(steady_logs("2026-10-24 23:00", 30, 14, 10))
     refusal = lines([
       missed_or_stopped,
       "belt2: {assumed}",
@@ -691,7 +705,7 @@ test "it's left alone too if its refiled files fit a clock that changes" with sc
     "2026-10-24/22/belt1_223000Z_13_was+0200.log",
   ]
   with_logs(refiled, () => {
-    write_logs(belt_logs("2026-10-25 01:00", 30, 10, 14))
+    write_logs(steady_logs("2026-10-25 01:00", 30, 10, 14))
     stdout = lines([missed_or_stopped, "0 refiled, 4 already refiled, 0 ambiguous, 10 left alone"])
     expect run_command("table logs") == CommandResult { exit_code: 1, stdout }
   })
@@ -707,7 +721,7 @@ test "but not if they fit only a fixed one" with scenarios {
     "2026-10-24/23/belt1_233000Z_13_was+0100.log",
   ]
   with_logs(refiled, () => {
-    write_logs(belt_logs("2026-10-25 01:00", 30, 10, 14))
+    write_logs(steady_logs("2026-10-25 01:00", 30, 10, 14))
     stdout = lines([
       "{fixed_on_winter} (it missed the change of 2026-10-25T01:00:00Z)",
       "10 refiled, 4 already refiled, 0 ambiguous, 0 left alone",
@@ -718,7 +732,7 @@ test "but not if they fit only a fixed one" with scenarios {
 
 test "nor if it missed the spring change as well" with scenarios {
   with_logs(["2026-03-29/01/belt1_013000_1.log", "2026-03-29/02/belt1_020000_2.log"], () => {
-    write_logs(belt_logs("2026-10-23 23:00", 30, 62, 10_000))
+    write_logs(steady_logs("2026-10-23 23:00", 30, 62, 10_000))
     stdout = lines([
       "{fixed_on_winter} (it missed the change of 2026-03-29T01:00:00Z)",
       "64 refiled, 0 already refiled, 0 ambiguous, 0 left alone",
@@ -763,20 +777,13 @@ test "just the folders of yesterday, today and tomorrow stay once they're empty"
 }
 
 test "whenever midnight passes during a run, it then spares the new tomorrow" with scenarios {
-  operation = each(1..=160)
   with_logs(["2026-07-15/12/a_120000_1.log"], () => {
     set_clock("2026-07-13 23:59")
-    (_, had_log) = sim.pause_at_file_operation(
-      operation,
-      1m,
-      () => run_command("table logs"),
-      _ => {
-        set_clock("2026-07-14 00:00")
-        read_file("logs/2026-07-15/12/a_120000_1.log") is not none
-      },
-    )
+    (_, had_log) = run_with_each_pause(() => {
+      set_clock("2026-07-14 00:00")
+      read_file("logs/2026-07-15/12/a_120000_1.log") is not none
+    })
 
-    if operation == 160 { expect had_log is none }  // So no operation was left out.
     if had_log == true { expect has_folder("2026-07-15/12") }
   })
 }
@@ -874,23 +881,15 @@ test "after its moves, a dry run says just what the real run does" with scenario
 test "a log is refiled if a machine makes its target folder at any point in a run" with scenarios {
   from = "2026-07-02/00/a_003000_1.log"
   made = each("2026-07-01", "2026-07-01/22")
-  is_like_nfs = each(false, true)
-  operation = each(1..=220)
   with_logs([from], () => {
-    main_host().edit_disk(disk => { disk.supports_new_renames = not is_like_nfs })
-    (result, was_first) = sim.pause_at_file_operation(
-      operation,
-      1m,
-      () => run_command("table logs"),
-      _ => {
-        if has_folder(made) { return false }
-        make_folders([made])
-        set_access(made, midnight_access)
-        true
-      },
-    )
+    on_each_kind_of_disk()
+    (result, was_first) = run_with_each_pause(() => {
+      if has_folder(made) { return false }
+      make_folders([made])
+      set_access(made, midnight_access)
+      true
+    })
 
-    if operation == 220 { expect was_first is none }  // So no operation was left out.
     expect result.exit_code == 0
     expect logs() == [("2026-07-01/22/a_223000Z_1_was+0200.log", from)]
     expect folders() == ["2026-07-01", "2026-07-01/22"]
@@ -1055,11 +1054,11 @@ test "a restart just after the repeated hour leaves too few steps for a pace" wi
     "belt2 restart 2026-10-25T05:00:00",
   ]
   with_history(history, ["2026-10-24/12/belt1_120000_500.log"], () => {
-    first_pass = belt_logs("2026-10-24 20:30", 60, 7, 10)
-    write_logs(first_pass + belt_logs("2026-10-25 02:30", 60, 7, 17))
+    first_pass = steady_logs("2026-10-24 20:30", 60, 7, 10)
+    write_logs(first_pass + steady_logs("2026-10-25 02:30", 60, 7, 17))
     restarted = first_pass
-      + belt_logs("2026-10-25 02:30", 60, 3, 17)
-      + belt_logs("2026-10-25 05:30", 60, 4, 0)
+      + steady_logs("2026-10-25 02:30", 60, 3, 17)
+      + steady_logs("2026-10-25 05:30", 60, 4, 0)
     write_logs(restarted.map(path => path.replace("belt1", "belt2")))
 
     aside = "set aside: ambiguous/2026-10-25/02/belt2_023000"
@@ -1078,7 +1077,7 @@ test "a restart just after the repeated hour leaves too few steps for a pace" wi
 
 test "a stretch's count has no commas" with scenarios {
   with_history(["belt1 +01:00", "belt1 changing from 1260"], [], () => {
-    write_logs(belt_logs("2026-01-10 00:00", 1, 1_261, 0))
+    write_logs(steady_logs("2026-01-10 00:00", 1, 1_261, 0))
     expect run_command("--dry-run {by_history}").stdout
       .contains("\nbelt1: follows its history: +01:00 (1260 files), changing (1 file)\n")
   })
@@ -1129,7 +1128,6 @@ test "so does any other mistake in --history" with scenarios {
 }
 
 test "whatever fails in a run with a history, another run ends the same" with scenarios {
-  is_like_nfs = each(false, true)
   history: List<Text> = ["b changing", "b +02:00 from 2", "b restart 2026-10-25T03:00:00"]
   moves: List<(Str, Str)> = [
     (b_aside, "2026-10-25/00/b_003000Z_1_was+0200.log"),
@@ -1137,12 +1135,7 @@ test "whatever fails in a run with a history, another run ends the same" with sc
     ("2026-10-25/04/b_041000_1.log", "2026-10-25/02/b_021000Z_1_was+0200.log"),
   ]
   with_history(history, moves.map(move => move.0), () => {
-    main_host().edit_disk(disk => { disk.supports_new_renames = not is_like_nfs })
-    simulate(() => { _ = run_command(by_history) })
-    expect_on_their_way(moves)
-    expect run_command(by_history).exit_code == 0
-    power_loss()
-    expect_arrived(moves)
+    expect move_despite_faults(by_history, moves).exit_code == 0
   })
 }
 
@@ -1278,7 +1271,7 @@ test "so is one that a file which has arrived since rules out" with scenarios {
 test "and one whose machine is left alone for another reason" with scenarios {
   aside = "ambiguous/2026-10-25/02/belt1_023000_17_{either_time}.log"
   with_logs([], () => {
-    write_logs(belt_logs("2026-10-24 23:00", 30, 14, 10))
+    write_logs(steady_logs("2026-10-24 23:00", 30, 14, 10))
     expect run_command("--clock belt1=changing table logs").exit_code == 1
     before = logs()
     command = "--settle {aside}={earlier_time} table logs"
@@ -1314,12 +1307,7 @@ test "and one whose target is taken" with scenarios {
 
 test "but not if a crash has left the file itself there, under both names" with scenarios {
   with_logs([belt2_aside], () => {
-    main_host().run_function(() => {
-      root = io.Folder.open_to_edit("logs")
-      root.make_folders("2026-10-25/01")
-      file_details.make_hard_link_in(root, belt2_aside, belt2_settled)
-    })
-
+    link(belt2_aside, belt2_settled)
     expect run_command("{settle_belt2} table logs").exit_code == 0
     expect_arrived([(belt2_aside, belt2_settled)])
   })
@@ -1354,14 +1342,8 @@ test "a choice settles its neighbors in the same run, and its file gets the targ
 }
 
 test "whatever fails in a run with --settle, the same command ends the same" with scenarios {
-  is_like_nfs = each(false, true)
   with_logs(settled_night.map(move => move.0), () => {
-    main_host().edit_disk(disk => { disk.supports_new_renames = not is_like_nfs })
-    simulate(() => { _ = run_command("{settle_belt2} table logs") })
-    expect_on_their_way(settled_night)
-    expect run_command("{settle_belt2} table logs").exit_code == 1
-    power_loss()
-    expect_arrived(settled_night)
+    expect move_despite_faults("{settle_belt2} table logs", settled_night).exit_code == 1
   })
 }
 
@@ -1509,22 +1491,15 @@ test "wherever someone's folder has a draft's name, it stays as it is, in sight"
 
 test "nor is it given away if it takes a draft's place at any point in a run" with scenarios {
   draft = each(".refile-draft", "2026-06-30/.refile-draft")
-  operation = each(1..=220)
   with_logs(["private/notes", "2026-07-01/00/b_000000_1.log"], () => {
     set_access("private", private_access)
     before = access_by_inode()
-    (_, was_swapped) = sim.pause_at_file_operation(
-      operation,
-      1m,
-      () => run_command("table logs"),
-      _ => {
-        if draft != ".refile-draft" and not has_folder("2026-06-30") { return false }
-        main_host().run_function(() => io.Folder.open_to_edit("logs").rename("private", draft))
-        true
-      },
-    )
+    _ = run_with_each_pause(() => {
+      if draft != ".refile-draft" and not has_folder("2026-06-30") { return false }
+      main_host().run_function(() => io.Folder.open_to_edit("logs").rename("private", draft))
+      true
+    })
 
-    if operation == 220 { expect was_swapped is none }  // So no operation was left out.
     expect_access_kept(before)
   })
 }
@@ -1546,22 +1521,12 @@ test "an empty draft is removed without a word, even with no folder made beside 
   })
 }
 
-// Returns the paths of a machine's logs, which its clock shows at these hours after `first`. Each
-// pairs an hour with how many steps its counter has taken.
-fn hourly_logs(machine: Str, first: Str, files: [(Int, Int)], step: Int) -> List<Text> {
-  files.map(((hours, steps)) => {
-    shown = samples.utc(first) + hours * times.hour
-    name = "{machine}_{times.time_of_day_text(shown)}_{steps * step}.log"
-    "{times.day_text(shown)}/{times.hour_text(shown)}/{name}"
-  })
-}
-
-fn unbroken(hours: [Int]) -> List<(Int, Int)> { hours.map(hour => (hour, hour)) }
-
 test "a fixed clock is found though its counter rises fast and files are lost" with scenarios {
-  first = "2026-03-28 20:30"
-  paths = hourly_logs("belt1", first, unbroken([0, 1, 2, 3, 4, 5, 7, 8, 9, 10, 11, 12]), 2_000)
-    + hourly_logs("belt2", first, unbroken([0, 1, 2, 3, 4, 5, 8, 9, 10, 11, 12, 13]), 1_000)
+  var belt1 = steady_logs("2026-03-28 20:30", 60, 13, 0, step: 2_000)
+  var belt2 = steady_logs("2026-03-28 20:30", 60, 14, 0, step: 1_000, machine: "belt2")
+  belt1.remove_range(6, 7)
+  belt2.remove_range(6, 8)
+  paths = belt1 + belt2
   with_logs([], () => {
     write_logs(paths)
     missed = "{fixed_on_winter} (it missed the change of 2026-03-29T01:00:00Z)"
@@ -1578,10 +1543,9 @@ test "a fixed clock is found though its counter rises fast and files are lost" w
 
 test "in autumn, a fast counter's fixed clock waits, and its changing one is settled"
     with scenarios {
-  first = "2026-10-24 20:30"
-  fixed = hourly_logs("belt1", first, List.filled_by(13, i => (i, i)), 2_000)
-  changing =
-    hourly_logs("belt2", first, List.filled_by(14, i => (if i < 7 { i } else { i - 1 }, i)), 2_000)
+  fixed = steady_logs("2026-10-24 20:30", 60, 13, 0, step: 2_000)
+  changing = steady_logs("2026-10-24 20:30", 60, 7, 0, step: 2_000, machine: "belt2")
+    + steady_logs("2026-10-25 02:30", 60, 7, 14_000, step: 2_000, machine: "belt2")
   with_logs([], () => {
     write_logs(fixed + changing)
     stdout = lines([
