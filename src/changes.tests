@@ -15,7 +15,7 @@ test "the hour that's repeated has two times, up to its edges" {
   expect table.times_of(shown("2026-10-25 03:00")) == [utc("2026-10-25 02:00")]
 }
 
-test "the hour that's skipped has none" {
+test "a reading in the hour that's skipped has no time" {
   table = dutch()
   expect table.times_of(shown("2026-03-29 01:59")) == [utc("2026-03-29 00:59")]
   expect table.times_of(shown(each("2026-03-29 02:00", "2026-03-29 02:59"))).is_empty()

@@ -21,7 +21,7 @@ test "a choice needs a true time" {
   expect problem_with([aside + ending]) == :no_time
 }
 
-test "and the path of a file that was set aside, within the tree" {
+test "a choice needs the path of a file that was set aside, within the tree" {
   path = each(
     "",
     "logs/{aside}",
@@ -33,12 +33,12 @@ test "and the path of a file that was set aside, within the tree" {
   expect problem_with(["{path}={second_pass}"]) == :not_aside
 }
 
-test "any other time is refused" {
+test "a time that isn't one of the file's is refused" {
   time = each("2026-10-25T02:30:00Z", "2026-10-25T01:30:01Z", "9999-12-31T23:59:59Z")
   expect problem_with(["{aside}={time}"]) == :other_time
 }
 
-test "so is a time in a made-up name that no offset gives" {
+test "a time in a made-up name is refused if no offset gives it" {
   time = each("20261025T013001Z", "20261027T013000Z")
   expect problem_with(["{aside.replace("20261025T013000Z", time)}={time}"]) == :no_offset
 }

@@ -19,13 +19,13 @@ test "a clock that runs backward in autumn was changed" {
     == Finding { clock: :changing, basis: :made(autumn_change) }
 }
 
-test "one that shows the skipped hour wasn't, and keeps the offset of its first file" {
+test "a clock that shows the skipped hour is fixed, on the offset of its first file" {
   expect found(files_on(spring, "01:59 02:00"))
     == Finding { clock: :fixed([3_600]), basis: :missed(spring_change) }
   expect found(files_at(["2026-07-01 12:00", "2027-03-28 02:59"])).clock == :fixed([7_200])
 }
 
-test "if its first file is at a change, it could be on either offset" {
+test "a fixed clock whose first file is at a change could be on either offset" {
   expect found(files_on(spring, "02:30 12:00")).clock == :fixed([7_200, 3_600])
   expect found(files_at(["2026-10-25 02:30", "2027-03-28 02:30"])).clock == :fixed([7_200, 3_600])
 }
@@ -35,7 +35,7 @@ test "a machine that shows nothing is taken to change its clock" {
   expect found(files) == Finding { clock: :changing, basis: :assumed }
 }
 
-test "one that made a change and missed another is left to a person" {
+test "a machine that made a change and missed another is left to a person" {
   expect trouble(files_at(["2026-03-29 02:30", "2026-10-25 02:40", "2026-10-25 02:05"]))
     == :erratic(autumn_change, spring_change)
 }
@@ -51,14 +51,14 @@ test "a steady machine that goes through the repeated hour only once is left to 
   expect trouble(files) == :missed_or_stopped(autumn_change)
 }
 
-test "unless it missed a spring change too, before or after" {
+test "a clock that missed autumn is fixed if it missed a spring change too, before or after" {
   expect found(steady_files("2026-03-28 12:10", 60, 5_100, fixed: 3_600))
     == Finding { clock: :fixed([3_600]), basis: :missed(spring_change) }
   expect found(steady_files("2026-10-24 12:10", 60, 3_800, fixed: 7_200))
     == Finding { clock: :fixed([7_200]), basis: :missed(autumn_change) }
 }
 
-test "or one of its refiled files fits only a fixed clock" {
+test "a clock that missed autumn is fixed if a refiled file fits only a fixed clock" {
   var files = steady_files("2026-10-24 12:10", 30, 100, fixed: 7_200)
   files[0].place = :refiled(7_200)
   expect trouble(files) == :missed_or_stopped(autumn_change)
@@ -99,13 +99,13 @@ test "a job that runs by the machine's own clock isn't taken for a fixed clock" 
   expect found(files).basis == :assumed
 }
 
-test "not even if one of its steps happens to be less than an hour" {
+test "a job by the machine's own clock isn't taken for a fixed clock over one short step" {
   var files = steady_files("2026-10-23 12:00", 75, 60, fixed: 7_200)
   for edit file in files[20..] { file.log.reading.seconds -= 16 * 60 }
   expect found(files).basis == :assumed
 }
 
-test "nor is a machine that rests for an hour every night, or one with too few files" {
+test "a machine that rests for an hour a night, or has too few files, isn't taken for fixed" {
   var resting = steady_files("2026-10-23 12:00", 10, 432, fixed: 7_200)
   resting.retain(file => times.hour_text(file.log.reading.seconds) != "04")
   expect found(files_showing(resting.map(file => file.log.reading))).basis == :assumed

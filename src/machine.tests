@@ -64,7 +64,7 @@ test "a machine whose files can't be put in order is refused" {
   expect trouble(files) == :out_of_order(files[1], files[2])
 }
 
-test "so is one with a file that the table doesn't cover" {
+test "a machine is refused if the table doesn't cover one of its files" {
   early = files_on("1970-01-01", "00:00")
   expect trouble(early) == :not_covered(early[0])
 
@@ -124,11 +124,11 @@ test "a pace that's broken at the change settles nothing" {
   expect outcome(files).contains("22:30 00:30|01:30 07:30")
 }
 
-test "nor do uneven steps that only look steady because each spans many counts" {
+test "uneven steps that only look steady because each spans many counts settle nothing" {
   expect outcome(uneven_files("01:30 02:10 04:00", 2)).contains("23:30 00:10|01:10 03:00")
 }
 
-test "nor does the pace of a nightly job that runs by the machine's own clock" {
+test "the pace of a nightly job that runs by the machine's own clock settles nothing" {
   readings =
     "02:15 02:30 02:20 02:25 02:25 02:31 02:15 02:20 02:25 02:20 02:25 02:20 02:25".words().list()
   files = samples.files_showing(List.filled_by(readings.size, i => {
@@ -190,7 +190,7 @@ test "a machine with a history is refused if time would run backward across stre
   expect trouble_following(files, ["+01:00", "+02:00 from 2"]) == :out_of_order(files[0], files[1])
 }
 
-test "or if the table doesn't cover a file, even in a fixed stretch" {
+test "a machine with a history is refused if the table doesn't cover a file, even in a fixed stretch" {
   files = files_on("2025-12-31", "12:00")
   expect trouble_following(files, ["+01:00"]) == :not_covered(files[0])
 }

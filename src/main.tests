@@ -223,7 +223,7 @@ test "a disk that lacks what a local one has can be refiled" with scenarios {
   })
 }
 
-test "a folder that can't be read stops it before it starts" with scenarios {
+test "a folder of logs that can't be read stops a run before it starts" with scenarios {
   with_logs(crossing_night, () => {
     before = logs()
     main_host().edit_disk(disk => { disk.denied = ["logs/2026-10-25/03"] })
@@ -232,7 +232,7 @@ test "a folder that can't be read stops it before it starts" with scenarios {
   })
 }
 
-test "but not if it's one that no log could be in" with scenarios {
+test "a folder that can't be read is only listed if no log could be in it" with scenarios {
   with_logs(["2026-07-01/12/a_120000_1.log", "2026-07-01/12/.snapshot/a_120000_1.log"], () => {
     set_access("2026-07-01/12/.snapshot", Access { user: 0, group: 0, mode: 0 })
     stdout = lines([
@@ -244,7 +244,7 @@ test "but not if it's one that no log could be in" with scenarios {
   })
 }
 
-test "any other folder among the logs is listed once, and changes nothing else" with scenarios {
+test "a stray folder among the logs is listed once, and changes nothing else" with scenarios {
   parent = each("", "2026-10-25/", "2026-10-25/02/", "ambiguous/", "ambiguous/2026-10-25/")
   other = parent + each("2025-backup", "2026-02-30", "2", "24", "002")
   mode = each(0o755, 0)
@@ -299,7 +299,7 @@ fn refused(message: Str) -> CommandResult {
   CommandResult { exit_code: 2, stderr: "refile: {message}\n" }
 }
 
-test "a missing tree or a bad table stops it before it starts" with scenarios {
+test "a missing tree or a bad table stops a run before it starts" with scenarios {
   with_logs(autumn_night, () => {
     expect run_command("table other") == refused("other: no such file or folder")
     expect run_command("other logs") == refused("other: no such file or folder")
@@ -322,7 +322,7 @@ test "the operator can say what a machine's clock does" with scenarios {
   })
 }
 
-test "but that never shifts a file again" with scenarios {
+test "--clock never shifts a refiled file again" with scenarios {
   with_logs(["2026-07-01/12/a_120000_1.log"], () => {
     expect run_command("table logs").exit_code == 0
     before = logs()
@@ -335,7 +335,7 @@ test "but that never shifts a file again" with scenarios {
   })
 }
 
-test "a mistake in --clock stops it before it starts" with scenarios {
+test "a mistake in --clock stops a run before it starts" with scenarios {
   with_logs(autumn_night, () => {
     before = logs()
     expect run_command("table logs --clock c=changing") == refused("the tree has no files from c")
@@ -419,7 +419,7 @@ test "whatever fails while files are put back, another run finishes that" with s
   })
 }
 
-test "whatever came before, the summary and the exit code agree" with scenarios {
+test "after any runs, the summary and the exit code agree" with scenarios {
   commands = ["", " --clock b=+01:00", " --put-back a", " --put-back a --put-back b"]
   sequence = [each(commands), each(commands), each(commands)]
   with_logs(crossing_night, () => {
@@ -590,7 +590,8 @@ test "whatever fails, another run ends with the same folders, owners and modes" 
   })
 }
 
-test "another user keeps what it can't give away, and opens it to no other group" with scenarios {
+test "a user keeps a folder that it can't give away, and opens it to no other group"
+    with scenarios {
   (old_folder, new_folder) = each(
     // It can't give a folder away, but the group is its own.
     (
@@ -672,7 +673,8 @@ test "a machine that's stopped for the autumn change isn't filed an hour off" wi
   })
 }
 
-test "it holds up no other machine, and is refiled once --clock says which" with scenarios {
+test "a machine that may have been stopped waits for --clock, and holds up no other"
+    with scenarios {
   with_logs(["2026-10-25/12/belt2_120000_7.log"], () => {
     write_logs(steady_logs("2026-10-24 23:00", 30, 14, 10))
     refusal = lines([
@@ -697,7 +699,8 @@ test "it holds up no other machine, and is refiled once --clock says which" with
   })
 }
 
-test "it's left alone too if its refiled files fit a clock that changes" with scenarios {
+test "a machine that missed only autumn waits if its refiled files fit a changing clock"
+    with scenarios {
   refiled: List<Str> = [
     "2026-10-24/21/belt1_210000Z_10_was+0200.log",
     "2026-10-24/21/belt1_213000Z_11_was+0200.log",
@@ -713,7 +716,8 @@ test "it's left alone too if its refiled files fit a clock that changes" with sc
 
 const fixed_on_winter = "belt1: never changes its clock, which is taken to be on +01:00"
 
-test "but not if they fit only a fixed one" with scenarios {
+test "a machine that missed only autumn is refiled if its refiled files fit only a fixed clock"
+    with scenarios {
   refiled: List<Str> = [
     "2026-10-24/22/belt1_220000Z_10_was+0100.log",
     "2026-10-24/22/belt1_223000Z_11_was+0100.log",
@@ -730,7 +734,7 @@ test "but not if they fit only a fixed one" with scenarios {
   })
 }
 
-test "nor if it missed the spring change as well" with scenarios {
+test "a machine that missed both spring and autumn is refiled as a fixed clock" with scenarios {
   with_logs(["2026-03-29/01/belt1_013000_1.log", "2026-03-29/02/belt1_020000_2.log"], () => {
     write_logs(steady_logs("2026-10-23 23:00", 30, 62, 10_000))
     stdout = lines([
@@ -794,7 +798,7 @@ fn make_folders(paths: [Str]) {
   })
 }
 
-test "today's drafts and ambiguous folders are cleared all the same" with scenarios {
+test "drafts and ambiguous folders are cleared even if they're today's" with scenarios {
   with_logs([b_aside, "2026-10-25/02/b_021500_2.log"], () => {
     make_folders(["2026-10-25/00", "2026-10-25/01", "2026-10-25/.refile-draft", ".refile-draft"])
     set_clock("2026-10-25 01:20")
@@ -832,7 +836,7 @@ test "a tree is refused just if it has no log and nothing to list" with scenario
   })
 }
 
-test "other errors come before that one" with scenarios {
+test "a wrong machine or table is reported ahead of a tree that has no logs" with scenarios {
   with_logs(["README"], () => {
     for option in ["--clock c=changing", "--put-back c"] {
       expect run_command("table logs {option}") == refused("the tree has no files from c")
@@ -915,7 +919,7 @@ const set_on_monday: List<Text> = [
   "belt3 changing from 13   # set by hand on the Monday",
 ]
 
-test "a machine follows its history, and the others are treated as before" with scenarios {
+test "a machine follows its history, and one with none is read by its files" with scenarios {
   paths: List<Str> = [
     "2026-03-30/12/belt1_120000_7.log",
     "2026-03-29/01/belt3_013000_10.log",
@@ -1097,7 +1101,7 @@ test "an empty history changes nothing, and --clock may name another machine" wi
   })
 }
 
-test "a history's first bad line stops it before it starts" with scenarios {
+test "a history's first bad line stops a run before it starts" with scenarios {
   history: List<Text> = [
     "# The baggage hall",
     "belt7 changing",
@@ -1112,7 +1116,7 @@ test "a history's first bad line stops it before it starts" with scenarios {
   })
 }
 
-test "so does any other mistake in --history" with scenarios {
+test "a missing history, or a mistake in its options, stops a run before it starts" with scenarios {
   (history, options, message) = each(
     ("a changing", "--history other", "other: no such file or folder"),
     ("a changing\nc +01:00", "--history history", "the tree has no files from c"),
@@ -1174,7 +1178,7 @@ test "--settle refiles a file at the time given, and later runs need no --settle
   })
 }
 
-test "it may be repeated, beside --clock, --history and the run's usual work" with scenarios {
+test "--settle may be repeated, beside --clock, --history and the run's usual work" with scenarios {
   local = "2026-10-26/12/belt1_120000_9.log"
   belt4 = "ambiguous/2026-10-25/02/belt4_025959_120_20261025T005959Z-or-20261025T015959Z.log"
   gate = "ambiguous/2026-10-25/02/gate=5_020000_003_20261025T000000Z-or-20261025T010000Z.log"
@@ -1197,7 +1201,7 @@ test "it may be repeated, beside --clock, --history and the run's usual work" wi
   })
 }
 
-test "a choice that can't be taken stops it before it starts" with scenarios {
+test "a choice that can't be taken stops a run before it starts" with scenarios {
   mistyped = belt2_aside.replace("_7_", "_8_")
   wrong_clock = "--settle {belt2_aside}: that time doesn't fit the clock that --clock or --history gives the file"
   (options, message) = each(
@@ -1255,7 +1259,7 @@ test "choices that would put a machine's files out of order are refused" with sc
   })
 }
 
-test "so is one that a file which has arrived since rules out" with scenarios {
+test "a choice is refused if a file that has arrived since rules it out" with scenarios {
   later = each("2026-10-25/02/belt2_021000_8.log", "2026-10-25/00/belt2_004000Z_8_was+0200.log")
   with_logs([belt2_aside, later], () => {
     before = logs()
@@ -1268,7 +1272,7 @@ test "so is one that a file which has arrived since rules out" with scenarios {
   })
 }
 
-test "and one whose machine is left alone for another reason" with scenarios {
+test "a choice is refused if its machine is waiting for --clock" with scenarios {
   aside = "ambiguous/2026-10-25/02/belt1_023000_17_{either_time}.log"
   with_logs([], () => {
     write_logs(steady_logs("2026-10-24 23:00", 30, 14, 10))
@@ -1282,7 +1286,8 @@ test "and one whose machine is left alone for another reason" with scenarios {
   })
 }
 
-test "such as a refiled file that --clock doesn't fit" with scenarios {
+test "a choice is refused if --clock doesn't fit one of its machine's refiled files"
+    with scenarios {
   misfit = "2026-07-01/11/belt2_110000Z_1_was+0100.log"
   with_logs([misfit, belt2_aside], () => {
     before = logs()
@@ -1294,7 +1299,7 @@ test "such as a refiled file that --clock doesn't fit" with scenarios {
   })
 }
 
-test "and one whose target is taken" with scenarios {
+test "a choice is refused if its target is taken" with scenarios {
   command = each("table logs", "--dry-run table logs")
   other = each(belt2_settled, "{belt2_settled}/notes.txt")
   with_logs([belt2_aside, other, "2026-10-26/12/belt1_120000_9.log"], () => {
@@ -1305,7 +1310,7 @@ test "and one whose target is taken" with scenarios {
   })
 }
 
-test "but not if a crash has left the file itself there, under both names" with scenarios {
+test "a choice is taken if a crash has left the file itself at its target" with scenarios {
   with_logs([belt2_aside], () => {
     link(belt2_aside, belt2_settled)
     expect run_command("{settle_belt2} table logs").exit_code == 0
@@ -1401,7 +1406,8 @@ test "a folder that only has a draft's name isn't given away" with scenarios {
   })
 }
 
-test "below the top it's listed, and holds up only logs that need a folder there" with scenarios {
+test "a full draft below the top is listed, and holds up only logs that need a folder there"
+    with scenarios {
   paths: List<Str> = [
     "2026-07-01/.refile-draft/keep.txt",
     "2026-07-01/12/b_120000_1.log",
@@ -1489,7 +1495,7 @@ test "wherever someone's folder has a draft's name, it stays as it is, in sight"
   })
 }
 
-test "nor is it given away if it takes a draft's place at any point in a run" with scenarios {
+test "someone's folder isn't given away if it takes a draft's place during a run" with scenarios {
   draft = each(".refile-draft", "2026-06-30/.refile-draft")
   with_logs(["private/notes", "2026-07-01/00/b_000000_1.log"], () => {
     set_access("private", private_access)
@@ -1648,7 +1654,7 @@ test "runs remove the empty folders that logs left or that they made, and no oth
   })
 }
 
-test "but a run clears what an interrupted one left of the ambiguous folder" with scenarios {
+test "a run clears what an interrupted one left of the ambiguous folder" with scenarios {
   fixed: List<Str> = [
     "2026-03-29/01/g_013000Z_1_was+0100.log",
     "2026-07-01/11/g_110000Z_2_was+0100.log",

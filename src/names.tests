@@ -32,7 +32,7 @@ test "a shift can cross a year, go forward, or be part of an hour" {
   expect_path(log, :refiled(-12_600), "2027-01-01/03/belt7_034500Z_000123_was-0330.log")
 }
 
-test "other paths aren't log files" {
+test "a path that isn't spelled exactly as a log's isn't one" {
   path = each(
     "2026-10-25/02/notes.txt",
     "2026-10-25/03/belt7_021500_1.log",

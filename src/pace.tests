@@ -28,16 +28,16 @@ test "a steady pace varies by less than half of the change" {
   expect not is_steady([600, 600, 600, 600, 2_400])
 }
 
-test "that's over a typical step, however many counts it has" {
+test "a pace's variation is measured over a typical step, however many counts it has" {
   expect is_steady([600, 600, 600, 600, 2_399], counts: 10)
   expect not is_steady([600, 600, 600, 600, 2_400], counts: 10)
 }
 
-test "it takes five steps on each side" {
+test "a steady pace takes five steps on each side of the change" {
   expect is_steady([600, 600, 600, 600, 600]) and not is_steady([600, 600, 600, 600])
 }
 
-test "a pause counts against it if it's within a day of the change" {
+test "a pause counts against a steady pace if it's within a day of the change" {
   expect not is_steady(List.filled(23, 3_600) + [9_000])
   expect is_steady(List.filled(24, 3_600) + [9_000])
 }

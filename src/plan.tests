@@ -135,7 +135,7 @@ test "each file gets its true time, or is set aside with it" (made: Made, drawn:
   expect_true_times(planned, history)
 }
 
-test "so does each file of any machine whose clock the operator knows" (
+test "if --clock gives the true clock, each file gets its true time, or is set aside with it" (
   made: Made,
   drawn: zones.Drawn,
 ) {
@@ -594,7 +594,10 @@ test "an untidy machine with choices gets the model's plan, even after an interr
   }
 }
 
-test "so does one that has a history too" (drawn: zones.Drawn, seed: u32) {
+test "an untidy machine with both choices and a history gets the model's plan" (
+  drawn: zones.Drawn,
+  seed: u32,
+) {
   zone = drawn.zone()
   var rng = random.new(seed)
   for _ in 0..100 {
