@@ -294,7 +294,7 @@ fn run(options: Options) -> Report {
   report.of_run(planned, strays, outcomes)
 }
 
-fn main() -> u8 {
+pub fn main() -> u8 {
   options = cli.read<Options>("refile", reject_repeats: true) catch e { return cli.report(e) }
   result = run(options) catch stop {
     return io.report(stop.exit.code, "refile: {system.unquoted_line(stop.message)}")

@@ -2,103 +2,18 @@
 import file_details
 import io
 import server/scenarios {
-  CommandResult, check_concurrent, checkpoint, main_host, move_clock, power_loss, read_file,
-  run_command, write_file,
+  CommandResult, check_concurrent, main_host, read_file, run_command, write_file,
 }
-import sim
-import ./samples
-import ./times
-
-// Starts with the Dutch table and these files below logs/. Each holds the path that it began at.
-fn with_logs(paths: [Str], scene: fn()) {
-  scenarios.run(main, autostart: false, files: [("table", samples.dutch_text)], () => {
-    for path in paths { write_file("logs/{path}", path) }
-    scene()
-  })
+import ./scenes/examples {
+  assumed, autumn_night, b_aside, belt2_aside, belt2_settled, by_history, crossing_night,
+  crossing_night_refiled, earlier_time, either_time, g_aside, later_time, missed_or_stopped,
+  steady_logs, table_of_2026, was_dry,
 }
-
-// Returns each file below logs/, as its path and the path that it began at.
-fn logs() -> List<(Text, Text)> {
-  main_host().edit_disk(disk => {
-    var found = List<(Text, Text)>()
-    for path, contents in disk.files {
-      if path.strip_prefix("logs/") is some(below) { found.push((below, contents.utf8_lossy())) }
-    }
-
-    found.sorted()
-  })
+import ./scenes/helpers {
+  Access, access_of, expect_arrived, folders, has_folder, lines, link, logs, make_folders,
+  move_despite_faults, on_each_kind_of_disk, refused, rerun_after_faults, run_with_each_pause,
+  set_access, set_clock, with_history, with_logs, with_table, write_logs,
 }
-
-fn has_folder(path: Str) -> Bool { main_host().edit_disk(disk => disk.is_folder("logs/{path}")) }
-
-fn folders() -> List<Text> {
-  main_host().run_function(() => {
-    entries = io.Folder.open_to_read("logs").walk("", _ => true)
-    entries.filter(entry => entry.stat.kind is :folder).map(entry => entry.name)
-  })
-}
-
-fn lines(texts: [Text]) -> Text { texts.join("\n") + "\n" }
-
-// Tries the rest of the test on a local disk, and on one like NFS, which has no rename that refuses
-// to replace a file.
-fn on_each_kind_of_disk() {
-  is_like_nfs = each(false, true)
-  main_host().edit_disk(disk => { disk.supports_new_renames = not is_like_nfs })
-}
-
-// Runs the command with kills, power cuts and disk faults, and calls `check_between`. Then it runs
-// the command again with none, cuts the power, and returns the result of that second run.
-fn rerun_after_faults(command: Str, check_between: fn()) -> CommandResult {
-  on_each_kind_of_disk()
-  simulate(() => { _ = run_command(command) })
-  check_between()
-
-  second_run = run_command(command)
-  power_loss()
-  second_run
-}
-
-// The same, and expects that the command moves each file from the first of its paths to the second.
-fn move_despite_faults(command: Str, moves: [(Str, Str)]) -> CommandResult {
-  second_run = rerun_after_faults(command, () => expect_on_their_way(moves))
-  expect_arrived(moves)
-  second_run
-}
-
-// This is more than any run makes in the tests that pause one.
-const file_operation_limit = 220
-
-// Tries a plain run with a pause before each of its file operations, in which it calls `meanwhile`.
-// Returns the run's result, and that call's unless the run had already ended.
-fn run_with_each_pause(meanwhile: concurrent fn() -> Bool) -> (CommandResult, Bool?) {
-  operation = each(1..=file_operation_limit)
-  (result, answer) =
-    sim.pause_at_file_operation(operation, 1m, () => run_command("table logs"), _ => meanwhile())
-
-  if operation == file_operation_limit { expect answer is none }  // So none was left out.
-  (result, answer)
-}
-
-// Gives a file a second name, as a crash in the middle of a move can.
-fn link(from: Str, to: Str) {
-  main_host().run_function(() => {
-    root = io.Folder.open_to_edit("logs")
-    root.make_folders(to.cut_last('/').0)
-    file_details.make_hard_link_in(root, from, to)
-  })
-}
-
-const assumed = "changes its clock (assumed, since its files don't show)"
-
-// Machine a's counters settle its files, and b's don't.
-const autumn_night: [Str] = [
-  "2026-10-25/02/a_021000_10.log",
-  "2026-10-25/02/a_024000_9.log",
-  "2026-10-25/02/b_023000_1.log",
-]
-
-const b_aside = "ambiguous/2026-10-25/02/b_023000_1_20261025T003000Z-or-20261025T013000Z.log"
 
 test "a dry run lists each move and each ambiguous file, and changes nothing" with scenarios {
   with_logs(autumn_night, () => {
@@ -295,10 +210,6 @@ test "what can't be refiled is reported, and what's beside the day folders isn't
   })
 }
 
-fn refused(message: Str) -> CommandResult {
-  CommandResult { exit_code: 2, stderr: "refile: {message}\n" }
-}
-
 test "a missing tree or a bad table stops a run before it starts" with scenarios {
   with_logs(autumn_night, () => {
     expect run_command("table other") == refused("other: no such file or folder")
@@ -349,24 +260,6 @@ test "a mistake in --clock stops a run before it starts" with scenarios {
     expect logs() == before
   })
 }
-
-// The first file goes to another day, the second into a folder that others leave, and the last is
-// set aside.
-const crossing_night: [Str] = [
-  "2026-10-25/00/a_001000_7.log",
-  "2026-10-25/02/a_021000_10.log",
-  "2026-10-25/02/a_024000_9.log",
-  "2026-10-25/02/b_023000_1.log",
-  "2026-10-25/03/a_031000_11.log",
-]
-
-const crossing_night_refiled: List<(Text, Text)> = [
-  ("2026-10-24/22/a_221000Z_7_was+0200.log", crossing_night[0]),
-  ("2026-10-25/00/a_004000Z_9_was+0200.log", crossing_night[2]),
-  ("2026-10-25/01/a_011000Z_10_was+0100.log", crossing_night[1]),
-  ("2026-10-25/02/a_021000Z_11_was+0100.log", crossing_night[4]),
-  (b_aside, crossing_night[3]),
-]
 
 test "whatever fails, no log is lost, and another run ends with the same tree" with scenarios {
   with_logs(crossing_night, () => {
@@ -457,24 +350,6 @@ const second_night: [(Str, Str)] = [
   ("2026-10-25/02/notes.txt", "2026-10-25/02/notes.txt"),
 ]
 
-const g_aside = "ambiguous/2026-03-29/02/g_023000_1_20260329T003000Z-or-20260329T013000Z.log"
-
-// Expects that every log is still there, and only ever where it began or where it should end.
-fn expect_on_their_way(moves: [(Str, Str)]) {
-  found = logs()
-  for (from, to) in moves {
-    expect found.any(log => log.1 == from)
-    expect found.all(log => log.1 != from or log.0 == from or log.0 == to)
-  }
-}
-
-fn expect_arrived(moves: [(Str, Str)]) {
-  expect logs() == moves.map(((from, to)) => ("{to}", "{from}")).sorted()
-
-  // The listing shows a file that has two names under only one of them.
-  for (from, to) in moves { expect from == to or read_file("logs/{from}") is none }
-}
-
 test "whatever fails in a tree that's partly refiled, another run ends the same" with scenarios {
   with_logs(second_night.map(move => move.0), () => {
     last_run = move_despite_faults("table logs", second_night)
@@ -526,23 +401,6 @@ test "whatever fails after a crash has left a file with both names, it keeps one
   with_logs([from], () => {
     link(from, to)
     expect move_despite_faults("table logs", [(from, to)]).exit_code == 0
-  })
-}
-
-data Access { user: Int, group: Int, mode: Int }
-
-fn set_access(path: Str, access: Access) {
-  main_host().run_function(() => {
-    folder = io.Folder.open_to_edit("logs").subfolder(path)
-    file_details.set_metadata(folder, mode: access.mode, user: access.user, group: access.group)
-    if access.mode != 0 { folder.sync() }  // Otherwise a power cut would undo this.
-  })
-}
-
-fn access_of(path: Str) -> Access? {
-  main_host().run_function(() => {
-    found = file_details.metadata_in(io.Folder.open_to_read("logs"), path) else return none
-    Access { user: found.user, group: found.group, mode: found.mode }
   })
 }
 
@@ -638,30 +496,6 @@ test "a disk fault just after a folder is made doesn't leave it to the runner" w
   })
 }
 
-// Returns the paths of a machine's logs, which its clock shows to be so many minutes apart. Its
-// counter rises by `step` from each to the next.
-fn steady_logs(
-  first: Str,
-  minutes: Int,
-  count: Size,
-  first_counter: Int,
-  step: Int = 1,
-  machine: Str = "belt1",
-) -> List<Text> {
-  List.filled_by(count, i => {
-    shown = samples.utc(first) + i * minutes * 60
-    name = "{machine}_{times.time_of_day_text(shown)}_{first_counter + i * step}.log"
-    "{times.day_text(shown)}/{times.hour_text(shown)}/{name}"
-  })
-}
-
-fn write_logs(paths: [Text]) {
-  for path in paths { write_file("logs/{path}", path) }
-}
-
-const missed_or_stopped = "belt1: left alone, since it either missed the change of "
-  + "2026-10-25T01:00:00Z or was stopped for it: say which with --clock"
-
 test "a machine that's stopped for the autumn change isn't filed an hour off" with scenarios {
   with_logs([], () => {
     // It's off for the second 02:00 to 03:00.
@@ -745,11 +579,6 @@ test "a machine that missed both spring and autumn is refiled as a fixed clock" 
   })
 }
 
-// Sets the computer's clock to a universal time such as "2026-10-25 01:30".
-fn set_clock(time: Str) {
-  move_clock(Moment.from_seconds(samples.utc(time)) - Moment.from_ms(checkpoint().at))
-}
-
 test "the folder that the machines are writing in stays, until it's older" with scenarios {
   with_logs(["2026-07-01/12/a_120000_1.log"], () => {
     set_clock("2026-07-01 10:05")
@@ -789,12 +618,6 @@ test "whenever midnight passes during a run, it then spares the new tomorrow" wi
     })
 
     if had_log == true { expect has_folder("2026-07-15/12") }
-  })
-}
-
-fn make_folders(paths: [Str]) {
-  main_host().run_function(() => {
-    for path in paths { io.Folder.open_to_edit("logs").make_folders(path) }
   })
 }
 
@@ -900,17 +723,6 @@ test "a log is refiled if a machine makes its target folder at any point in a ru
     if was_first == true { expect access_of(made) == midnight_access }
   })
 }
-
-// Adds a file named history, which has these lines.
-fn with_history(history: [Text], paths: [Str], scene: fn()) {
-  with_logs(paths, () => {
-    write_file("history", lines(history))
-    scene()
-  })
-}
-
-const by_history = "--history history table logs"
-const was_dry = "This was a dry run, so nothing has changed."
 
 const set_on_monday: List<Text> = [
   "# The baggage hall",
@@ -1143,11 +955,6 @@ test "whatever fails in a run with a history, another run ends the same" with sc
   })
 }
 
-const earlier_time = "2026-10-25T00:30:00Z"
-const later_time = "2026-10-25T01:30:00Z"
-const either_time = "20261025T003000Z-or-20261025T013000Z"
-const belt2_aside = "ambiguous/2026-10-25/02/belt2_023000_7_{either_time}.log"
-const belt2_settled = "2026-10-25/01/belt2_013000Z_7_was+0100.log"
 const settle_belt2 = "--settle {belt2_aside}={later_time}"
 
 test "--settle refiles a file at the time given, and later runs need no --settle" with scenarios {
@@ -1664,21 +1471,6 @@ test "a run clears what an interrupted one left of the ambiguous folder" with sc
     make_folders(["ambiguous/{left}"])
     expect run_command("table logs").exit_code == 0
     expect not has_folder("ambiguous")
-  })
-}
-
-const table_of_2026 = """
-  from 2026-01-01 +01:00
-  2026-03-29T01:00:00Z +02:00
-  2026-10-25T01:00:00Z +01:00
-  until 2026-12-31
-  """
-
-// Has this table in place of the Dutch one.
-fn with_table(table: Str, paths: [Str], scene: fn()) {
-  with_logs(paths, () => {
-    write_file("table", table)
-    scene()
   })
 }
 
