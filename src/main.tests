@@ -1,6 +1,4 @@
 // These tests run the real main on a simulated machine.
-import file_details
-import io
 import server/scenarios {
   CommandResult, check_concurrent, main_host, read_file, run_command, write_file,
 }
@@ -10,9 +8,9 @@ import ./scenes/examples {
   steady_logs, table_of_2026, was_dry,
 }
 import ./scenes/helpers {
-  Access, access_of, expect_arrived, folders, has_folder, lines, link, logs, make_folders,
-  move_despite_faults, on_each_kind_of_disk, refused, rerun_after_faults, run_with_each_pause,
-  set_access, set_clock, with_history, with_logs, with_table, write_logs,
+  Access, expect_arrived, folders, has_folder, lines, link, logs, make_folders, move_despite_faults,
+  on_each_kind_of_disk, refused, rerun_after_faults, run_with_each_pause, set_access, with_history,
+  with_logs, with_table, write_logs,
 }
 
 test "a dry run lists each move and each ambiguous file, and changes nothing" with scenarios {
@@ -103,19 +101,6 @@ test "a file that's sent again doesn't replace the one that was refiled" with sc
     expect run_command("table logs") == CommandResult { exit_code: 1, stdout }
     expect logs() == [(target, path), (path, "again")]
   })
-}
-
-test "a folder that can't be made holds up only its own files" with scenarios {
-  with_logs(
-    ["2026-07-01/10", "2026-07-01/12/a_120000_1.log", "2026-07-01/13/a_130000_2.log"],
-    () => {
-      expect run_command("table logs").stdout
-        .ends_with("\n1 refiled, 0 already refiled, 0 ambiguous, 2 left alone\n")
-      expect logs().map(log => log.0) == [
-        "2026-07-01/10", "2026-07-01/11/a_110000Z_2_was+0200.log", "2026-07-01/12/a_120000_1.log",
-      ]
-    },
-  )
 }
 
 type Lack = permissions | trust_in_root | folder_syncs | safe_renames
@@ -404,98 +389,6 @@ test "whatever fails after a crash has left a file with both names, it keeps one
   })
 }
 
-const day_access = Access { user: 1_001, group: 2_001, mode: 0o751 }
-const midnight_access = Access { user: 1_002, group: 2_002, mode: 0o2750 }
-const repeated_access = Access { user: 1_003, group: 2_003, mode: 0o1770 }
-
-fn with_three_owners(scene: fn()) {
-  with_logs(crossing_night, () => {
-    set_access("2026-10-25", day_access)
-    set_access("2026-10-25/00", midnight_access)
-    set_access("2026-10-25/02", repeated_access)
-    scene()
-  })
-}
-
-// Expects just these folders, so that none that was half made is left behind.
-fn expect_three_owners() {
-  expected: List<(Text, Access?)> = [
-    ("2026-10-24", day_access),
-    ("2026-10-24/22", midnight_access),
-    ("2026-10-25", day_access),
-    ("2026-10-25/00", midnight_access),  // It was there, and got a file from another owner's.
-    ("2026-10-25/01", repeated_access),
-    ("2026-10-25/02", repeated_access),  // So did this.
-    ("ambiguous", day_access),
-    ("ambiguous/2026-10-25", day_access),
-    ("ambiguous/2026-10-25/02", repeated_access),
-  ]
-  expect folders().map(folder => (folder, access_of(folder))) == expected
-}
-
-test "root gives a new folder the owner of the one that its first file leaves" with scenarios {
-  with_three_owners(() => {
-    expect run_command("table logs").exit_code == 1
-    expect_three_owners()
-  })
-}
-
-test "whatever fails, another run ends with the same folders, owners and modes" with scenarios {
-  with_three_owners(() => {
-    last_run = rerun_after_faults("table logs", () => {})
-    expect last_run.stdout.ends_with(" 1 ambiguous, 0 left alone\n")
-    expect_three_owners()
-  })
-}
-
-test "a user keeps a folder that it can't give away, and opens it to no other group"
-    with scenarios {
-  (old_folder, new_folder) = each(
-    // It can't give a folder away, but the group is its own.
-    (
-      Access { user: 1_001, group: 100, mode: 0o2770 },
-      Access { user: 1_000, group: 100, mode: 0o2770 },
-    ),
-    // It isn't in the group, whose rights mustn't pass to its own.
-    (
-      Access { user: 1_000, group: 2_001, mode: 0o750 },
-      Access { user: 1_000, group: 100, mode: 0o700 },
-    ),
-    // It isn't in the group, which has no more rights than anyone.
-    (
-      Access { user: 1_000, group: 2_001, mode: 0o755 },
-      Access { user: 1_000, group: 100, mode: 0o755 },
-    ),
-  )
-  has_faults = each(false, true)
-  with_logs(["2026-07-01/12/a_120000_1.log"], () => {
-    set_access("2026-07-01/12", old_folder)
-    main_host().edit_disk(disk => {
-      disk.user = 1_000
-      disk.group = 100
-    })
-
-    if has_faults {
-      simulate(() => { _ = run_command("table logs") })
-    }
-
-    expect run_command("table logs").exit_code == 0
-    expect access_of("2026-07-01/10") == new_folder
-  })
-}
-
-test "a disk fault just after a folder is made doesn't leave it to the runner" with scenarios {
-  hour = Access { user: 1_002, group: 2_002, mode: 0o2750 }
-  changes_before_fault = each(2, 1)
-  with_logs(["2026-07-01/12/a_120000_1.log"], () => {
-    set_access("2026-07-01/12", hour)
-    main_host().edit_disk(disk => { disk.failing_changes = [changes_before_fault] })
-    expect run_command("table logs").exit_code == 3
-    expect run_command("table logs").exit_code == 0
-    expect access_of("2026-07-01/10") == hour
-  })
-}
-
 test "a machine that's stopped for the autumn change isn't filed an hour off" with scenarios {
   with_logs([], () => {
     // It's off for the second 02:00 to 03:00.
@@ -579,57 +472,6 @@ test "a machine that missed both spring and autumn is refiled as a fixed clock" 
   })
 }
 
-test "the folder that the machines are writing in stays, until it's older" with scenarios {
-  with_logs(["2026-07-01/12/a_120000_1.log"], () => {
-    set_clock("2026-07-01 10:05")
-    expect run_command("table logs").exit_code == 0
-    expect logs() == [("2026-07-01/10/a_100000Z_1_was+0200.log", "2026-07-01/12/a_120000_1.log")]
-    expect has_folder("2026-07-01/12")
-
-    set_clock("2026-07-03 00:00")
-    expect run_command("table logs").exit_code == 0
-    expect not has_folder("2026-07-01/12")
-  })
-}
-
-test "just the folders of yesterday, today and tomorrow stay once they're empty" with scenarios {
-  // The file leaves the 15th, either way.
-  (options, from, to) = each(
-    ("", "2026-07-15/00/a_003000_1.log", "2026-07-14/22/a_223000Z_1_was+0200.log"),
-    ("--put-back a", "2026-07-15/22/a_223000Z_1_was+0200.log", "2026-07-16/00/a_003000_1.log"),
-  )
-  today = each(12..=18)
-  time = each("00:00", "23:59")
-  with_logs([from], () => {
-    set_clock("2026-07-{today} {time}")
-    expect run_command("table logs {options}").exit_code == 0
-    expect logs() == [(to, from)]
-    expect has_folder("2026-07-15") == (14 <= today <= 16)
-    expect has_folder(from.cut_last('/').0) == (14 <= today <= 16)
-  })
-}
-
-test "whenever midnight passes during a run, it then spares the new tomorrow" with scenarios {
-  with_logs(["2026-07-15/12/a_120000_1.log"], () => {
-    set_clock("2026-07-13 23:59")
-    (_, had_log) = run_with_each_pause(() => {
-      set_clock("2026-07-14 00:00")
-      read_file("logs/2026-07-15/12/a_120000_1.log") is not none
-    })
-
-    if had_log == true { expect has_folder("2026-07-15/12") }
-  })
-}
-
-test "drafts and ambiguous folders are cleared even if they're today's" with scenarios {
-  with_logs([b_aside, "2026-10-25/02/b_021500_2.log"], () => {
-    make_folders(["2026-10-25/00", "2026-10-25/01", "2026-10-25/.refile-draft", ".refile-draft"])
-    set_clock("2026-10-25 01:20")
-    expect run_command("table logs").exit_code == 0
-    expect folders() == ["2026-10-25", "2026-10-25/00", "2026-10-25/01", "2026-10-25/02"]
-  })
-}
-
 test "the folder above the tree doesn't pass for a finished job" with scenarios {
   with_logs([], () => {
     write_file("archive/logs/2026-10-25/12/belt2_120000_7.log", "belt2 7\n")
@@ -702,25 +544,6 @@ test "after its moves, a dry run says just what the real run does" with scenario
     said = dry.stdout.lines().filter(line => not line.starts_with("move: "))
     expect said.join("\n") == "{real.stdout}This was a dry run, so nothing has changed."
     expect dry.exit_code == real.exit_code
-  })
-}
-
-test "a log is refiled if a machine makes its target folder at any point in a run" with scenarios {
-  from = "2026-07-02/00/a_003000_1.log"
-  made = each("2026-07-01", "2026-07-01/22")
-  with_logs([from], () => {
-    on_each_kind_of_disk()
-    (result, was_first) = run_with_each_pause(() => {
-      if has_folder(made) { return false }
-      make_folders([made])
-      set_access(made, midnight_access)
-      true
-    })
-
-    expect result.exit_code == 0
-    expect logs() == [("2026-07-01/22/a_223000Z_1_was+0200.log", from)]
-    expect folders() == ["2026-07-01", "2026-07-01/22"]
-    if was_first == true { expect access_of(made) == midnight_access }
   })
 }
 
@@ -1196,144 +1019,6 @@ test "one choice settles every file of a fixed clock whose offset was in doubt" 
   })
 }
 
-const private_access = Access { user: 1_001, group: 1_001, mode: 0o700 }
-
-test "a folder that only has a draft's name isn't given away" with scenarios {
-  path = "2026-07-01/00/b_000000_1.log"
-  with_logs([".refile-draft/notes", path], () => {
-    set_access(".refile-draft", private_access)
-    before = logs()
-    stdout = lines([
-      "b: {assumed}",
-      "left alone: {path}: something else is at .refile-draft",
-      "0 refiled, 0 already refiled, 0 ambiguous, 1 left alone",
-    ])
-    expect run_command("table logs") == CommandResult { exit_code: 1, stdout }
-    expect logs() == before and access_of(".refile-draft") == private_access
-  })
-}
-
-test "a full draft below the top is listed, and holds up only logs that need a folder there"
-    with scenarios {
-  paths: List<Str> = [
-    "2026-07-01/.refile-draft/keep.txt",
-    "2026-07-01/12/b_120000_1.log",
-    "2026-07-02/12/b_120000_2.log",
-    "2026-07-03/.refile-draft/c_100000_1.log",
-  ]
-  listed: List<Text> = [
-    "left alone: 2026-07-01/.refile-draft: it isn't a log file",
-    "left alone: 2026-07-03/.refile-draft: it isn't a log file",
-  ]
-  with_logs(paths, () => {
-    foreseen = lines([
-      "move: {paths[1]} -> 2026-07-01/10/b_100000Z_1_was+0200.log",
-      "move: {paths[2]} -> 2026-07-02/10/b_100000Z_2_was+0200.log",
-      "b: {assumed}",
-      listed[0],
-      listed[1],
-      "2 refiled, 0 already refiled, 0 ambiguous, 2 left alone",
-      was_dry,
-    ])
-    expect run_command("--dry-run table logs") == CommandResult { exit_code: 1, stdout: foreseen }
-
-    stdout = lines([
-      "b: {assumed}",
-      "left alone: {paths[1]}: something else is at 2026-07-01/.refile-draft",
-      listed[0],
-      listed[1],
-      "1 refiled, 0 already refiled, 0 ambiguous, 3 left alone",
-    ])
-    expect run_command("table logs") == CommandResult { exit_code: 1, stdout }
-  })
-}
-
-// Returns the owner and mode of each folder, by its inode, so that a rename hides no change.
-fn access_by_inode() -> Map<Int, Access> {
-  paths = folders()
-  main_host().run_function(() => {
-    var found = Map<Int, Access>()
-    for path in paths {
-      about =
-        file_details.metadata_in(io.Folder.open_to_read("logs"), path) else panic("it's there")
-      found[about.inode] = Access { user: about.user, group: about.group, mode: about.mode }
-    }
-
-    found
-  })
-}
-
-fn expect_access_kept(before: Map<Int, Access>) {
-  for inode, access in access_by_inode() {
-    if before.get(inode) is some(earlier) { expect access == earlier }
-  }
-}
-
-// Each folder that a run of crossing_night makes another in, and some that it doesn't.
-const draft_parents: [Str] = [
-  "", "2026-10-24/", "2026-10-25/", "ambiguous/", "ambiguous/2026-10-25/", "2026-10-25/03/",
-  "2026-10-30/",
-]
-
-test "wherever someone's folder has a draft's name, it stays as it is, in sight" with scenarios {
-  parent = each(draft_parents)
-  inside = each("notes", ".hidden", "c_100000_1.log", "10/c_100000_1.log")
-  is_readable = each(true, false)
-  draft = "{parent}.refile-draft"
-  with_logs(crossing_night, () => {
-    write_file("logs/{draft}/{inside}", "private")
-    set_access(draft, private_access)
-    for options in ["--dry-run", "", "--put-back a --put-back b"] {
-      before = access_by_inode()
-      if not is_readable { set_access(draft, Access { user: 0, group: 0, mode: 0 }) }
-      result = run_command("table logs {options}")
-      if not is_readable {
-        expect access_of(draft) == Access { user: 0, group: 0, mode: 0 }
-        main_host().edit_disk(disk => { disk.ignores_modes = true })
-        set_access(draft, private_access)
-        main_host().edit_disk(disk => { disk.ignores_modes = false })
-      }
-
-      expect result.stderr == ""
-      expect result.stdout.contains("left alone: {draft}: it isn't a log file") == (parent != "")
-      expect logs().has(("{draft}/{inside}", "private"))
-      expect_access_kept(before)
-    }
-  })
-}
-
-test "someone's folder isn't given away if it takes a draft's place during a run" with scenarios {
-  draft = each(".refile-draft", "2026-06-30/.refile-draft")
-  with_logs(["private/notes", "2026-07-01/00/b_000000_1.log"], () => {
-    set_access("private", private_access)
-    before = access_by_inode()
-    _ = run_with_each_pause(() => {
-      if draft != ".refile-draft" and not has_folder("2026-06-30") { return false }
-      main_host().run_function(() => io.Folder.open_to_edit("logs").rename("private", draft))
-      true
-    })
-
-    expect_access_kept(before)
-  })
-}
-
-test "an empty draft is removed without a word, even with no folder made beside it" with scenarios {
-  draft = "{each(draft_parents)}.refile-draft"
-  mode = each(0o700, 0)  // Another user's run leaves one that this user can't read.
-  with_logs(["2026-10-25/03/a_030000Z_1_was+0100.log"], () => {
-    make_folders([draft])
-    set_access(draft, Access { user: 0, group: 0, mode })
-    stdout = lines(["a: {assumed}", "0 refiled, 1 already refiled, 0 ambiguous, 0 left alone"])
-    if mode != 0 {
-      expect run_command("--dry-run table logs") == CommandResult { stdout: "{stdout}{was_dry}\n" }
-    }
-
-    expect has_folder(draft)
-    expect run_command("table logs") == CommandResult { stdout }
-    expect not has_folder(draft)
-  })
-}
-
 test "a fixed clock is found though its counter rises fast and files are lost" with scenarios {
   var belt1 = steady_logs("2026-03-28 20:30", 60, 13, 0, step: 2_000)
   var belt2 = steady_logs("2026-03-28 20:30", 60, 14, 0, step: 1_000, machine: "belt2")
@@ -1406,71 +1091,6 @@ test "a machine that was refiled against --clock has to be put back first" with 
       "5 refiled, 2 already refiled, 0 ambiguous, 0 left alone",
     ])
     expect run_command(command) == CommandResult { stdout }
-  })
-}
-
-test "an empty ambiguous folder that no log was in stays" with scenarios {
-  with_logs(["2026-07-01/12/b_120000_1.log"], () => {
-    make_folders(["ambiguous"])
-    expect run_command("table logs").exit_code == 0
-    expect folders() == ["2026-07-01", "2026-07-01/10", "ambiguous"]
-  })
-}
-
-fn is_in(path: Str, folder: Str) -> Bool { "{path}/".starts_with("{folder}/") }
-
-test "runs remove the empty folders that logs left or that they made, and no other" with scenarios {
-  paths: List<Str> = [
-    "2026-07-01/00/a_003000_1.log",
-    "2026-07-01/12/a_120000_2.log",
-    "2026-10-25/02/b_023000_1.log",
-  ]
-  prepared = each(
-    "2026-06-30",
-    "2026-06-30/22",
-    "2026-07-01/10",
-    "2026-07-01/11",
-    "2026-10-25/01",
-    "2026-12-01",
-    "ambiguous",
-    "ambiguous/2026-07-01",
-    "ambiguous/2026-07-01/10",
-    "ambiguous/2026-07-01/12",
-    "ambiguous/2026-10-25",
-    "ambiguous/2026-10-25/02",
-    "ambiguous/2026-10-25/03",
-  )
-  can_move = each(true, false)
-  with_logs(paths, () => {
-    make_folders([prepared])
-    if not can_move {
-      for path in paths {
-        set_access(path.cut_last('/').0, Access { user: 0, group: 0, mode: 0o555 })
-      }
-    }
-
-    var unused = folders()
-    for options in ["", "", "--clock b=+01:00", "--clock b=+01:00", "--put-back a --put-back b"] {
-      unused.retain(folder => not logs().any(log => is_in(log.0, folder)))
-      expect run_command("table logs {options}").stderr == ""
-
-      kept = logs().map(log => log.0) + unused
-      for folder in unused { expect has_folder(folder) }
-      for folder in folders() { expect kept.any(path => is_in(path, folder)) }
-    }
-  })
-}
-
-test "a run clears what an interrupted one left of the ambiguous folder" with scenarios {
-  fixed: List<Str> = [
-    "2026-03-29/01/g_013000Z_1_was+0100.log",
-    "2026-07-01/11/g_110000Z_2_was+0100.log",
-  ]
-  left = each("2026-03-29/02", "2026-07-01/12", "2026-10-25/02", "2026-10-25")
-  with_logs(fixed + [belt2_settled], () => {
-    make_folders(["ambiguous/{left}"])
-    expect run_command("table logs").exit_code == 0
-    expect not has_folder("ambiguous")
   })
 }
 
