@@ -1,15 +1,34 @@
-// These tests run the real main on a simulated machine.
-import server/scenarios {
-  CommandResult, check_concurrent, main_host, read_file, run_command, write_file,
-}
+// The tests of a plain run, of its report and of what stops it from starting. They run the real
+// main on a simulated machine, as do those in scenes/, which has a file for each other subject.
+import server/scenarios { CommandResult, main_host, run_command, write_file }
 import ./scenes/examples {
   assumed, autumn_night, b_aside, belt2_aside, crossing_night, crossing_night_refiled, earlier_time,
-  g_aside, later_time, table_of_2026, was_dry,
+  later_time, table_of_2026, was_dry,
 }
 import ./scenes/helpers {
-  Access, folders, has_folder, lines, link, logs, make_folders, move_despite_faults,
-  on_each_kind_of_disk, refused, rerun_after_faults, run_with_each_pause, set_access, with_logs,
+  Access, folders, has_folder, lines, logs, make_folders, refused, set_access, with_logs,
   with_table,
+}
+
+test "the example in README.md prints what it shows" with scenarios {
+  paths: List<Str> = [
+    "2026-10-25/02/belt1_024000_41.log",
+    "2026-10-25/02/belt1_021000_42.log",
+    "2026-10-25/02/belt2_023000_7.log",
+    "2026-03-29/01/belt3_013000_1.log",
+    "2026-03-29/02/belt3_023000_2.log",
+  ]
+  with_table(table_of_2026, paths, () => {
+    stdout = lines([
+      "belt1: changes its clock (it made the change of 2026-10-25T01:00:00Z)",
+      "belt2: {assumed}",
+      "belt3: never changes its clock, which is taken to be on +01:00 "
+        + "(it missed the change of 2026-03-29T01:00:00Z)",
+      "set aside: {belt2_aside}: {earlier_time} or {later_time}",
+      "4 refiled, 0 already refiled, 1 ambiguous, 0 left alone",
+    ])
+    expect run_command("table logs") == CommandResult { exit_code: 1, stdout }
+  })
 }
 
 test "a dry run lists each move and each ambiguous file, and changes nothing" with scenarios {
@@ -87,77 +106,42 @@ test "a file that's sent again doesn't replace the one that was refiled" with sc
   })
 }
 
-type Lack = permissions | trust_in_root | folder_syncs | safe_renames
-
-test "a disk that lacks what a local one has can be refiled" with scenarios {
-  lack = each(Lack.all)
-  with_logs(crossing_night, () => {
-    main_host().edit_disk(disk => match lack {
-      :permissions => disk.fixed_mode = 0o777
-      :trust_in_root => disk.mapped_user = 65_534
-      :folder_syncs => disk.can_sync_folders = false
-      :safe_renames => {
-        disk.supports_new_renames = false
-        disk.supports_links = false
-      }
-    })
-
-    expect run_command("table logs").exit_code == 1
-    expect logs() == crossing_night_refiled
-  })
-}
-
-test "a folder of logs that can't be read stops a run before it starts" with scenarios {
-  with_logs(crossing_night, () => {
-    before = logs()
-    main_host().edit_disk(disk => { disk.denied = ["logs/2026-10-25/03"] })
-    expect run_command("table logs").exit_code == 2
-    expect logs() == before
-  })
-}
-
-test "a folder that can't be read is only listed if no log could be in it" with scenarios {
-  with_logs(["2026-07-01/12/a_120000_1.log", "2026-07-01/12/.snapshot/a_120000_1.log"], () => {
-    set_access("2026-07-01/12/.snapshot", Access { user: 0, group: 0, mode: 0 })
+test "one run both brings a file back from ambiguous and reports a taken target" with scenarios {
+  refiled = "2026-07-01/10/belt1_100000Z_1_was+0200.log"
+  sent_again = "2026-07-01/12/belt1_120000_1.log"
+  paths: List<Str> = [belt2_aside, "2026-10-25/02/belt2_021500_8.log", refiled, sent_again]
+  with_table(table_of_2026, paths, () => {
     stdout = lines([
-      "a: {assumed}",
-      "left alone: 2026-07-01/12/.snapshot: it isn't a log file",
-      "1 refiled, 0 already refiled, 0 ambiguous, 1 left alone",
+      "belt1: {assumed}",
+      "belt2: changes its clock (it made the change of 2026-10-25T01:00:00Z)",
+      "left alone: {sent_again}: something else is at {refiled}",
+      "2 refiled, 1 already refiled, 0 ambiguous, 1 left alone",
     ])
     expect run_command("table logs") == CommandResult { exit_code: 1, stdout }
   })
 }
 
-test "a stray folder among the logs is listed once, and changes nothing else" with scenarios {
-  parent = each("", "2026-10-25/", "2026-10-25/02/", "ambiguous/", "ambiguous/2026-10-25/")
-  other = parent + each("2025-backup", "2026-02-30", "2", "24", "002")
-  mode = each(0o755, 0)
-  inside = "{other}/02/a_020000_1.log"
-  with_logs(crossing_night, () => {
-    write_file("logs/{inside}", "other")
-    set_access(other, Access { user: 0, group: 0, mode })
-    expect run_command("table logs").stdout.ends_with(lines([
-      "left alone: {other}: it isn't a log file",
-      "4 refiled, 0 already refiled, 1 ambiguous, 1 left alone",
-    ]))
-    expect logs() == (crossing_night_refiled + [(inside, "other")]).sorted()
+test "a zone behind universal time by part of an hour is refiled into later folders"
+    with scenarios {
+  table = "from 2026-07-01 -02:30\n2026-11-01T04:30:00Z -03:30\nuntil 2026-12-31\n"
+  paths: List<Str> = [
+    "2026-11-01/01/belt1_014000_098.log",
+    "2026-11-01/01/belt1_011000_099.log",
+    "2026-11-01/01/belt1_011000_099.toc",
+    "2026-12-31/22/belt1_220000_100.log.gz",
+  ]
+  with_table(table, paths, () => {
+    stdout = lines([
+      "move: {paths[0]} -> 2026-11-01/04/belt1_041000Z_098_was-0230.log",
+      "move: {paths[1]} -> 2026-11-01/04/belt1_044000Z_099_was-0330.log",
+      "move: {paths[2]} -> 2026-11-01/04/belt1_044000Z_099_was-0330.toc",
+      "move: {paths[3]} -> 2027-01-01/01/belt1_013000Z_100_was-0330.log.gz",
+      "belt1: changes its clock (it made the change of 2026-11-01T04:30:00Z)",
+      "4 refiled, 0 already refiled, 0 ambiguous, 0 left alone",
+      was_dry,
+    ])
+    expect run_command("--dry-run table logs") == CommandResult { stdout }
   })
-}
-
-test "a disk that fails stops the run, which says to run it again" with scenarios {
-  with_logs(crossing_night, () => {
-    main_host().edit_disk(disk => { disk.failing_syncs = 1 })
-    failed = run_command("table logs")
-    expect failed.exit_code == 3 and failed.stderr.ends_with(". Run it again to finish.\n")
-    expect run_command("table logs").exit_code == 1
-    expect logs() == crossing_night_refiled
-  })
-}
-
-test "two runs at once act as if one ran after the other" with scenarios {
-  first = each("table logs", "--dry-run table logs")
-  second = each("table logs", "--dry-run table logs")
-  with_logs(autumn_night, () => check_concurrent(first, second, busy: ["another run"]))
 }
 
 test "what can't be refiled is reported, and what's beside the day folders isn't" with scenarios {
@@ -179,134 +163,31 @@ test "what can't be refiled is reported, and what's beside the day folders isn't
   })
 }
 
-test "a missing tree or a bad table stops a run before it starts" with scenarios {
-  with_logs(autumn_night, () => {
-    expect run_command("table other") == refused("other: no such file or folder")
-    expect run_command("other logs") == refused("other: no such file or folder")
-    write_file("table", "from 2026-01-01 +01:00\n2026-03-29T01:00:00Z +02:00\n")
-    expect run_command("table logs")
-      == refused("table:2: expected a last line such as: until 2026-12-31")
-  })
-}
-
-test "whatever fails, no log is lost, and another run ends with the same tree" with scenarios {
+test "a stray folder among the logs is listed once, and changes nothing else" with scenarios {
+  parent = each("", "2026-10-25/", "2026-10-25/02/", "ambiguous/", "ambiguous/2026-10-25/")
+  other = parent + each("2025-backup", "2026-02-30", "2", "24", "002")
+  mode = each(0o755, 0)
+  inside = "{other}/02/a_020000_1.log"
   with_logs(crossing_night, () => {
-    last_run = rerun_after_faults("table logs", () => {
-      expect Set.of(logs().map(log => log.1[..])) == Set.of(crossing_night)
-    })
-
-    expect last_run.exit_code == 1 and last_run.stdout.ends_with(" 1 ambiguous, 0 left alone\n")
-    expect logs() == crossing_night_refiled
-    expect not has_folder("2026-10-25/03")
+    write_file("logs/{inside}", "other")
+    set_access(other, Access { user: 0, group: 0, mode })
+    expect run_command("table logs").stdout.ends_with(lines([
+      "left alone: {other}: it isn't a log file",
+      "4 refiled, 0 already refiled, 1 ambiguous, 1 left alone",
+    ]))
+    expect logs() == (crossing_night_refiled + [(inside, "other")]).sorted()
   })
 }
 
-test "after any runs, the summary and the exit code agree" with scenarios {
-  commands = ["", " --clock b=+01:00", " --put-back a", " --put-back a --put-back b"]
-  sequence = [each(commands), each(commands), each(commands)]
-  with_logs(crossing_night, () => {
-    for options in sequence {
-      for command in ["--dry-run table logs{options}", "table logs{options}"] {
-        result = run_command(command)
-        expect result.exit_code
-          == if result.stdout.contains(" 0 ambiguous, 0 left alone") { 0 } else { 1 }
-      }
-    }
-  })
-}
-
-// A tree that an earlier run has been through, by where each file is and where it should end.
-const second_night: [(Str, Str)] = [
-  // Machine b's file comes back from the ambiguous folder, since a later one settles it.
-  (b_aside, "2026-10-25/00/b_003000Z_1_was+0200.log"),
-  ("2026-10-25/02/b_021500_2.log", "2026-10-25/01/b_011500Z_2_was+0100.log"),
-
-  // Machine f's clock is fixed. Its second file goes where another has already been refiled, and
-  // has an index with the same counter.
-  ("2026-03-29/01/f_013000_1.log", "2026-03-29/00/f_003000Z_1_was+0100.log"),
-  ("2026-03-29/02/f_023000_2.idx", "2026-03-29/01/f_013000Z_2_was+0100.idx"),
-  ("2026-03-29/02/f_023000_2.log", "2026-03-29/02/f_023000_2.log"),
-  ("2026-03-29/01/f_013000Z_2_was+0100.log", "2026-03-29/01/f_013000Z_2_was+0100.log"),
-  ("2026-10-25/02/f_023000_3.log", "2026-10-25/01/f_013000Z_3_was+0100.log"),
-
-  // Machine g's clock is fixed on either offset, and its file's target is taken.
-  ("2026-03-29/02/g_023000_1.log", "2026-03-29/02/g_023000_1.log"),
-  (g_aside, g_aside),
-
-  // Machine x's files are out of order, and the last of these isn't a log.
-  ("2026-10-25/03/x_030000_2.log", "2026-10-25/03/x_030000_2.log"),
-  ("2026-10-25/03/x_031000_1.log", "2026-10-25/03/x_031000_1.log"),
-  ("2026-10-25/02/notes.txt", "2026-10-25/02/notes.txt"),
-]
-
-test "whatever fails in a tree that's partly refiled, another run ends the same" with scenarios {
-  with_logs(second_night.map(move => move.0), () => {
-    last_run = move_despite_faults("table logs", second_night)
-    expect last_run.exit_code == 1 and last_run.stdout.ends_with(" 1 ambiguous, 5 left alone\n")
-    expect not has_folder("ambiguous/2026-10-25")
-  })
-}
-
-test "a file that appears at a target in the middle of a run is never replaced" with scenarios {
-  from = "2026-07-01/12/a_120000_1.log"
-  to = "2026-07-01/10/a_100000Z_1_was+0200.log"
-  with_logs([from], () => {
-    on_each_kind_of_disk()
-    (_, was_free) = run_with_each_pause(() => {
-      is_free = read_file("logs/{to}") is none
-      if is_free { write_file("logs/{to}", "newcomer") }
-      is_free
-    })
-
-    expect logs() == if was_free == true { [(to, "newcomer"), (from, from)] } else { [(to, from)] }
-  })
-}
-
-test "whatever fails after a crash has left a file with both names, it keeps one" with scenarios {
-  from = "2026-07-01/12/a_120000_1.log"
-  to = "2026-07-01/10/a_100000Z_1_was+0200.log"
-  with_logs([from], () => {
-    link(from, to)
-    expect move_despite_faults("table logs", [(from, to)]).exit_code == 0
-  })
-}
-
-test "the folder above the tree doesn't pass for a finished job" with scenarios {
-  with_logs([], () => {
-    write_file("archive/logs/2026-10-25/12/belt2_120000_7.log", "belt2 7\n")
-    expect run_command("table archive") == refused("the tree has no log files")
-  })
-}
-
-test "a tree is refused just if it has no log and nothing to list" with scenarios {
-  command = each("table logs", "--dry-run table logs")
-  (content, exit_code) = each(
-    ("README", 2),
-    ("old/2026-07-01/12/a_120000_1.log", 2),
-    ("2026-07-01/12/a_120000_1.log", 0),
-    ("2026-07-01/10/a_100000Z_1_was+0200.log", 0),
-    (b_aside, 1),
-    ("2026-07-01/notes.txt", 1),
-  )
-  empty: List<Str> = each([], ["2026-07-02/12", "2026-07-02/.refile-draft", "ambiguous"])
-  with_logs([content], () => {
-    make_folders(empty)
-    before = folders()
-    result = run_command(command)
-    expect result.exit_code == exit_code
-    if exit_code == 2 {
-      expect result == refused("the tree has no log files") and folders() == before
-    }
-  })
-}
-
-test "a wrong machine or table is reported ahead of a tree that has no logs" with scenarios {
-  with_logs(["README"], () => {
-    for option in ["--clock c=changing", "--put-back c"] {
-      expect run_command("table logs {option}") == refused("the tree has no files from c")
-    }
-
-    expect run_command("other logs") == refused("other: no such file or folder")
+test "a folder that can't be read is only listed if no log could be in it" with scenarios {
+  with_logs(["2026-07-01/12/a_120000_1.log", "2026-07-01/12/.snapshot/a_120000_1.log"], () => {
+    set_access("2026-07-01/12/.snapshot", Access { user: 0, group: 0, mode: 0 })
+    stdout = lines([
+      "a: {assumed}",
+      "left alone: 2026-07-01/12/.snapshot: it isn't a log file",
+      "1 refiled, 0 already refiled, 0 ambiguous, 1 left alone",
+    ])
+    expect run_command("table logs") == CommandResult { exit_code: 1, stdout }
   })
 }
 
@@ -346,61 +227,74 @@ test "after its moves, a dry run says just what the real run does" with scenario
   })
 }
 
-test "the example in README.md prints what it shows" with scenarios {
-  paths: List<Str> = [
-    "2026-10-25/02/belt1_024000_41.log",
-    "2026-10-25/02/belt1_021000_42.log",
-    "2026-10-25/02/belt2_023000_7.log",
-    "2026-03-29/01/belt3_013000_1.log",
-    "2026-03-29/02/belt3_023000_2.log",
-  ]
-  with_table(table_of_2026, paths, () => {
-    stdout = lines([
-      "belt1: changes its clock (it made the change of 2026-10-25T01:00:00Z)",
-      "belt2: {assumed}",
-      "belt3: never changes its clock, which is taken to be on +01:00 "
-        + "(it missed the change of 2026-03-29T01:00:00Z)",
-      "set aside: {belt2_aside}: {earlier_time} or {later_time}",
-      "4 refiled, 0 already refiled, 1 ambiguous, 0 left alone",
-    ])
-    expect run_command("table logs") == CommandResult { exit_code: 1, stdout }
+test "after any runs, the summary and the exit code agree" with scenarios {
+  commands = ["", " --clock b=+01:00", " --put-back a", " --put-back a --put-back b"]
+  sequence = [each(commands), each(commands), each(commands)]
+  with_logs(crossing_night, () => {
+    for options in sequence {
+      for command in ["--dry-run table logs{options}", "table logs{options}"] {
+        result = run_command(command)
+        expect result.exit_code
+          == if result.stdout.contains(" 0 ambiguous, 0 left alone") { 0 } else { 1 }
+      }
+    }
   })
 }
 
-test "one run both brings a file back from ambiguous and reports a taken target" with scenarios {
-  refiled = "2026-07-01/10/belt1_100000Z_1_was+0200.log"
-  sent_again = "2026-07-01/12/belt1_120000_1.log"
-  paths: List<Str> = [belt2_aside, "2026-10-25/02/belt2_021500_8.log", refiled, sent_again]
-  with_table(table_of_2026, paths, () => {
-    stdout = lines([
-      "belt1: {assumed}",
-      "belt2: changes its clock (it made the change of 2026-10-25T01:00:00Z)",
-      "left alone: {sent_again}: something else is at {refiled}",
-      "2 refiled, 1 already refiled, 0 ambiguous, 1 left alone",
-    ])
-    expect run_command("table logs") == CommandResult { exit_code: 1, stdout }
+test "a missing tree or a bad table stops a run before it starts" with scenarios {
+  with_logs(autumn_night, () => {
+    expect run_command("table other") == refused("other: no such file or folder")
+    expect run_command("other logs") == refused("other: no such file or folder")
+    write_file("table", "from 2026-01-01 +01:00\n2026-03-29T01:00:00Z +02:00\n")
+    expect run_command("table logs")
+      == refused("table:2: expected a last line such as: until 2026-12-31")
   })
 }
 
-test "a zone behind universal time by part of an hour is refiled into later folders"
-    with scenarios {
-  table = "from 2026-07-01 -02:30\n2026-11-01T04:30:00Z -03:30\nuntil 2026-12-31\n"
-  paths: List<Str> = [
-    "2026-11-01/01/belt1_014000_098.log",
-    "2026-11-01/01/belt1_011000_099.log",
-    "2026-11-01/01/belt1_011000_099.toc",
-    "2026-12-31/22/belt1_220000_100.log.gz",
-  ]
-  with_table(table, paths, () => {
-    stdout = lines([
-      "move: {paths[0]} -> 2026-11-01/04/belt1_041000Z_098_was-0230.log",
-      "move: {paths[1]} -> 2026-11-01/04/belt1_044000Z_099_was-0330.log",
-      "move: {paths[2]} -> 2026-11-01/04/belt1_044000Z_099_was-0330.toc",
-      "move: {paths[3]} -> 2027-01-01/01/belt1_013000Z_100_was-0330.log.gz",
-      "belt1: changes its clock (it made the change of 2026-11-01T04:30:00Z)",
-      "4 refiled, 0 already refiled, 0 ambiguous, 0 left alone",
-      was_dry,
-    ])
-    expect run_command("--dry-run table logs") == CommandResult { stdout }
+test "a folder of logs that can't be read stops a run before it starts" with scenarios {
+  with_logs(crossing_night, () => {
+    before = logs()
+    main_host().edit_disk(disk => { disk.denied = ["logs/2026-10-25/03"] })
+    expect run_command("table logs").exit_code == 2
+    expect logs() == before
+  })
+}
+
+test "the folder above the tree doesn't pass for a finished job" with scenarios {
+  with_logs([], () => {
+    write_file("archive/logs/2026-10-25/12/belt2_120000_7.log", "belt2 7\n")
+    expect run_command("table archive") == refused("the tree has no log files")
+  })
+}
+
+test "a tree is refused just if it has no log and nothing to list" with scenarios {
+  command = each("table logs", "--dry-run table logs")
+  (content, exit_code) = each(
+    ("README", 2),
+    ("old/2026-07-01/12/a_120000_1.log", 2),
+    ("2026-07-01/12/a_120000_1.log", 0),
+    ("2026-07-01/10/a_100000Z_1_was+0200.log", 0),
+    (b_aside, 1),
+    ("2026-07-01/notes.txt", 1),
+  )
+  empty: List<Str> = each([], ["2026-07-02/12", "2026-07-02/.refile-draft", "ambiguous"])
+  with_logs([content], () => {
+    make_folders(empty)
+    before = folders()
+    result = run_command(command)
+    expect result.exit_code == exit_code
+    if exit_code == 2 {
+      expect result == refused("the tree has no log files") and folders() == before
+    }
+  })
+}
+
+test "a wrong machine or table is reported ahead of a tree that has no logs" with scenarios {
+  with_logs(["README"], () => {
+    for option in ["--clock c=changing", "--put-back c"] {
+      expect run_command("table logs {option}") == refused("the tree has no files from c")
+    }
+
+    expect run_command("other logs") == refused("other: no such file or folder")
   })
 }
