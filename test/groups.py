@@ -5,22 +5,16 @@ import itertools
 import os
 import shutil
 import stat
-import struct
 import subprocess
 import sys
+
+from acl_bytes import ACCESS, DEFAULT, open_acl
 
 GROUP = 2001
 BARE = ["setpriv", "--bounding-set=-all", "--inh-caps=-all"]
 LOGS = ["2026-10-25/00/b_003000_1.log", "2026-10-25/02/b_023000_2.log"]
 OLD = ["", "2026-10-25", "2026-10-25/00", "2026-10-25/02"]
 NEW = ["2026-10-24", "2026-10-24/22", "ambiguous", "ambiguous/2026-10-25", "ambiguous/2026-10-25/02"]
-ACCESS, DEFAULT = "system.posix_acl_access", "system.posix_acl_default"
-
-
-def acl_for(user):
-    """Lets this user read, and leaves the rest to the mode."""
-    entries = [(1, 7, -1), (2, 5, user), (4, 7, -1), (16, 7, -1), (32, 7, -1)]
-    return struct.pack("<I", 2) + b"".join(struct.pack("<HHi", *entry) for entry in entries)
 
 
 def make_tree(mode, default_acl=None):
@@ -49,7 +43,7 @@ def refile(runner, umask=0o022):
 
 
 try:
-    make_tree(0o2770, acl_for(1001))
+    make_tree(0o2770, open_acl(1001))
     subprocess.run(BARE + ["true"], check=True)
 except (OSError, subprocess.CalledProcessError) as error:
     with open(os.environ["SKIP_FILE"], "w") as skip:
@@ -64,7 +58,7 @@ for case in itertools.product(
     [BARE, []],
     [0o2770, 0o2750, 0o2775, 0o2777, 0o2700, 0o2707, 0o3770],
     [0o000, 0o022, 0o077],
-    [None, acl_for(1001)],
+    [None, open_acl(1001)],
 ):
     runner, mode, umask, default_acl = case
     make_tree(mode, default_acl)
@@ -81,8 +75,8 @@ for folder in NEW:
     assert access(folder) == (f"0:{os.getegid()} 700", None), f"{folder} is {access(folder)}"
 
 # Keeping the bit lets in nobody whom the old folder's ACL didn't.
-for own_acl in [acl_for(1002), None]:
-    make_tree(0o2770, acl_for(1001))
+for own_acl in [open_acl(1002), None]:
+    make_tree(0o2770, open_acl(1001))
     if own_acl:
         os.setxattr("logs/2026-10-25/00", ACCESS, own_acl)
     else:
