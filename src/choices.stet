@@ -4,6 +4,7 @@ import ./machine
 import ./names { Log, LogFile }
 import ./operator { Told }
 import ./times { Offset }
+import ./trouble { Trouble }
 
 // The file is where an earlier run put it, and is to be refiled by this offset.
 pub data Choice { file: LogFile, offset: Offset }
@@ -11,17 +12,41 @@ pub data Choice { file: LogFile, offset: Offset }
 pub type Choices { pub readonly by_log: Map<Log, Choice> = Map() }
   claim every log, choice in @by_log { choice.file.log == log and choice.file.place is :aside(_) }
 
-pub table Problem | message: Str {
-  no_time         | "expected PATH=TIME, with a time such as 2026-10-25T01:30:00Z"
-  not_aside       | "expected the path of a file that was set aside, from ambiguous/ on"
-  other_time      | "that isn't one of the file's times"
-  no_offset       | "no clock shows the file's reading at that time"
-  chosen_twice    | "there's already a different choice for this log"
-  missing         | "the tree has no such file"
-  wrong_clock     | "that time doesn't fit the clock that --clock or --history gives the file"
+pub type Problem =
+  | no_time
+  | not_aside
+  | other_time
+  | no_offset
+  | chosen_twice
+  | missing
+  | wrong_clock
+  | left_alone(machine: Text, Trouble)
+  | target_taken(Text)
+  | target_unreadable(reason: Text)
+
+// `subject` is a whole setting if that can't be read. Otherwise it's the chosen files' paths.
+pub data BadChoice { subject: Text, problem: Problem }
+
+pub fn BadChoice.message(self) -> Text { "--settle {@subject}: {@problem.message()}" }
+
+fn Problem.message(self) -> Text {
+  match self {
+    :no_time => "expected PATH=TIME, with a time such as 2026-10-25T01:30:00Z"
+    :not_aside => "expected the path of a file that was set aside, from ambiguous/ on"
+    :other_time => "that isn't one of the file's times"
+    :no_offset => "no clock shows the file's reading at that time"
+    :chosen_twice => "there's already a different choice for this log"
+    :missing => "the tree has no such file"
+    :wrong_clock => "that time doesn't fit the clock that --clock or --history gives the file"
+    :left_alone(name, trouble) => "{name} would be left alone, since {trouble.explanation()}"
+    :target_taken(path) => "something else is at {path}"
+    :target_unreadable(reason) => reason
+  }
 }
 
-pub data BadChoice { setting: Text, problem: Problem }
+pub fn refusal(files: [LogFile], take problem: Problem) -> BadChoice {
+  BadChoice { subject: files.map(file => file.path()).join(", "), problem }
+}
 
 // Returns the file as it will be once it's settled.
 pub fn Choice.settled(self) -> LogFile { LogFile { log: @file.log, place: :refiled(@offset) } }
@@ -90,9 +115,9 @@ pub fn parse(settings: [Text]) -> Choices {
 
   var by_log = Map<Log, Choice>()
   for setting in settings {
-    choice = parse_choice(setting) catch problem { fail BadChoice { setting, problem } }
+    choice = parse_choice(setting) catch problem { fail BadChoice { subject: setting, problem } }
     if by_log.get(choice.file.log) is some(earlier) and earlier != choice {
-      fail BadChoice { setting, problem: :chosen_twice }
+      fail BadChoice { subject: setting, problem: :chosen_twice }
     }
 
     by_log[choice.file.log] = choice
@@ -131,14 +156,12 @@ pub fn Choices.check(self, files: [LogFile], table: Table, told: Map<Text, Told>
   }
 
   for log, choice in @by_log {
-    if not present.has(log) { fail choice.bad(:missing) }
+    if not present.has(log) { fail refusal([choice.file], :missing) }
     if told.get(log.machine) is some(said)
         and said.history.clock_of(log).is_misfit(choice.settled(), table) {
-      fail choice.bad(:wrong_clock)
+      fail refusal([choice.file], :wrong_clock)
     }
 
     prove choice.fits(table, told)
   }
 }
-
-fn Choice.bad(self, problem: Problem) -> BadChoice { BadChoice { setting: @file.path(), problem } }

@@ -8,7 +8,7 @@ import ./clocks { Clock }
 import ./history { History }
 import ./names { LogFile }
 import ./operator { Told }
-import ./plan { Decision, Machine }
+import ./plan { Decision, Machine, Plan }
 import ./report { Report }
 import ./times
 import ./tree
@@ -97,12 +97,24 @@ fn check_machines(named: [Text], files: [LogFile]) {
   }
 }
 
-fn refusal_of(bad: BadChoice) -> Stop {
-  not_started("--settle {bad.setting}: {bad.problem.message}")
+// Fails unless the plan can refile each file that --settle names, at the time that's given.
+fn check_choices(planned: Plan, chosen: Choices, root: io.Folder) {
+  proved require plan.takes_choices(planned.machines, planned.decisions, chosen)
+    or chosen.is_empty()
+
+  claim if succeeds {
+    every decision in planned.decisions {
+      if chosen.for_file(decision.file) is some(choice) { decision.to == :refiled(choice.offset) }
+    }
+  }
+
+  named = planned.decisions.filter(decision => chosen.for_file(decision.file) is not none)
+  check_verdicts(named, planned.machines)
+  for decision in named { check_target(decision, root) }
 }
 
-// Takes the decisions for the files that --settle names. Nothing says which of a machine's choices
-// is the wrong one, if any is, so a refusal gives them all.
+// Nothing says which of a machine's choices is the wrong one, if any is, so a refusal gives them
+// all.
 fn check_verdicts(named: [Decision], machines: [Machine]) {
   claim succeeds
     == every decision in named { not plan.is_left_alone(decision.file.log.machine, machines) }
@@ -111,23 +123,17 @@ fn check_verdicts(named: [Decision], machines: [Machine]) {
     :left_alone(trouble) = machine.verdict else continue
     own = named.filter(decision => decision.file.log.machine == machine.name)
     if own.is_empty() { continue }
-
-    paths = own.map(decision => decision.file.path()).join(", ")
-    reason = "{machine.name} would be left alone, since {trouble.explanation()}"
-    fail not_started("--settle {paths}: {reason}")
+    fail choices.refusal(own.map(decision => decision.file), :left_alone(machine.name, trouble))
   }
 }
 
-fn check_targets(named: [Decision], root: io.Folder) {
-  for decision in named {
-    option = "--settle {decision.file.path()}"
-    is_taken = moves.is_taken(root, decision) catch e {
-      fail not_started("{option}: {e.unquoted()}")
-    }
+fn check_target(decision: Decision, root: io.Folder) {
+  is_taken = moves.is_taken(root, decision) catch e {
+    fail choices.refusal([decision.file], :target_unreadable(e.unquoted()))
+  }
 
-    if is_taken {
-      fail not_started("{option}: something else is at {decision.target()}")
-    }
+  if is_taken {
+    fail choices.refusal([decision.file], :target_taken(decision.target()))
   }
 }
 
@@ -252,7 +258,7 @@ fn run(options: Options) -> Report {
   claim before tree.carry_out(_, _, _) { has_found_something() }
 
   by_option = parse_clocks(options.clock)
-  chosen = choices.parse(options.settle) catch e { fail refusal_of(e) }
+  chosen = choices.parse(options.settle)
   table = read_table(options.table)
   histories = read_histories(options.history, table)
   told = operator.combine(by_option, histories) catch e {
@@ -266,7 +272,7 @@ fn run(options: Options) -> Report {
 
   contents = scan.contents(root) catch e { fail not_started(e.unquoted()) }
   check_machines(told.keys() + options.put_back, contents.files)
-  chosen.check(contents.files, table, told) catch e { fail refusal_of(e) }
+  chosen.check(contents.files, table, told)
   if contents.files.is_empty() and contents.strays.is_empty() {
     fail not_started("the tree has no log files")
   }
@@ -277,14 +283,7 @@ fn run(options: Options) -> Report {
     plan.put_back(contents.files, options.put_back)
   }
 
-  named = planned.decisions.filter(decision => chosen.for_file(decision.file) is not none)
-  check_verdicts(named, planned.machines)
-  prove every decision in planned.decisions {
-    if chosen.for_file(decision.file) is some(choice) { decision.to == :refiled(choice.offset) }
-  }
-
-  check_targets(named, root)
-
+  check_choices(planned, chosen, root)
   if options.dry_run { return report.of_dry_run(planned, contents.strays) }
 
   folders = folder_plan.make(planned.decisions, contents.folders, table)
@@ -296,7 +295,12 @@ fn run(options: Options) -> Report {
 
 pub fn main() -> u8 {
   options = cli.read<Options>("refile", reject_repeats: true) catch e { return cli.report(e) }
-  result = run(options) catch stop {
+  result = run(options) catch e {
+    stop = match e {
+      Stop(stop) => stop
+      BadChoice(bad) => not_started(bad.message())
+    }
+
     return io.report(stop.exit.code, "refile: {system.unquoted_line(stop.message)}")
   }
 
