@@ -2,19 +2,18 @@
 import cli
 import io
 import system
-import ./changes { Table }
+import ./checks
 import ./choices { BadChoice, Choices }
-import ./clocks { Clock }
-import ./history { History }
-import ./names { LogFile }
+import ./inputs { Inputs }
+import ./names
 import ./operator { Told }
-import ./plan { Decision, Machine, Plan }
+import ./plan
 import ./report { Report }
+import ./stops { Exit, Stop, not_started, unfinished }
 import ./times
 import ./tree
 import ./tree/drafts
 import ./tree/folder_plan
-import ./tree/moves
 import ./tree/scan
 
 // Refiles a tree of day and hour folders from local time into universal time.
@@ -44,99 +43,6 @@ Options is cli.Cli {
 // Only `run` can change anything, so its claims cover the whole program.
 claim never uses files except [files.read, run]
 
-table Exit        | code: u8 {
-  finished        | 0
-  needs_attention | 1
-  not_started     | 2  // nothing was changed
-  unfinished      | 3  // it's safe to run the command again
-}
-
-data Stop { exit: Exit, message: Text }
-
-fn not_started(message: Str) -> Stop { Stop { exit: :not_started, message } }
-
-fn unfinished(e: io.Error) -> Stop {
-  Stop { exit: :unfinished, message: "{e.unquoted()}. Run it again to finish." }
-}
-
-fn read_table(file: cli.File) -> Table {
-  text = io.read_text(file.path()) catch e { fail not_started(e.unquoted()) }
-  changes.parse(text) catch e {
-    fail not_started("{file.text()}:{e.line_number}: {e.problem.message}")
-  }
-}
-
-fn read_histories(given: cli.File?, table: Table) -> Map<Text, History> {
-  file = given else return Map()
-  text = io.read_text(file.path()) catch e { fail not_started(e.unquoted()) }
-  history.parse(text, table) catch e {
-    fail not_started("{file.text()}:{e.line_number}: {e.problem.message}")
-  }
-}
-
-fn parse_clocks(settings: [Text]) -> Map<Text, Clock> {
-  var given = Map<Text, Clock>()
-  for setting in settings {
-    (machine, text) = setting.cut_last('=')
-    clock = clocks.parse(text else "")
-      else fail not_started("--clock {setting}: expected MACHINE=changing or MACHINE=+HH:MM")
-
-    if given.has(machine) { fail not_started("--clock is given twice for {machine}") }
-    given[machine] = clock
-  }
-
-  given
-}
-
-// If a mistyped name were ignored, the machine that was meant would be refiled by the wrong clock.
-fn check_machines(named: [Text], files: [LogFile]) {
-  var present = Set<Str>()
-  for file in files { present.add(file.log.machine) }
-  for machine in named {
-    if not present.has(machine) { fail not_started("the tree has no files from {machine}") }
-  }
-}
-
-// Fails unless the plan can refile each file that --settle names, at the time that's given.
-fn check_choices(planned: Plan, chosen: Choices, root: io.Folder) {
-  proved require plan.takes_choices(planned.machines, planned.decisions, chosen)
-    or chosen.is_empty()
-
-  claim if succeeds {
-    every decision in planned.decisions {
-      if chosen.for_file(decision.file) is some(choice) { decision.to == :refiled(choice.offset) }
-    }
-  }
-
-  named = planned.decisions.filter(decision => chosen.for_file(decision.file) is not none)
-  check_verdicts(named, planned.machines)
-  for decision in named { check_target(decision, root) }
-}
-
-// Nothing says which of a machine's choices is the wrong one, if any is, so a refusal gives them
-// all.
-fn check_verdicts(named: [Decision], machines: [Machine]) {
-  claim succeeds
-    == every decision in named { not plan.is_left_alone(decision.file.log.machine, machines) }
-
-  for machine in machines {
-    :left_alone(trouble) = machine.verdict else continue
-    own = named.filter(decision => decision.file.log.machine == machine.name)
-    if own.is_empty() { continue }
-    fail choices.refusal(own.map(decision => decision.file), :left_alone(machine.name, trouble))
-  }
-}
-
-fn check_target(decision: Decision, root: io.Folder) {
-  is_taken = moves.is_taken(root, decision) catch e {
-    fail choices.refusal([decision.file], :target_unreadable(e.unquoted()))
-  }
-
-  if is_taken {
-    fail choices.refusal([decision.file], :target_taken(decision.target()))
-  }
-}
-
 fn open_tree(options: Options) -> io.Folder {
   claim never uses files except [files.read, io.Folder.open_to_edit]
 
@@ -150,8 +56,8 @@ spec fn has_found_something() -> Bool {
 
 // Whether this is what --clock and the history file say.
 spec fn is_as_told(told: Map<Text, Told>) -> Bool {
-  any parse_clocks returned by_option {
-    any read_histories returned histories { operator.says_just(told, by_option, histories) }
+  any inputs.parse_clocks returned by_option {
+    any inputs.read_histories returned histories { operator.says_just(told, by_option, histories) }
   }
 }
 
@@ -167,7 +73,7 @@ fn run(options: Options) -> Report {
         any plan.make(files, table, told, chosen) returned planned {
           decisions == planned.decisions
             and files == found.files
-            and (any read_table returned given { table == given })
+            and (any inputs.read_table returned given { table == given })
             and is_as_told(told)
             and (any choices.parse(settings) returned given {
               settings == options.settle and identical(chosen, given)
@@ -218,7 +124,7 @@ fn run(options: Options) -> Report {
   claim before tree.carry_out(_, decisions, _) {
     any Choices.check(chosen, files, table, told) returned _ {
       (any scan.contents returned found { files == found.files })
-        and (any read_table returned given { table == given })
+        and (any inputs.read_table returned given { table == given })
         and is_as_told(told)
         and (any choices.parse returned given { identical(chosen, given) })
         and every decision in decisions {
@@ -257,21 +163,15 @@ fn run(options: Options) -> Report {
   claim if succeeds { has_found_something() }
   claim before tree.carry_out(_, _, _) { has_found_something() }
 
-  by_option = parse_clocks(options.clock)
-  chosen = choices.parse(options.settle)
-  table = read_table(options.table)
-  histories = read_histories(options.history, table)
-  told = operator.combine(by_option, histories) catch e {
-    fail not_started("--clock and --history both name {e.machine}")
-  }
-
+  Inputs { table, told, chosen } =
+    inputs.read(options.table, options.history, options.clock, options.settle)
   root = open_tree(options) catch e { fail not_started(e.unquoted()) }
   _lock = root.lock(wait: 0s, shared: options.dry_run) catch e {
     fail not_started(if e.reason is :busy { "another run is using the tree" } else { e.unquoted() })
   }
 
   contents = scan.contents(root) catch e { fail not_started(e.unquoted()) }
-  check_machines(told.keys() + options.put_back, contents.files)
+  checks.check_machines(told.keys() + options.put_back, contents.files)
   chosen.check(contents.files, table, told)
   if contents.files.is_empty() and contents.strays.is_empty() {
     fail not_started("the tree has no log files")
@@ -283,7 +183,7 @@ fn run(options: Options) -> Report {
     plan.put_back(contents.files, options.put_back)
   }
 
-  check_choices(planned, chosen, root)
+  checks.check_choices(planned, chosen, root)
   if options.dry_run { return report.of_dry_run(planned, contents.strays) }
 
   folders = folder_plan.make(planned.decisions, contents.folders, table)
