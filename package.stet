@@ -4,6 +4,6 @@ stet 55 sha384:26ddffcae810c9e652173bd82c143449b901fbec22662ef3d37be99e9c436ea6b
 limits src/main.stet
   may read $1, $--history
   may edit $2
-  only src/inputs, src/main, src/tree, src/tree/clearing, src/tree/drafts, src/tree/moves, src/tree/new_folders, src/tree/scan may use files.read
-  only src/main, src/tree, src/tree/clearing, src/tree/drafts, src/tree/moves, src/tree/new_folders may use files except files.read
+  only src/inputs, src/tree, src/tree/clearing, src/tree/drafts, src/tree/moves, src/tree/new_folders, src/tree/scan may use files.read
+  only src/tree, src/tree/clearing, src/tree/drafts, src/tree/moves, src/tree/new_folders may use files except files.read
   only src/tree/drafts may use ProcessControl.umask

@@ -1,13 +1,24 @@
 // Checks what the operator gave against the tree and the plan, before anything is changed.
 import io
 import ./choices { Choices }
+import ./inputs { Inputs }
 import ./names { LogFile }
 import ./plan { Decision, Machine, Plan }
 import ./stops { not_started }
 import ./tree/moves
+import ./tree/scan { Contents }
+
+// Fails unless the tree has each machine and file that's named, and something to refile or list.
+pub fn check_contents(found: Contents, given: Inputs, put_back: [Text]) {
+  check_machines(given.told.keys() + put_back, found.files)
+  given.chosen.check(found.files, given.table, given.told)
+  if found.files.is_empty() and found.strays.is_empty() {
+    fail not_started("the tree has no log files")
+  }
+}
 
 // If a mistyped name were ignored, the machine that was meant would be refiled by the wrong clock.
-pub fn check_machines(named: [Text], files: [LogFile]) {
+fn check_machines(named: [Text], files: [LogFile]) {
   var present = Set<Str>()
   for file in files { present.add(file.log.machine) }
   for machine in named {

@@ -1,14 +1,30 @@
-// Carries out a plan, by the modules in tree/. Every path is below an open folder, so no link is
-// ever followed.
+// Opens the tree, and carries out a plan by the modules in tree/. Every path is below that open
+// folder, so no link is ever followed.
 import io
 import ./names { LogFile }
 import ./plan { Decision }
+import ./stops { not_started }
 import ./tree/clearing
 import ./tree/drafts
 import ./tree/folder_plan { FolderPlan }
 import ./tree/moves
 import ./tree/new_folders
 import ./tree/outcomes { Outcome }
+
+pub fn open(path: Path, read_only: Bool) -> io.Folder {
+  claim never uses files except [files.read, io.Folder.open_to_edit]
+
+  (if read_only { io.Folder.open_to_read(path) } else { io.Folder.open_to_edit(path) }) catch e {
+    fail not_started(e.unquoted())
+  }
+}
+
+// Keeps other runs out until the result is dropped, apart from any that share it.
+pub fn lock(root: io.Folder, shared: Bool) -> io.Lock {
+  root.lock(wait: 0s, shared: shared) catch e {
+    fail not_started(if e.reason is :busy { "another run is using the tree" } else { e.unquoted() })
+  }
+}
 
 // Whether one of the decisions takes a file from this path to that one.
 spec fn plans_move(decisions: [Decision], from: Str, to: Str) -> Bool {
