@@ -15,11 +15,32 @@ pub type Verdict = placed(Timing) | left_alone(Trouble) | put_back
 
 pub data Machine { name: Text, verdict: Verdict }
 
+pub type Purpose = refile | put_back
+
 // `make` lists each machine's files in the order that it wrote them. `put_back` keeps the order of
 // the scan.
 pub data Plan {
+  purpose: Purpose = :refile,
   machines: List<Machine> = [],
   decisions: List<Decision> = [],  // one for each of those machines' files
+}
+
+// What a decision comes to, in the report's terms.
+pub type Fate =
+  | refiled
+  | already_refiled
+  | set_aside([Instant])
+  | left_alone
+  | put_back
+  | already_back
+
+pub fn Plan.fate_of(self, decision: Decision) -> Fate {
+  match (decision.to, @purpose) {
+    (:refiled(_), _) => if decision.is_move() { :refiled } else { :already_refiled }
+    (:aside(possible), _) => :set_aside(possible)
+    (:local, :refile) => :left_alone
+    (:local, :put_back) => if decision.is_move() { :put_back } else { :already_back }
+  }
 }
 
 pub fn Decision.is_move(self) -> Bool { @to != @file.place }
@@ -281,7 +302,7 @@ pub fn put_back(files: [LogFile], machines: [Text]) -> Plan {
   claim every decision in result.decisions { decision.to is :local }
   claim if every file in files { file.is_nameable() } { all_nameable(result.decisions) }
 
-  var plan = Plan {}
+  var plan = Plan { purpose: :put_back }
   for name in Set.of(machines) { plan.machines.push(Machine { name, verdict: :put_back }) }
   for file in files {
     if machines.has(file.log.machine) { plan.decisions.push(Decision { file, to: :local }) }

@@ -2,7 +2,7 @@
 import printf
 import ./clocks { Basis, Clock }
 import ./machine { Tally, Timing }
-import ./plan { Decision, Machine, Plan }
+import ./plan { Decision, Fate, Machine, Plan }
 import ./times { Offset }
 import ./tree/outcomes { Outcome }
 
@@ -84,10 +84,9 @@ fn Report.add_machines(edit self, machines: [Machine]) {
 fn Report.add_outcomes(edit self, planned: Plan, outcomes: [Outcome], edit counts: Counts) {
   claim @needs_attention == (old @needs_attention or not are_placed(planned.decisions, outcomes))
 
-  is_putting_back = planned.machines.any(machine => machine.verdict is :put_back)
   for i, decision in planned.decisions {
     match outcomes[i] {
-      :as_planned => @add_file(decision, is_putting_back, edit counts)
+      :as_planned => @add_file(decision, planned.fate_of(decision), edit counts)
       :spare_name => {}
       :name_taken(path) =>
         @add_left(decision.file.path(), "something else is at {path}", edit counts)
@@ -97,12 +96,14 @@ fn Report.add_outcomes(edit self, planned: Plan, outcomes: [Outcome], edit count
   }
 }
 
-fn Report.add_file(edit self, decision: Decision, is_putting_back: Bool, edit counts: Counts) {
-  match decision.to {
-    :local if not is_putting_back => counts.left += 1
-    :local => if decision.is_move() { counts.put_back += 1 } else { counts.already_back += 1 }
-    :refiled(_) => if decision.is_move() { counts.refiled += 1 } else { counts.earlier += 1 }
-    :aside(possible) => {
+fn Report.add_file(edit self, decision: Decision, fate: Fate, edit counts: Counts) {
+  match fate {
+    :refiled => counts.refiled += 1
+    :already_refiled => counts.earlier += 1
+    :left_alone => counts.left += 1
+    :put_back => counts.put_back += 1
+    :already_back => counts.already_back += 1
+    :set_aside(possible) => {
       counts.ambiguous += 1
       either = possible.map(time => times.instant_text(time)).join(" or ")
       @warn("set aside: {decision.target()}: {either}")
