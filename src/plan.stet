@@ -45,7 +45,7 @@ pub fn Plan.fate_of(self, decision: Decision) -> Fate {
 
 pub fn Decision.is_move(self) -> Bool { @to != @file.place }
 
-pub fn Decision.folder(self) -> Text { @file.log.folder(@to) }
+pub fn Decision.target_folder(self) -> Text { @file.log.folder(@to) }
 
 pub fn Decision.target(self) -> Text { @file.log.path(@to) }
 

@@ -32,8 +32,8 @@ fn Made.pause(self, edit rng: random.Rng) -> Int {
 
 // Returns each file with its true time, from two days before the zone's first change to two days
 // after its last.
-fn Made.history(self, name: Str, zone: Zone) -> List<(LogFile, Instant)> {
-  var rng = random.new(@seed), history = List<(LogFile, Instant)>(), counter = 0
+fn Made.files_written(self, name: Str, zone: Zone) -> List<(LogFile, Instant)> {
+  var rng = random.new(@seed), written = List<(LogFile, Instant)>(), counter = 0
   var time: Int = zone.changes[0] - 2 * times.day + rng.below(3_600)
   while time < zone.changes[zone.changes.size - 1] + 2 * times.day {
     reading = Reading {
@@ -44,8 +44,8 @@ fn Made.history(self, name: Str, zone: Zone) -> List<(LogFile, Instant)> {
       log = Log { machine: name, counter, counter_width: 6, reading, extension }
 
       // Some get lost, but a machine has at least one.
-      if rng.below(50) > 0 or history.is_empty() {
-        history.push((LogFile { log, place: :local }, time))
+      if rng.below(50) > 0 or written.is_empty() {
+        written.push((LogFile { log, place: :local }, time))
       }
     }
 
@@ -56,7 +56,7 @@ fn Made.history(self, name: Str, zone: Zone) -> List<(LogFile, Instant)> {
     }
   }
 
-  history
+  written
 }
 
 fn Made.true_clock(self, zone: Zone) -> Clock {
@@ -67,8 +67,8 @@ fn each_zone(drawn: zones.Drawn) -> Zone {
   each(zones.dutch_spring, zones.dutch_autumn, drawn.zone())
 }
 
-fn plan_for(history: [(LogFile, Instant)], zone: Zone, told: Clock? = none) -> Plan {
-  make(history.map(item => item.0), zone.table(), told_of(told))
+fn plan_for(written: [(LogFile, Instant)], zone: Zone, told: Clock? = none) -> Plan {
+  make(written.map(item => item.0), zone.table(), told_of(told))
 }
 
 // What the operator says of machine m. What's said of another mustn't matter.
@@ -97,8 +97,8 @@ fn Plan.after_some_moves(self, percent_moved: Int, edit rng: random.Rng) -> List
   files
 }
 
-fn expect_true_times(planned: Plan, history: [(LogFile, Instant)]) {
-  truths = Map.of(history, ((file, time)) => (file.log, time))
+fn expect_true_times(planned: Plan, written: [(LogFile, Instant)]) {
+  truths = Map.of(written, ((file, time)) => (file.log, time))
   for decision in planned.decisions {
     truth = truths[decision.file.log]
     match decision.to {
@@ -119,10 +119,10 @@ fn expect_missed_or_stopped(planned: Plan, zone: Zone) {
 
 test "each file gets its true time, or is set aside with it" (made: Made, drawn: zones.Drawn) {
   zone = each_zone(drawn)
-  history = made.history("m", zone)
-  planned = plan_for(history, zone)
+  written = made.files_written("m", zone)
+  planned = plan_for(written, zone)
   if made.is_fixed and planned.finding() is none {
-    expect history.all(((file, _)) => not zone.skips(file.log.reading.seconds))
+    expect written.all(((file, _)) => not zone.skips(file.log.reading.seconds))
     return expect_missed_or_stopped(planned, zone)
   }
 
@@ -132,7 +132,7 @@ test "each file gets its true time, or is set aside with it" (made: Made, drawn:
   if made.is_fixed and finding.basis is :assumed { return }
 
   expect finding.clock == made.true_clock(zone)
-  expect_true_times(planned, history)
+  expect_true_times(planned, written)
 }
 
 test "if --clock gives the true clock, each file gets its true time, or is set aside with it" (
@@ -140,10 +140,10 @@ test "if --clock gives the true clock, each file gets its true time, or is set a
   drawn: zones.Drawn,
 ) {
   zone = each_zone(drawn)
-  history = made.history("m", zone)
-  planned = plan_for(history, zone, told: made.true_clock(zone))
+  written = made.files_written("m", zone)
+  planned = plan_for(written, zone, told: made.true_clock(zone))
   expect planned.finding() == Finding { clock: made.true_clock(zone), basis: :operator }
-  expect_true_times(planned, history)
+  expect_true_times(planned, written)
 }
 
 type BusyMinutes = Int where 2 <= it <= 20
@@ -157,7 +157,7 @@ test "a busy, steady machine is wholly refiled, unless only autumn shows its fix
 ) {
   zone = each_zone(drawn)
   made = Made { seed, habit: :keeps_pace, minutes, is_fixed, shares_counters }
-  planned = plan_for(made.history("m", zone), zone)
+  planned = plan_for(made.files_written("m", zone), zone)
   if is_fixed and zone.has_only_autumn() { return expect_missed_or_stopped(planned, zone) }
 
   expect (try planned.finding()).basis is :made(_) | :missed(_)
@@ -166,12 +166,12 @@ test "a busy, steady machine is wholly refiled, unless only autumn shows its fix
 
 // Returns what a machine whose clock is right would have written, had it been stopped for a while.
 fn with_stop(
-  history: [(LogFile, Instant)],
+  written: [(LogFile, Instant)],
   zone: Zone,
   from: Int,
   seconds: Int,
 ) -> List<(LogFile, Instant)> {
-  var delayed = copy history
+  var delayed = copy written
   for edit item in delayed {
     if item.1 >= from { item.1 += seconds }
     item.0.log.reading = Reading { seconds: item.1 + zone.offset_at(item.1) }
@@ -187,27 +187,27 @@ test "a machine that's stopped at the changes gets its true times, or is left al
 ) {
   zone = each_zone(drawn)
   made = Made { seed, habit: :keeps_pace, minutes, is_fixed: false, shares_counters: false }
-  var rng = random.new(seed), history = made.history("m", zone)
+  var rng = random.new(seed), written = made.files_written("m", zone)
   for change in zone.changes {
     from = change - zone.shift() + rng.below(2 * zone.shift())
-    history = with_stop(history, zone, from, rng.below(2 * zone.shift()))
+    written = with_stop(written, zone, from, rng.below(2 * zone.shift()))
   }
 
-  planned = plan_for(history, zone)
+  planned = plan_for(written, zone)
   if planned.finding() is none {
     expect_missed_or_stopped(planned, zone)
   } else {
-    expect_true_times(planned, history)
+    expect_true_times(planned, written)
   }
 
-  expect_true_times(plan_for(history, zone, told: :changing), history)
+  expect_true_times(plan_for(written, zone, told: :changing), written)
 }
 
 type JobMinutes = Int where 75 <= it <= 1_440
 
 // Returns the files of a job that's due every so often by a clock that's kept right, and that runs
 // up to 20 minutes late. It runs once in the repeated hour, in either pass, and not in the skipped.
-fn job_history(zone: Zone, minutes: JobMinutes, edit rng: random.Rng) -> List<(LogFile, Instant)> {
+fn job_files(zone: Zone, minutes: JobMinutes, edit rng: random.Rng) -> List<(LogFile, Instant)> {
   table = zone.table()
   at_change = zone.changes[0] + min(zone.offsets[0], zone.offsets[1])
   var times_run = List<Instant>()
@@ -230,8 +230,8 @@ test "a job that runs less than hourly by its own clock gets its true times" (
   minutes = each(75, drawn_minutes, 1_440)
   var rng = random.new(seed)
   for _ in 0..20 {
-    history = job_history(zone, minutes, edit rng)
-    expect_true_times(plan_for(history, zone), history)
+    written = job_files(zone, minutes, edit rng)
+    expect_true_times(plan_for(written, zone), written)
   }
 }
 
@@ -244,7 +244,11 @@ test "whichever moves were made before an interruption, the next plan has the sa
 ) {
   zone = each_zone(drawn)
   clock = told.clock(zone)
-  first = plan_for(machines[0].history("a", zone) + machines[1].history("m", zone), zone, clock)
+  first = plan_for(
+    machines[0].files_written("a", zone) + machines[1].files_written("m", zone),
+    zone,
+    clock,
+  )
   var rng = random.new(seed)
   second = make(first.after_some_moves(percent_moved, edit rng), zone.table(), told_of(clock))
   expect second.targets() == first.targets()
@@ -255,25 +259,25 @@ test "a listing of the refiled tree has a machine's files in the order of their 
   drawn: zones.Drawn,
 ) {
   zone = each_zone(drawn)
-  refiled =
-    plan_for(made.history("m", zone), zone).decisions.filter(each_one => each_one.to is :refiled(_))
+  refiled = plan_for(made.files_written("m", zone), zone).decisions
+    .filter(each_one => each_one.to is :refiled(_))
   expect refiled.map(decision => decision.target()).is_sorted()
 }
 
-// How a history is split among runs. Runs at a change have the least to go on.
+// How a machine's files are split among runs. Runs at a change have the least to go on.
 type Arrival = in_order | around_a_change | in_any_order
 
 fn Arrival.batches(
   self,
-  history: [(LogFile, Instant)],
+  written: [(LogFile, Instant)],
   zone: Zone,
   edit rng: random.Rng,
 ) -> List<List<LogFile>> {
-  var files = history.map(item => item.0)
+  var files = written.map(item => item.0)
   if self is :in_any_order { rng.shuffle(edit files) }
 
   change = zone.changes[rng.below(zone.changes.size)]
-  at_change = history.count(item => item.1 < change)
+  at_change = written.count(item => item.1 < change)
   cuts = List.filled_by(4, _ => {
     cut = if self is :around_a_change {
       at_change - 4 + rng.below(12)
@@ -312,15 +316,15 @@ test "files that arrive between runs get their true times, and end as they would
   is_told: Bool,
 ) {
   zone = each_zone(drawn)
-  history = made.history("m", zone)
+  written = made.files_written("m", zone)
   told = if is_told or made.is_fixed { made.true_clock(zone) } else { none }
   var rng = random.new(made.seed)
-  plans = plans_as_files_arrive(arrival.batches(history, zone, edit rng), zone, told, edit rng)
-  for planned in plans { expect_true_times(planned, history) }
+  plans = plans_as_files_arrive(arrival.batches(written, zone, edit rng), zone, told, edit rng)
+  for planned in plans { expect_true_times(planned, written) }
 
   // A run that had fewer files may have seen a pace where a later one sees none.
   targets = Set.of(plans[plans.size - 1].targets())
-  for decision in plan_for(history, zone, told).decisions {
+  for decision in plan_for(written, zone, told).decisions {
     if decision.to is :refiled(_) { expect targets.has(decision.target()) }
   }
 }
@@ -333,9 +337,9 @@ test "a fixed clock that's only seen in a later run gets one offset, or is left 
 ) {
   zone = each_zone(drawn)
   made = Made { seed, habit: :keeps_pace, minutes, is_fixed: true, shares_counters: false }
-  history = made.history("m", zone)
+  written = made.files_written("m", zone)
   var rng = random.new(seed)
-  plans = plans_as_files_arrive(arrival.batches(history, zone, edit rng), zone, none, edit rng)
+  plans = plans_as_files_arrive(arrival.batches(written, zone, edit rng), zone, none, edit rng)
   last = plans[plans.size - 1]
   if zone.has_only_autumn() {
     expect_missed_or_stopped(last, zone)
@@ -351,7 +355,7 @@ test "a fixed clock that's only seen in a later run gets one offset, or is left 
   // Putting its files back undoes whatever the earlier runs assumed.
   restored = put_back(last.after_some_moves(100, edit rng), ["m"]).after_some_moves(100, edit rng)
   told = if zone.has_only_autumn() { made.true_clock(zone) } else { none }
-  expect_true_times(make(restored, zone.table(), told_of(told)), history)
+  expect_true_times(make(restored, zone.table(), told_of(told)), written)
 }
 
 test "an empty tree has an empty plan" { expect make([], dutch()) == Plan {} }
@@ -486,7 +490,7 @@ test "an untidy machine with a history gets the model's plan, even after an inte
 
 test "a history of one line places new files as --clock does" (made: Made, drawn: zones.Drawn) {
   zone = each_zone(drawn)
-  written = made.history("m", zone)
+  written = made.files_written("m", zone)
   events: List<Event> = [:at_first(if made.is_fixed { zone.offsets[0] } else { none })]
   expect plan_by(events, written.map(item => item.0), zone).decisions
     == plan_for(written, zone, told: made.true_clock(zone)).decisions
@@ -540,7 +544,7 @@ test "a machine that's repaired and rebooted gets its true times, however its fi
   var rng = random.new(made.seed)
 
   // True times are only promised if any pace that's measured is true.
-  var written = Made { ..made, habit: :keeps_pace }.history("m", zone)
+  var written = Made { ..made, habit: :keeps_pace }.files_written("m", zone)
   events = repair(edit written, zone, edit rng)
   whole = plan_by(events, written.map(item => item.0), zone)
   expect whole.decisions.map(decision => decision.file) == written.map(item => item.0)
@@ -620,7 +624,7 @@ test "true choices give true times, and leave nothing for a later run to move" (
   drawn: zones.Drawn,
 ) {
   zone = each_zone(drawn)
-  written = Made { ..made, is_fixed: false }.history("m", zone)
+  written = Made { ..made, is_fixed: false }.files_written("m", zone)
   truths = Map.of(written, ((file, time)) => (file.log, time))
   var rng = random.new(made.seed)
   told = told_of(:changing)
@@ -654,7 +658,7 @@ test "a counter that rises any number of times as fast gives the same times" (
   times_as_fast: u16,
 ) {
   zone = each_zone(drawn)
-  slow = made.history("m", zone)
+  slow = made.files_written("m", zone)
   expected = plan_for(slow, zone)
   highest = max(slow[slow.size - 1].0.log.counter, 1)
   for factor in [Int(times_as_fast) + 2, 2_000, Int.max_value() / highest] {

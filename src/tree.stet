@@ -95,7 +95,7 @@ pub fn carry_out(root: io.Folder, decisions: [Decision], folders: FolderPlan) ->
   var results = List<Outcome>()
   for decision in decisions {
     if decision.is_move() {
-      results.push(prepared.failures.get(decision.folder()) else moves.make(root, decision))
+      results.push(prepared.failures.get(decision.target_folder()) else moves.make(root, decision))
     } else {
       results.push(:as_planned)
     }

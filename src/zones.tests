@@ -47,7 +47,7 @@ pub data Drawn {
   change_count: ChangeCount,
 }
 
-// The changes are only three days apart, to keep histories short. The first is at the turn of a
+// The changes are only three days apart, to keep the files few. The first is at the turn of a
 // year.
 pub fn Drawn.zone(self) -> Zone {
   winter = @standard.minutes * 60

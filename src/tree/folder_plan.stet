@@ -20,7 +20,7 @@ pub fn make(decisions: [Decision], scanned: [Text], table: Table) -> FolderPlan 
 // Returns each folder that these files are going to, and those above it.
 fn target_folders(decisions: [Decision]) -> List<Text> {
   var hours = Set<Text>()
-  for decision in decisions { hours.add(decision.folder()) }
+  for decision in decisions { hours.add(decision.target_folder()) }
   hours.keys().flat_map(hour => paths.with_parents(hour))
 }
 

@@ -34,7 +34,7 @@ pub fn make(root: io.Folder, decision: Decision) -> Outcome {
   }
 
   // Otherwise a power cut could lose the new name as well as the old.
-  claim before io.Folder.remove(_, _, _) { io.Folder.sync(_, decision.folder()) returned _ }
+  claim before io.Folder.remove(_, _, _) { io.Folder.sync(_, decision.target_folder()) returned _ }
 
   claim if succeeds and result is :as_planned { was_renamed(decision) }
 
@@ -53,7 +53,7 @@ pub fn make(root: io.Folder, decision: Decision) -> Outcome {
     if not is_same_file(root, from, to) { return :name_taken(to) }
 
     // A crash in the middle of a move has left the file with both names, as it can on NFS.
-    root.sync(decision.folder())
+    root.sync(decision.target_folder())
     root.remove(from, durable: false) catch refusal { return outcomes.refused_or_fail(refusal) }
     return :spare_name
   }

@@ -34,7 +34,7 @@ pub fn make_for(root: io.Folder, decisions: [Decision]) -> Prepared {
   var tried = Set<Text>(), prepared = Prepared {}
   for decision in decisions {
     if not decision.is_move() { continue }
-    folder = decision.folder()
+    folder = decision.target_folder()
     if tried.has(folder) { continue }
     tried.add(folder)
     make_with_parents(
