@@ -174,6 +174,9 @@ pub proof fn one_clock_is_a_history(
   require not files.is_empty(), history.is_just(clock)
 
   claim could_be_history(times, files, history, table) == could_be_true(times, files, clock, table)
+  claim every log: Log {
+    history.clock_of(log) == clock and history.series_of(log) == 0
+  }
 
   prove is_stretch(files, history, 0, files.size)
 }

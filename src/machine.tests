@@ -190,7 +190,7 @@ test "a machine with a history is refused if time would run backward across stre
   expect trouble_following(files, ["+01:00", "+02:00 from 2"]) == :out_of_order(files[0], files[1])
 }
 
-test "a machine with a history is refused if the table doesn't cover a file, even in a fixed stretch" {
+test "a machine is refused if the table doesn't cover a file, even in a fixed stretch" {
   files = files_on("2025-12-31", "12:00")
   expect trouble_following(files, ["+01:00"]) == :not_covered(files[0])
 }
